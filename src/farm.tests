@@ -1,0 +1,23 @@
+import ./samples { sample_farm, tables_with }
+
+// Why the sample tables are refused once `original` is replaced.
+fn complaint(original: Str, replacement: Str) -> Text {
+  farm = json.decode_strict<Farm>(tables_with(original, replacement)) catch e { return "{e}" }
+  farm.check() catch e { return e.reason }
+  "accepted"
+}
+
+test "the sample tables are accepted" { sample_farm().check() }
+
+test "every stage has a goal for each listed nutrient, and for no other" {
+  expect complaint(`"Fe"]`, `"Fe", "S"]`) == "the stage seedling has no goal for S"
+  expect complaint(`, "Fe"]`, `]`) == "the stage seedling names Fe, which isn't a listed nutrient"
+  expect complaint(`"Fe"]`, `"Fe", "N"]`) == "the nutrient N is listed twice"
+  expect complaint(`["N", "P", "K", "Ca", "Mg", "Fe"]`, `[]`) == "list 1 to 32 nutrients"
+}
+
+test "numbers that make no sense are refused" {
+  expect complaint(`"ceiling": 200`, `"ceiling": 149`).contains("has a target above its ceiling")
+  expect complaint(`"tolerance": 9`, `"tolerance": 0`).contains("must be more than 0")
+  expect complaint(`"minimum_l": 200`, `"minimum_l": 1000`).contains("a minimum below its capacity")
+}

@@ -1,0 +1,67 @@
+// These tests run the real main on a simulated network and clock.
+import server/scenarios { checkpoint, send_sigterm, udp_connect_to, write_bytes }
+import ./samples { after_rain, request, sample_farm, tables_with }
+
+with scenarios
+
+const arguments = "--listen 127.0.0.1:8090 --tables tables.json"
+
+fn with_server(scenario: fn()) {
+  scenarios.run(
+    main,
+    settings: arguments.words().list(),
+    files: [("tables.json", samples.tables)],
+    scenario,
+  )
+}
+
+// Sends a datagram, and returns the next one that arrives within a second.
+fn send(controller: Str, datagram: Str) -> Text {
+  udp_connect_to(controller, 8090)
+  write_bytes(controller, datagram, 1s).bytes().utf8_lossy()
+}
+
+fn reply_for(datagram: Str) -> Text {
+  protocol.answer(sample_farm(), datagram) else panic("that's a request")
+}
+
+test "a request that's sent again gets the same reply" {
+  with_server(() => {
+    datagram = request("800", after_rain)
+    expect send("a", datagram) == reply_for(datagram)
+    expect send("a", datagram) == reply_for(datagram)
+  })
+}
+
+test "controllers that ask at once each get their own reply" {
+  requests = List.filled_by(3, i => request("{700 + 100 * i}", after_rain, id: i))
+  expected = requests.map(datagram => reply_for(datagram))
+  with_server(() => {
+    replies = simulate(only: [], () => tasks.map_index(3, i => send("roof-{i}", requests[i])))
+    expect replies == expected
+  })
+}
+
+test "noise and oversized datagrams are dropped, and the server carries on" {
+  with_server(() => {
+    datagram = request("800", after_rain)
+    expect send("a", "GET / HTTP/1.1") == ""
+    expect send("a", datagram.pad_end(max_datagram_size + 1)) == ""
+    expect send("a", datagram.pad_end(max_datagram_size)) == reply_for(datagram)
+  })
+}
+
+test "the server doesn't start on bad tables" {
+  tables = each(tables_with(`"Fe"]`, `"Fe", "S"]`), tables_with("ceiling", "cieling"))
+  scenarios.run(main, autostart: false, files: [("tables.json", tables)], () => {
+    expect scenarios.run_command(arguments).exit_code == 2
+  })
+}
+
+test "a shutdown is prompt and clean" {
+  with_server(() => {
+    since = checkpoint()
+    send_sigterm()
+    expect since.exit_codes() == [0] and checkpoint().at - since.at < 1000
+  })
+}

@@ -1,0 +1,57 @@
+// Turns a request's datagram into its reply's. Each is one JSON object.
+import json { Json }
+import ./farm { Farm }
+import ./tank { BadReading, Reading, Tank }
+import ./units { Name, Strength, Volume }
+
+// The controller chooses it, and the reply repeats it.
+type RequestId = Int where it >= 0
+
+// What has to be readable for a datagram to be answered at all. Only a reply has `advice`.
+data Envelope is Json { id: RequestId, advice: Text? }
+
+data Request is Json {
+  id: RequestId,
+  tank: Name,
+  stage: Name,
+  volume_l: Volume,
+  mg_per_l: Map<Name, Strength>,
+}
+
+type Reply = status(StatusReply) | refused(Refusal)
+Reply is Json { tag = :member("advice") }
+
+data StatusReply { id: RequestId, on_target: Bool }
+data Refusal { id: RequestId, error: ErrorCode, detail: Text? = none }
+
+type ErrorCode = bad_request | unknown_tank | unknown_stage | unknown_nutrient | missing_nutrient
+
+// Returns none for a datagram that isn't a request. If replies were answered, one forged datagram
+// could set two servers refusing each other forever.
+pub fn answer(farm: Farm, datagram: [u8]) -> Text? {
+  Envelope { id, advice } = try json.try_decode<Envelope>(try datagram.utf8())
+  if advice is not none { return none }
+
+  json.encode(reply_to(farm, id, datagram))
+}
+
+fn reply_to(farm: Farm, id: RequestId, datagram: [u8]) -> Reply {
+  Request { tank, stage, volume_l, mg_per_l, .. } = json.decode_strict<Request>(datagram) catch e {
+    return :refused(Refusal { id, error: :bad_request, detail: "{e.path}: {e.reason}" })
+  }
+
+  found = Tank(farm, Reading { tank, stage, volume_l, mg_per_l }) catch e {
+    return :refused(refusal(id, e))
+  }
+
+  :status(StatusReply { id, on_target: found.is_on_target() })
+}
+
+fn refusal(id: RequestId, problem: BadReading) -> Refusal {
+  match problem {
+    :unknown_tank => Refusal { id, error: :unknown_tank }
+    :unknown_stage => Refusal { id, error: :unknown_stage }
+    :unknown_nutrient(name) => Refusal { id, error: :unknown_nutrient, detail: name }
+    :missing_nutrient(name) => Refusal { id, error: :missing_nutrient, detail: name }
+  }
+}

@@ -1,0 +1,25 @@
+{
+  "nutrients": ["N", "P", "K", "Ca", "Mg", "Fe"],
+  "tanks": {
+    "nursery": { "minimum_l": 20, "capacity_l": 100 },
+    "roof-1": { "minimum_l": 200, "capacity_l": 1000 }
+  },
+  "stages": {
+    "seedling": {
+      "N": { "target": 90, "tolerance": 9, "ceiling": 130 },
+      "P": { "target": 25, "tolerance": 4, "ceiling": 45 },
+      "K": { "target": 120, "tolerance": 12, "ceiling": 180 },
+      "Ca": { "target": 85, "tolerance": 10, "ceiling": 130 },
+      "Mg": { "target": 20, "tolerance": 3, "ceiling": 40 },
+      "Fe": { "target": 1.2, "tolerance": 0.2, "ceiling": 2.5 }
+    },
+    "heading": {
+      "N": { "target": 150, "tolerance": 15, "ceiling": 200 },
+      "P": { "target": 40, "tolerance": 6, "ceiling": 70 },
+      "K": { "target": 210, "tolerance": 20, "ceiling": 290 },
+      "Ca": { "target": 130, "tolerance": 15, "ceiling": 190 },
+      "Mg": { "target": 35, "tolerance": 5, "ceiling": 60 },
+      "Fe": { "target": 2, "tolerance": 0.3, "ceiling": 3.5 }
+    }
+  }
+}
