@@ -21,5 +21,13 @@
       "Mg": { "target": 35, "tolerance": 5, "ceiling": 60 },
       "Fe": { "target": 2, "tolerance": 0.3, "ceiling": 3.5 }
     }
-  }
+  },
+  "water": { "step_l": 0.5, "mg_per_l": { "Ca": 15, "Mg": 2 } },
+  "stocks": [
+    { "name": "calcium_nitrate", "pulse_ml": 5, "mg_per_l": { "N": 23250, "Ca": 28500 } },
+    { "name": "potassium_nitrate", "pulse_ml": 5, "mg_per_l": { "N": 13700, "K": 38600 } },
+    { "name": "potassium_phosphate", "pulse_ml": 5, "mg_per_l": { "P": 22700, "K": 28700 } },
+    { "name": "magnesium_sulfate", "pulse_ml": 5, "mg_per_l": { "Mg": 19700 } },
+    { "name": "iron_chelate", "pulse_ml": 2.5, "mg_per_l": { "Fe": 1100 } }
+  ]
 }

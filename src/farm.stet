@@ -1,10 +1,12 @@
 // The grower's tables, which are read once at the start.
 import json { Json }
-import ./units { MgPerL, Name, Strength, Volume }
+import ./units { MgPerL, Milliliters, Name, Strength, Volume }
 
 pub const max_nutrients = 32
+pub const max_stocks = 32
 
 pub type Tolerance = MgPerL where 0 < it <= 1_000_000
+pub type PulseVolume = Milliliters where 0 < it <= 100_000
 
 // What a crop stage wants of one nutrient.
 pub data Goal { target: Strength, tolerance: Tolerance, ceiling: Strength }
@@ -18,10 +20,21 @@ pub fn Goal.is_met_by(self, strength: Strength) -> Bool {
 pub data Levels { minimum_l: Volume, capacity_l: Volume }
   where minimum_l < capacity_l, "needs a minimum below its capacity"
 
+// What a liquid holds. It has none of a nutrient that isn't listed.
+pub type Contents = Map<Name, Strength>
+
+pub fn strength_in(contents: Contents, nutrient: Str) -> Strength { contents.get(nutrient) else 0 }
+
+// The water supply, whose valve delivers whole multiples of `step_l`.
+pub data Water { step_l: Volume, mg_per_l: Contents }
+pub data Stock { name: Name, pulse_ml: PulseVolume, mg_per_l: Contents }
+
 pub data Farm is Json {
   nutrients: List<Name>,
   tanks: Map<Name, Levels>,
   stages: Map<Name, Map<Name, Goal>>,
+  water: Water,
+  stocks: List<Stock>,
 }
 
 pub data BadTables { reason: Text }
@@ -37,6 +50,36 @@ pub fn Farm.check(self) fails BadTables {
     for nutrient in @nutrients {
       if not goals.has(nutrient) { refuse("the stage {stage} has no goal for {nutrient}") }
     }
+  }
+
+  @check_water()
+  @check_stocks()
+}
+
+// Draining and refilling has to be able to bring any tank under its ceilings.
+fn Farm.check_water(self) fails BadTables {
+  @check_nutrient_names("the water", @water.mg_per_l.keys())
+  for stage, goals in @stages {
+    for nutrient, goal in goals {
+      if strength_in(@water.mg_per_l, nutrient) >= goal.ceiling {
+        refuse("the water's {nutrient} isn't below the ceiling of the stage {stage}")
+      }
+    }
+  }
+
+  for tank, levels in @tanks {
+    if levels.minimum_l + @water.step_l > levels.capacity_l {
+      refuse("the tank {tank} has no room for a step of water above its minimum")
+    }
+  }
+}
+
+fn Farm.check_stocks(self) fails BadTables {
+  if @stocks.size > max_stocks { refuse("list at most {max_stocks} stocks") }
+  names = @stocks.map(stock => stock.name)
+  if first_repeat(names) is some(name) { refuse("the stock {name} is listed twice") }
+  for stock in @stocks {
+    @check_nutrient_names("the stock {stock.name}", stock.mg_per_l.keys())
   }
 }
 

@@ -21,3 +21,18 @@ test "numbers that make no sense are refused" {
   expect complaint(`"tolerance": 9`, `"tolerance": 0`).contains("must be more than 0")
   expect complaint(`"minimum_l": 200`, `"minimum_l": 1000`).contains("a minimum below its capacity")
 }
+
+test "water has to be able to dilute every tank" {
+  expect complaint(`"Ca": 15`, `"Ca": 130`)
+    == "the water's Ca isn't below the ceiling of the stage seedling"
+  expect complaint(`"step_l": 0.5`, `"step_l": 80.001`)
+    == "the tank nursery has no room for a step of water above its minimum"
+  expect complaint(`"step_l": 0.5`, `"step_l": 80`) == "accepted"
+}
+
+test "a liquid holds only listed nutrients, and each stock has its own name" {
+  expect complaint(`"Ca": 15`, `"CA": 15`) == "the water names CA, which isn't a listed nutrient"
+  expect complaint(`"Fe": 1100`, `"fe": 1100`)
+    == "the stock iron_chelate names fe, which isn't a listed nutrient"
+  expect complaint("iron_chelate", "calcium_nitrate") == "the stock calcium_nitrate is listed twice"
+}

@@ -1,6 +1,8 @@
 // The sample farm, for every module's tests.
 import json
-import ./farm { Farm }
+import ./farm { Contents, Farm }
+import ./tank { Reading, Tank }
+import ./units { Volume }
 
 pub const tables: [u8] = embed "../tables.json"
 
@@ -26,4 +28,11 @@ pub fn request(volume_l: Str, mg_per_l: Str, id: Int = 7) -> Text {
     + `,"mg_per_l":`
     + mg_per_l
     + "}"
+}
+
+// The tank that `request` describes.
+pub fn sample_tank(volume_l: Volume, mg_per_l: Str) -> Tank {
+  measured = json.try_decode<Contents>(mg_per_l) else panic("those aren't measurements")
+  reading = Reading { tank: "roof-1", stage: "heading", volume_l, mg_per_l: measured }
+  Tank(sample_farm(), reading) catch _ { panic("the reading doesn't match the tables") }
 }

@@ -1,0 +1,54 @@
+// The terms that the claims use. They are never run, and they share no helper with the code that
+// they judge. Volumes are in microliters, strengths in micrograms per liter, and an amount is a
+// volume times a strength.
+import ./dose { Dose, Prediction }
+import ./farm { Contents, Farm, Stock }
+import ./tank { Tank }
+import ./units { Name, Strength }
+
+pub spec fn pulses(dose: Dose, stock: Stock) -> Int {
+  dose.steps.sum(step => step.get(stock.name) else 0)
+}
+
+pub spec fn pumped(dose: Dose, stock: Stock) -> Int { pulses(dose, stock) * stock.pulse_ml.units }
+
+pub spec fn listed(contents: Contents, name: Name) -> Int {
+  if contents.get(name) is some(strength) { strength.units } else { 0 }
+}
+
+pub spec fn volume_after(farm: Farm, tank: Tank, dose: Dose) -> Int {
+  1000 * (tank.volume_l.units + dose.water_l.units) + farm.stocks.sum(stock => pumped(dose, stock))
+}
+
+pub spec fn amount_from(stocks: [Stock], dose: Dose, name: Name) -> Int {
+  stocks.sum(stock => pumped(dose, stock) * listed(stock.mg_per_l, name))
+}
+
+pub spec fn amount_after(
+  farm: Farm,
+  tank: Tank,
+  dose: Dose,
+  name: Name,
+  measured: Strength,
+) -> Int {
+  1000 * tank.volume_l.units * measured.units
+    + 1000 * dose.water_l.units * listed(farm.water.mg_per_l, name)
+    + amount_from(farm.stocks, dose, name)
+}
+
+// Whether `rounded` is within a half of `amount / volume`.
+pub spec fn is_nearest(rounded: Int, amount: Int, volume: Int) -> Bool {
+  -volume <= 2 * (rounded * volume - amount) <= volume
+}
+
+pub spec fn is_prediction(predicted: Prediction, farm: Farm, tank: Tank, dose: Dose) -> Bool {
+  predicted.volume_l.units == volume_after(farm, tank, dose)
+    and every name, nutrient in tank.nutrients {
+      predicted.mg_per_l.get(name) is some(strength)
+        and is_nearest(
+          strength.units,
+          amount_after(farm, tank, dose, name, nutrient.measured),
+          volume_after(farm, tank, dose),
+        )
+    }
+}
