@@ -29,5 +29,10 @@
     { "name": "potassium_phosphate", "pulse_ml": 5, "mg_per_l": { "P": 22700, "K": 28700 } },
     { "name": "magnesium_sulfate", "pulse_ml": 5, "mg_per_l": { "Mg": 19700 } },
     { "name": "iron_chelate", "pulse_ml": 2.5, "mg_per_l": { "Fe": 1100 } }
+  ],
+  "incompatible": [
+    ["calcium_nitrate", "potassium_phosphate"],
+    ["calcium_nitrate", "magnesium_sulfate"],
+    ["iron_chelate", "potassium_phosphate"]
   ]
 }

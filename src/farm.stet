@@ -35,6 +35,7 @@ pub data Farm is Json {
   stages: Map<Name, Map<Name, Goal>>,
   water: Water,
   stocks: List<Stock>,
+  incompatible: List<(Name, Name)>,  // pairs of stocks
 }
 
 pub data BadTables { reason: Text }
@@ -80,6 +81,16 @@ fn Farm.check_stocks(self) fails BadTables {
   if first_repeat(names) is some(name) { refuse("the stock {name} is listed twice") }
   for stock in @stocks {
     @check_nutrient_names("the stock {stock.name}", stock.mg_per_l.keys())
+  }
+
+  for (first, second) in @incompatible {
+    if first == second {
+      refuse("the stock {first} is marked incompatible with itself")
+    }
+
+    for name in [first, second] {
+      if not names.has(name) { refuse("{name} is marked incompatible, but isn't a stock") }
+    }
   }
 }
 

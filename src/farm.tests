@@ -36,3 +36,11 @@ test "a liquid holds only listed nutrients, and each stock has its own name" {
     == "the stock iron_chelate names fe, which isn't a listed nutrient"
   expect complaint("iron_chelate", "calcium_nitrate") == "the stock calcium_nitrate is listed twice"
 }
+
+test "an incompatible pair names two different stocks" {
+  expect complaint(`["iron_chelate",`, `["iron",`)
+    == "iron is marked incompatible, but isn't a stock"
+  expect complaint(`"magnesium_sulfate"]`, `"epsom"]`).starts_with("epsom is marked incompatible")
+  expect complaint(`"magnesium_sulfate"]`, `"calcium_nitrate"]`)
+    == "the stock calcium_nitrate is marked incompatible with itself"
+}

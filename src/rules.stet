@@ -1,7 +1,7 @@
 // The terms that the claims use. They are never run, and they share no helper with the code that
 // they judge. Volumes are in microliters, strengths in micrograms per liter, and an amount is a
 // volume times a strength.
-import ./dose { Dose, Prediction }
+import ./dose { Dose, Prediction, Step }
 import ./farm { Contents, Farm, Stock }
 import ./tank { Tank }
 import ./units { Name, Strength }
@@ -51,4 +51,23 @@ pub spec fn is_prediction(predicted: Prediction, farm: Farm, tank: Tank, dose: D
           volume_after(farm, tank, dose),
         )
     }
+}
+
+pub spec fn keeps_apart(step: Step, incompatible: [(Name, Name)]) -> Bool {
+  every pair in incompatible {
+    if pair.0 != pair.1 { not (step.has(pair.0) and step.has(pair.1)) }
+  }
+}
+
+// The sums above go by the farm's stocks, so they would overlook a pump with any other name.
+pub spec fn names_only_stocks(step: Step, farm: Farm) -> Bool {
+  every name, _ in step {
+    any stock in farm.stocks { stock.name == name }
+  }
+}
+
+pub spec fn has_sound_steps(steps: [Step], farm: Farm) -> Bool {
+  every step in steps {
+    keeps_apart(step, farm.incompatible) and names_only_stocks(step, farm)
+  }
 }

@@ -1,0 +1,32 @@
+import json
+import ./samples { sample_farm }
+
+fn arranged(pulses: [Int]) -> Text { json.encode(arrange(sample_farm(), pulses)) }
+
+test "compatible stocks share a step, and a stock with no pulses is left out" {
+  expect arranged([0, 0, 0, 0, 0]) == "[]"
+  expect arranged([0, 2, 3, 4, 0])
+    == `[{"potassium_nitrate":2,"potassium_phosphate":3,"magnesium_sulfate":4}]`
+}
+
+test "calcium is kept from phosphate and sulfate" {
+  expect arranged([1, 2, 3, 4, 5])
+    == `[{"calcium_nitrate":1,"potassium_nitrate":2,"iron_chelate":5},`
+      + `{"potassium_phosphate":3,"magnesium_sulfate":4}]`
+}
+
+type StockIndex = Int where 0 <= it < 5
+
+test "each stock's pulses are in just one step, whatever is incompatible" (
+  pulses: [u8; 5],
+  pairs: List<(StockIndex, StockIndex)>,
+) {
+  var farm = sample_farm()
+  farm.incompatible = pairs.map(((a, b)) => (farm.stocks[a].name, farm.stocks[b].name))
+  steps = arrange(farm, pulses.map(count => Int(count)))
+
+  for at, stock in farm.stocks {
+    counts = steps.filter_map(step => step.get(stock.name))
+    expect counts.size <= 1 and counts.sum() == pulses[at]
+  }
+}
