@@ -71,3 +71,41 @@ pub spec fn has_sound_steps(steps: [Step], farm: Farm) -> Bool {
     keeps_apart(step, farm.incompatible) and names_only_stocks(step, farm)
   }
 }
+
+// A tank that rain has filled past its capacity may be left as it is.
+pub spec fn never_overfills(farm: Farm, tank: Tank, dose: Dose) -> Bool {
+  volume_after(farm, tank, dose) <= 1000 * max(tank.levels.capacity_l.units, tank.volume_l.units)
+}
+
+// Whether `part` could be what has gone in at some moment of `whole`, once the water is in.
+pub spec fn is_partway(part: Dose, whole: Dose, farm: Farm) -> Bool {
+  part.water_l == whole.water_l
+    and every stock in farm.stocks { pulses(part, stock) <= pulses(whole, stock) }
+}
+
+pub spec fn is_under_ceilings(farm: Farm, tank: Tank, dose: Dose) -> Bool {
+  every name, nutrient in tank.nutrients {
+    amount_after(farm, tank, dose, name, nutrient.measured)
+      <= nutrient.goal.ceiling.units * volume_after(farm, tank, dose)
+  }
+}
+
+// Any pump may run first, or stall.
+pub spec fn stocks_keep_ceilings(farm: Farm, tank: Tank, dose: Dose) -> Bool {
+  dose.steps.is_empty() or every part: Dose {
+    if is_partway(part, dose, farm) { is_under_ceilings(farm, tank, part) }
+  }
+}
+
+// No amount of water takes a nutrient past its ceiling, or raises one that's past it already.
+pub spec fn water_keeps_ceilings(farm: Farm, tank: Tank) -> Bool {
+  every dose: Dose {
+    if dose.steps.is_empty() {
+      every name, nutrient in tank.nutrients {
+        amount_after(farm, tank, dose, name, nutrient.measured)
+          <= max(nutrient.goal.ceiling.units, nutrient.measured.units)
+            * volume_after(farm, tank, dose)
+      }
+    }
+  }
+}
