@@ -74,13 +74,7 @@ fn has_headroom(farm: Farm, tank: Tank, dose: Dose, name: Name, nutrient: Nutrie
 
 // The amount of a nutrient that would take the watered tank exactly to its ceiling. It's negative
 // if the tank is still past it.
-pub fn headroom(
-  farm: Farm,
-  tank: Tank,
-  water_l: WaterVolume,
-  name: Name,
-  nutrient: Nutrient,
-) -> i128 {
+fn headroom(farm: Farm, tank: Tank, water_l: WaterVolume, name: Name, nutrient: Nutrient) -> i128 {
   ceiling = nutrient.goal.ceiling.units
   i128(microliters(tank.volume_l)) * (ceiling - nutrient.measured.units)
     + i128(microliters(water_l)) * (ceiling - strength_in(farm.water.mg_per_l, name).units)

@@ -1,0 +1,113 @@
+// The search's view of liquids, and the best blend of them if pumps could deliver any fraction.
+import ./farm { Contents, Farm, Stock, strength_in }
+import ./least_squares
+import ./safety
+import ./tank { Tank }
+import ./units { Name, Strength, microliters }
+
+// New water is scored as one more nutrient whose target is 0, and pure water is this many
+// tolerances off. So of two mixes that are about as good, the one that leaves more room for rain
+// wins.
+const water_offset = 0.5
+
+// How much more a limit weighs than a target. Rounding to whole pulses then makes the limit exact.
+const stiffness = 1000.0
+
+// A quantity of liquid. All of its numbers add up when liquids are mixed.
+pub data Liquid {
+  volume: Int,         // in microliters
+  offsets: List<F64>,  // for each nutrient, the volume times the tolerances that it's off target
+  excess: List<i128>,  // for each nutrient, the headroom that it uses, or if negative, provides
+}
+
+fn offsets(tank: Tank, volume: Int, contents: Contents, as_water: F64) -> List<F64> {
+  nutrients = tank.nutrients.map((name, nutrient) => {
+    off = strength_in(contents, name).units - nutrient.goal.target.units
+    F64(volume) * F64(off) / F64(nutrient.goal.tolerance.units)
+  })
+
+  nutrients + [F64(volume) * as_water]
+}
+
+// The tank's own solution or water, which are in before any stock, and so may provide headroom.
+fn bulk(tank: Tank, volume: Int, contents: Contents, as_water: F64) -> Liquid {
+  excess = tank.nutrients.map((name, nutrient) => {
+    i128(volume) * (strength_in(contents, name).units - nutrient.goal.ceiling.units)
+  })
+
+  Liquid { volume, offsets: offsets(tank, volume, contents, as_water), excess }
+}
+
+pub fn solution(tank: Tank) -> Liquid {
+  var contents = Map<Name, Strength>()
+  for name, nutrient in tank.nutrients { contents[name] = nutrient.measured }
+  bulk(tank, microliters(tank.volume_l), contents, 0.0)
+}
+
+pub fn water_step(farm: Farm, tank: Tank) -> Liquid {
+  bulk(tank, microliters(farm.water.step_l), farm.water.mg_per_l, water_offset)
+}
+
+pub fn pulse(stock: Stock, tank: Tank) -> Liquid {
+  volume = stock.pulse_ml.units
+  excess = tank.nutrients.map((name, nutrient) => {
+    i128(volume) * safety.excess(stock, name, nutrient.goal.ceiling)
+  })
+
+  Liquid { volume, offsets: offsets(tank, volume, stock.mg_per_l, 0.0), excess }
+}
+
+// Mixes in `count` of a portion, or takes them back out if it's negative.
+pub fn Liquid.add(edit self, portion: Liquid, count: Int) {
+  @volume += count * portion.volume
+  for at, offset in portion.offsets { @offsets[at] += F64(count) * offset }
+  for at, excess in portion.excess { @excess[at] += count * excess }
+}
+
+// How many of each portion bring `base` closest to the targets, within the tank's capacity and
+// ceilings. `base` has to be within them already.
+//
+// A strength is a ratio, which least squares can't fit. But it's linear in each liquid's share of
+// the final volume, so the base gets an unknown too, and a row asks for a total volume of 1. Every
+// other row's right side is 0, so missing that total only scales the answer. Each limit becomes an
+// equation by a slack unknown of its own.
+pub fn ideal_counts(tank: Tank, base: Liquid, portions: [Liquid]) -> List<F64> {
+  liquids = [base] + copy portions
+  limits = limit_rows(tank, liquids)
+  no_slack = List.filled(limits.size, 0.0)
+
+  var rows = List<List<F64>>()
+  for at, limit in limits {
+    slack = List.filled_by(limits.size, other => if other == at { 1.0 } else { 0.0 })
+    rows.push(limit.map(weight => stiffness * weight) + slack + [0.0])
+  }
+
+  for at in 0..base.offsets.size {
+    rows.push(liquids.map(liquid => liquid.offsets[at]) + no_slack + [0.0])
+  }
+
+  rows.push(liquids.map(liquid => F64(liquid.volume)) + no_slack + [1.0])
+  values = least_squares.solve(rows, liquids.size + limits.size)
+  values[1..liquids.size].map(value => value / values[0])
+}
+
+// A row for the capacity and one for each ceiling, whose totals mustn't be positive. They're scaled
+// to be comparable with offsets. The base is the first liquid.
+fn limit_rows(tank: Tank, liquids: [Liquid]) -> List<List<F64>> {
+  var strongest = 1.0
+  for liquid in liquids {
+    for offset in liquid.offsets {
+      strongest = max(strongest, offset.abs() / F64(liquid.volume))
+    }
+  }
+
+  var capacity = liquids.map(liquid => strongest * F64(liquid.volume))
+  capacity[0] = strongest * F64(liquids[0].volume - microliters(tank.levels.capacity_l))
+
+  var rows: List<List<F64>> = [capacity]
+  for at, nutrient in tank.nutrients.values() {
+    rows.push(liquids.map(liquid => F64(liquid.excess[at]) / F64(nutrient.goal.tolerance.units)))
+  }
+
+  rows
+}
