@@ -5,10 +5,11 @@ import ./safety
 import ./tank { Tank }
 import ./units { Name, Strength, microliters }
 
-// New water is scored as one more nutrient whose target is 0, and pure water is this many
-// tolerances off. So of two mixes that are about as good, the one that leaves more room for rain
-// wins.
-const water_offset = 0.5
+// Of two mixes that are about as good, the one that leaves more room for rain should win. So new
+// water is scored as one more nutrient, in which it's further off than other liquids. They're off
+// too, since a square that started from 0 would make the first liters almost free.
+const water_offset = 1.25
+const other_offset = 1.0
 
 // How much more a limit weighs than a target. Rounding to whole pulses then makes the limit exact.
 const stiffness = 1000.0
@@ -20,28 +21,28 @@ pub data Liquid {
   excess: List<i128>,  // for each nutrient, the headroom that it uses, or if negative, provides
 }
 
-fn offsets(tank: Tank, volume: Int, contents: Contents, as_water: F64) -> List<F64> {
+fn offsets(tank: Tank, volume: Int, contents: Contents, last_offset: F64) -> List<F64> {
   nutrients = tank.nutrients.map((name, nutrient) => {
     off = strength_in(contents, name).units - nutrient.goal.target.units
     F64(volume) * F64(off) / F64(nutrient.goal.tolerance.units)
   })
 
-  nutrients + [F64(volume) * as_water]
+  nutrients + [F64(volume) * last_offset]
 }
 
 // The tank's own solution or water, which are in before any stock, and so may provide headroom.
-fn bulk(tank: Tank, volume: Int, contents: Contents, as_water: F64) -> Liquid {
+fn bulk(tank: Tank, volume: Int, contents: Contents, last_offset: F64) -> Liquid {
   excess = tank.nutrients.map((name, nutrient) => {
     i128(volume) * (strength_in(contents, name).units - nutrient.goal.ceiling.units)
   })
 
-  Liquid { volume, offsets: offsets(tank, volume, contents, as_water), excess }
+  Liquid { volume, offsets: offsets(tank, volume, contents, last_offset), excess }
 }
 
 pub fn solution(tank: Tank) -> Liquid {
   var contents = Map<Name, Strength>()
   for name, nutrient in tank.nutrients { contents[name] = nutrient.measured }
-  bulk(tank, microliters(tank.volume_l), contents, 0.0)
+  bulk(tank, microliters(tank.volume_l), contents, other_offset)
 }
 
 pub fn water_step(farm: Farm, tank: Tank) -> Liquid {
@@ -54,7 +55,7 @@ pub fn pulse(stock: Stock, tank: Tank) -> Liquid {
     i128(volume) * safety.excess(stock, name, nutrient.goal.ceiling)
   })
 
-  Liquid { volume, offsets: offsets(tank, volume, stock.mg_per_l, 0.0), excess }
+  Liquid { volume, offsets: offsets(tank, volume, stock.mg_per_l, other_offset), excess }
 }
 
 // Mixes in `count` of a portion, or takes them back out if it's negative.
@@ -62,6 +63,16 @@ pub fn Liquid.add(edit self, portion: Liquid, count: Int) {
   @volume += count * portion.volume
   for at, offset in portion.offsets { @offsets[at] += F64(count) * offset }
   for at, excess in portion.excess { @excess[at] += count * excess }
+}
+
+// The sum of the squares of how many tolerances each nutrient is off target. Lower is better.
+pub fn Liquid.score(self) -> F64 { @score_with(self, 0) }
+
+// What the score would be after `add`.
+pub fn Liquid.score_with(self, portion: Liquid, count: Int) -> F64 {
+  var total = 0.0
+  for at, offset in portion.offsets { total += (@offsets[at] + F64(count) * offset).powi(2) }
+  total / F64(@volume + count * portion.volume).powi(2)
 }
 
 // How many of each portion bring `base` closest to the targets, within the tank's capacity and

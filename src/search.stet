@@ -1,0 +1,130 @@
+// Searches for the whole pulses and steps of water that bring a tank closest to its targets. It
+// rounds the ideal blend down, and then tries small changes until none of them helps.
+import ./blend { Liquid }
+import ./dose { WaterVolume }
+import ./farm { Farm }
+import ./tank { Tank }
+import ./units { microliters }
+
+// A change has to lower the score by this much, which is a thousandth of a tolerance, squared.
+const least_gain = 1e-6
+
+// Rounding leaves a mix within a few changes of the best one nearby. The limit stops tiny pulses
+// from creeping along for no visible gain.
+const max_changes = 100
+
+// `pulses` has a count for each of the farm's stocks.
+pub data Proposal { water_l: WaterVolume, pulses: List<Int> }
+
+// `portions` has a pulse of each stock, and then a step of water.
+type Search { capacity: Int, portions: List<Liquid> }
+
+// A count for each of the search's portions, and the tank with those in it.
+type Mix { counts: List<Int>, liquid: Liquid }
+
+// One portion more or one less.
+type Nudge { portion: Int, count: Int }
+
+// If no water that fits can bring the tank under its ceilings, this proposes as much as fits.
+pub fn propose(farm: Farm, tank: Tank) -> Proposal {
+  portions = farm.stocks.map(stock => blend.pulse(stock, tank)) + [blend.water_step(farm, tank)]
+  search = Search { capacity: microliters(tank.levels.capacity_l), portions }
+  var mix = Mix { counts: List.filled(portions.size, 0), liquid: blend.solution(tank) }
+
+  search.add(edit mix, search.water(), search.water_for_ceilings(mix.liquid))
+  if search.allows(mix.liquid) { mix = search.best_from(tank, mix) }
+
+  Proposal {
+    water_l: farm.water.step_l * mix.counts[search.water()],
+    pulses: mix.counts[..search.water()],
+  }
+}
+
+fn Search.water(self) -> Int { @portions.size - 1 }
+
+fn Search.allows(self, liquid: Liquid) -> Bool {
+  liquid.volume <= @capacity and liquid.excess.all(excess => excess <= 0)
+}
+
+fn Search.add(self, edit mix: Mix, portion: Int, count: Int) {
+  mix.counts[portion] += count
+  mix.liquid.add(@portions[portion], count)
+}
+
+// How many of a portion there's room for.
+fn Search.room_for(self, liquid: Liquid, portion: Int) -> Int {
+  max(@capacity - liquid.volume, 0) / @portions[portion].volume
+}
+
+// The fewest steps of water that bring every nutrient down to its ceiling, or all that fit. The
+// tables' water is below every ceiling, so each step provides some headroom.
+fn Search.water_for_ceilings(self, liquid: Liquid) -> Int {
+  var steps = i128(0)
+  for at, excess in liquid.excess {
+    steps = max(steps, -excess.floor_div(@portions[@water()].excess[at]))
+  }
+
+  Int(min(steps, i128(@room_for(liquid, @water()))))
+}
+
+// Adds the whole part of `ideal` portions, or as many as the capacity and the ceilings allow.
+fn Search.add_up_to(self, edit mix: Mix, portion: Int, ideal: F64) {
+  var most = i128(@room_for(mix.liquid, portion))
+  for at, excess in @portions[portion].excess {
+    if excess > 0 { most = min(most, -mix.liquid.excess[at] / excess) }
+  }
+
+  @add(edit mix, portion, ideal.floor().to_int_clamped(0, Int(most)))
+}
+
+// A step of water may be far larger than a pulse, so water is rounded first, both ways, and the
+// stocks are then blended again to suit it.
+fn Search.best_from(self, tank: Tank, start: Mix) -> Mix {
+  ideal_water = blend.ideal_counts(tank, start.liquid, @portions)[@water()]
+
+  var best = copy start
+  for water in [ideal_water, ideal_water + 1.0] {
+    var mix = copy start
+    @add_up_to(edit mix, @water(), water)
+    for stock, ideal in blend.ideal_counts(tank, mix.liquid, @portions[..@water()]) {
+      @add_up_to(edit mix, stock, ideal)
+    }
+
+    for _ in 0..max_changes { mix = @best_neighbor(mix) else break }
+    if mix.liquid.score() < best.liquid.score() - least_gain { best = mix }
+  }
+
+  best
+}
+
+// The best allowed mix that's one or two nudges away, if any is better. Pairs let one stock give
+// way to another where the tank is full, or a nutrient is at its ceiling.
+fn Search.best_neighbor(self, mix: Mix) -> Mix? {
+  var nudges: List<Nudge> = [Nudge { portion: @water(), count: 0 }]
+  for portion, count in mix.counts {
+    nudges.push(Nudge { portion, count: 1 })
+    if count > 0 { nudges.push(Nudge { portion, count: -1 }) }
+  }
+
+  var best: Mix? = none, to_beat = mix.liquid.score() - least_gain
+  for at, first in nudges {
+    nudged = @nudged(copy mix, first)
+    for second in nudges[at + 1..] {
+      score = nudged.liquid.score_with(@portions[second.portion], second.count)
+      if score >= to_beat { continue }
+
+      neighbor = @nudged(nudged, second)
+      if @allows(neighbor.liquid) {
+        best = neighbor
+        to_beat = score
+      }
+    }
+  }
+
+  best
+}
+
+fn Search.nudged(self, take mix: Mix, nudge: Nudge) -> Mix {
+  @add(edit mix, nudge.portion, nudge.count)
+  mix
+}
