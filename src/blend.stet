@@ -3,7 +3,7 @@ import ./farm { Contents, Farm, Stock, strength_in }
 import ./least_squares
 import ./safety
 import ./tank { Tank }
-import ./units { Name, Strength, microliters }
+import ./units { microliters }
 
 // Of two mixes that are about as good, the one that leaves more room for rain should win. So new
 // water is scored as one more nutrient, in which it's further off than other liquids. They're off
@@ -40,9 +40,7 @@ fn bulk(tank: Tank, volume: Int, contents: Contents, last_offset: F64) -> Liquid
 }
 
 pub fn solution(tank: Tank) -> Liquid {
-  var contents = Map<Name, Strength>()
-  for name, nutrient in tank.nutrients { contents[name] = nutrient.measured }
-  bulk(tank, microliters(tank.volume_l), contents, other_offset)
+  bulk(tank, microliters(tank.volume_l), tank.measurements(), other_offset)
 }
 
 pub fn water_step(farm: Farm, tank: Tank) -> Liquid {

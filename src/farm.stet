@@ -16,6 +16,15 @@ pub fn Goal.is_met_by(self, strength: Strength) -> Bool {
   (strength.units - @target.units).abs() <= @tolerance.units and strength <= @ceiling
 }
 
+// The miss of a nutrient that's off by exactly its tolerance.
+pub const miss_at_tolerance = 1_000_000
+
+// Grows with the square of the distance, so that one large error counts for more than many small.
+pub fn Goal.miss(self, strength: Strength) -> i128 {
+  off = i128(strength.units - @target.units)
+  miss_at_tolerance * off * off / (@tolerance.units * @tolerance.units)
+}
+
 // A tank may be filled up to `capacity_l`, and drained down to `minimum_l`.
 pub data Levels { minimum_l: Volume, capacity_l: Volume }
   where minimum_l < capacity_l, "needs a minimum below its capacity"

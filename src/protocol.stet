@@ -1,5 +1,7 @@
 // Turns a request's datagram into its reply's. Each is one JSON object.
 import json { Json }
+import ./advice { Plan }
+import ./dose { Prediction, Step, WaterVolume }
 import ./farm { Farm }
 import ./tank { BadReading, Reading, Tank }
 import ./units { Name, Strength, Volume }
@@ -18,10 +20,17 @@ data Request is Json {
   mg_per_l: Map<Name, Strength>,
 }
 
-type Reply = status(StatusReply) | refused(Refusal)
+type Reply = dose(DoseReply) | refused(Refusal)
 Reply is Json { tag = :member("advice") }
 
-data StatusReply { id: RequestId, on_target: Bool }
+data DoseReply {
+  id: RequestId,
+  water_l: WaterVolume,
+  steps: List<Step>,
+  predicted: Prediction,
+  on_target: Bool,
+}
+
 data Refusal { id: RequestId, error: ErrorCode, detail: Text? = none }
 
 type ErrorCode = bad_request | unknown_tank | unknown_stage | unknown_nutrient | missing_nutrient
@@ -29,10 +38,10 @@ type ErrorCode = bad_request | unknown_tank | unknown_stage | unknown_nutrient |
 // Returns none for a datagram that isn't a request. If replies were answered, one forged datagram
 // could set two servers refusing each other forever.
 pub fn answer(farm: Farm, datagram: [u8]) -> Text? {
-  Envelope { id, advice } = try json.try_decode<Envelope>(try datagram.utf8())
-  if advice is not none { return none }
+  envelope = try json.try_decode<Envelope>(try datagram.utf8())
+  if envelope.advice is not none { return none }
 
-  json.encode(reply_to(farm, id, datagram))
+  json.encode(reply_to(farm, envelope.id, datagram))
 }
 
 fn reply_to(farm: Farm, id: RequestId, datagram: [u8]) -> Reply {
@@ -44,7 +53,9 @@ fn reply_to(farm: Farm, id: RequestId, datagram: [u8]) -> Reply {
     return :refused(refusal(id, e))
   }
 
-  :status(StatusReply { id, on_target: found.is_on_target() })
+  Plan { dose, predicted } = advice.best_plan(farm, found)
+  on_target = found.is_on_target(predicted.mg_per_l)
+  :dose(DoseReply { id, water_l: dose.water_l, steps: dose.steps, predicted, on_target })
 }
 
 fn refusal(id: RequestId, problem: BadReading) -> Refusal {

@@ -4,9 +4,21 @@ fn ask(datagram: Str) -> Text { answer(sample_farm(), datagram) else "no reply" 
 
 fn refused(error: Str) -> Text { `{"advice":"refused","id":7,"error":` + error + "}" }
 
-test "a reply says whether the tank is on target" {
-  expect ask(request("800", on_target)) == `{"advice":"status","id":7,"on_target":true}`
-  expect ask(request("800", after_rain)) == `{"advice":"status","id":7,"on_target":false}`
+test "a tank that's within its tolerances is left alone" {
+  expect ask(request("800", on_target.replace(`"N":150`, `"N":135`)))
+    == `{"advice":"dose","id":7,"water_l":0.000,"steps":[],"predicted":{"volume_l":800.000000,`
+      + `"mg_per_l":{"N":135.000,"P":40.000,"K":210.000,"Ca":130.000,"Mg":35.000,"Fe":2.000}},`
+      + `"on_target":true}`
+  expect ask(request("800", on_target.replace(`"N":150`, `"N":134.999`))).contains(`"steps":[{`)
+}
+
+test "after rain, a tank gets its stocks in two steps" {
+  expect ask(request("800", after_rain))
+    == `{"advice":"dose","id":7,"water_l":0.000,"steps":[`
+      + `{"calcium_nitrate":192,"potassium_nitrate":225,"iron_chelate":177},`
+      + `{"potassium_phosphate":87,"magnesium_sulfate":82}],"predicted":{"volume_l":803.372500,`
+      + `"mg_per_l":{"N":151.527,"P":40.174,"K":209.006,"Ca":128.658,"Mg":34.949,"Fe":2.000}},`
+      + `"on_target":true}`
 }
 
 test "a reading has to match the tables" {

@@ -2,7 +2,7 @@
 // they judge. Volumes are in microliters, strengths in micrograms per liter, and an amount is a
 // volume times a strength.
 import ./dose { Dose, Prediction, Step }
-import ./farm { Contents, Farm, Stock }
+import ./farm { Contents, Farm, Goal, Stock }
 import ./tank { Tank }
 import ./units { Name, Strength }
 
@@ -108,4 +108,36 @@ pub spec fn water_keeps_ceilings(farm: Farm, tank: Tank) -> Bool {
       }
     }
   }
+}
+
+// Rules 1 to 4 of NOTES.md.
+pub spec fn is_sound(farm: Farm, tank: Tank, dose: Dose, predicted: Prediction) -> Bool {
+  never_overfills(farm, tank, dose)
+    and stocks_keep_ceilings(farm, tank, dose)
+    and water_keeps_ceilings(farm, tank)
+    and has_sound_steps(dose.steps, farm)
+    and is_prediction(predicted, farm, tank, dose)
+}
+
+// The square of how many tolerances a strength is off target, in millionths.
+pub spec fn squared_error(goal: Goal, strength: Int) -> Int {
+  off = strength - goal.target.units
+  1_000_000 * off * off / (goal.tolerance.units * goal.tolerance.units)
+}
+
+pub spec fn miss(tank: Tank, contents: Contents) -> Int {
+  tank.nutrients.entry_list()
+    .sum(entry => squared_error(entry.value.goal, listed(contents, entry.key)))
+}
+
+pub spec fn measured_miss(tank: Tank) -> Int {
+  tank.nutrients.entry_list()
+    .sum(entry => squared_error(entry.value.goal, entry.value.measured.units))
+}
+
+// Rule 5.
+pub spec fn does_no_harm(tank: Tank, dose: Dose, predicted: Prediction) -> Bool {
+  (dose.water_l == 0 and dose.steps.is_empty())
+    or miss(tank, predicted.mg_per_l) < measured_miss(tank)
+    or any _, nutrient in tank.nutrients { nutrient.measured > nutrient.goal.ceiling }
 }

@@ -1,5 +1,6 @@
 // One tank as a controller found it, joined with what the tables say about it.
-import ./farm { Farm, Goal, Levels }
+import ./farm { Contents, Farm, Goal, Levels, strength_in }
+import ./rules
 import ./units { Name, Strength, Volume }
 
 // What a controller reports.
@@ -39,6 +40,26 @@ pub fn Tank.new(farm: Farm, reading: Reading) -> Tank fails BadReading {
   Tank { levels, volume_l: reading.volume_l, nutrients }
 }
 
-pub fn Tank.is_on_target(self) -> Bool {
-  @nutrients.all((_, nutrient) => nutrient.goal.is_met_by(nutrient.measured))
+pub fn Tank.measurements(self) -> Contents {
+  claim every name, nutrient in @nutrients { result.get(name) == nutrient.measured }
+
+  var contents = Map<Name, Strength>()
+  for name, nutrient in @nutrients { contents[name] = nutrient.measured }
+  contents
+}
+
+pub fn Tank.is_past_a_ceiling(self) -> Bool {
+  @nutrients.any((_, nutrient) => nutrient.measured > nutrient.goal.ceiling)
+}
+
+// Whether the tank would meet all of its goals if it held `contents`.
+pub fn Tank.is_on_target(self, contents: Contents) -> Bool {
+  @nutrients.all((name, nutrient) => nutrient.goal.is_met_by(strength_in(contents, name)))
+}
+
+// How far `contents` are from the targets: the sum of each nutrient's miss.
+pub fn Tank.miss(self, contents: Contents) -> i128 {
+  claim result == rules.miss(self, contents)
+
+  @nutrients.entry_list().sum(entry => entry.value.goal.miss(strength_in(contents, entry.key)))
 }
