@@ -1,16 +1,69 @@
 // Decides what to tell a controller about its tank.
 import ./dose { Dose, Prediction }
-import ./farm { Farm }
+import ./farm { Farm, miss_at_tolerance }
 import ./rules
 import ./safety
 import ./search
 import ./steps
 import ./tank { Tank }
+import ./units { Liters, Volume }
+
+// A drain stops at one of this many evenly spaced marks, or at the tank's minimum. One that stopped
+// at the last possible drop would be undone by the next reading's noise.
+const drain_marks = 20
 
 // A dose, and what it's predicted to make.
 pub data Plan { dose: Dose, predicted: Prediction }
 
-pub fn best_plan(farm: Farm, tank: Tank) -> Plan {
+// After a drain, the controller measures the tank and asks again.
+pub type Advice = dose(Plan) | drain(down_to_l: Volume)
+
+// Advises a dose if that's good enough, and otherwise the smallest drain after which one would be.
+pub fn advise(farm: Farm, tank: Tank) -> Advice {
+  claim rules.is_good_advice(farm, tank, result)
+
+  minimum = tank.levels.minimum_l
+  plan = best_plan(farm, tank)
+  if tank.volume_l <= minimum or plan.reaches_targets(farm, tank) { return :dose(plan) }
+
+  deepest = miss_after_deepest_drain(farm, tank)
+  if plan.is_good_enough(farm, tank, deepest) { return :dose(plan) }
+
+  var drained = copy tank
+  for mark in reverse 1..drain_marks {
+    level = Liters.units(tank.levels.capacity_l.units * mark / drain_marks)
+    if not minimum < level < tank.volume_l { continue }
+
+    drained.volume_l = level
+    if best_plan(farm, drained).is_good_enough(farm, drained, deepest) { return :drain(level) }
+  }
+
+  :drain(minimum)
+}
+
+// It's none if even that drain would leave a nutrient past its ceiling.
+fn miss_after_deepest_drain(farm: Farm, tank: Tank) -> i128? {
+  drained = Tank { ..tank, volume_l: tank.levels.minimum_l }
+  plan = best_plan(farm, drained)
+  if not safety.stays_under_ceilings(farm, drained, plan.dose) { return none }
+  tank.miss(plan.predicted.mg_per_l)
+}
+
+fn Plan.reaches_targets(self, farm: Farm, tank: Tank) -> Bool {
+  safety.stays_under_ceilings(farm, tank, @dose) and tank.is_on_target(@predicted.mg_per_l)
+}
+
+// Some targets can't be reached with the farm's stocks at all, so a plan is also good enough if the
+// deepest drain would gain no more than one nutrient's tolerance.
+fn Plan.is_good_enough(self, farm: Farm, tank: Tank, deepest_miss: i128?) -> Bool {
+  if not safety.stays_under_ceilings(farm, tank, @dose) { return false }
+
+  attainable = deepest_miss else return true
+  tank.is_on_target(@predicted.mg_per_l)
+    or tank.miss(@predicted.mg_per_l) <= attainable + miss_at_tolerance
+}
+
+fn best_plan(farm: Farm, tank: Tank) -> Plan {
   claim rules.is_sound(farm, tank, result.dose, result.predicted)
   claim rules.does_no_harm(tank, result.dose, result.predicted)
 

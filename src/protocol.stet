@@ -1,8 +1,9 @@
 // Turns a request's datagram into its reply's. Each is one JSON object.
 import json { Json }
 import ./advice { Plan }
-import ./dose { Prediction, Step, WaterVolume }
+import ./dose { Dose, Prediction, Step, WaterVolume }
 import ./farm { Farm }
+import ./rules
 import ./tank { BadReading, Reading, Tank }
 import ./units { Name, Strength, Volume }
 
@@ -20,7 +21,7 @@ data Request is Json {
   mg_per_l: Map<Name, Strength>,
 }
 
-type Reply = dose(DoseReply) | refused(Refusal)
+type Reply = dose(DoseReply) | drain(DrainReply) | refused(Refusal)
 Reply is Json { tag = :member("advice") }
 
 data DoseReply {
@@ -31,6 +32,7 @@ data DoseReply {
   on_target: Bool,
 }
 
+data DrainReply { id: RequestId, drain_l: Volume, down_to_l: Volume }
 data Refusal { id: RequestId, error: ErrorCode, detail: Text? = none }
 
 type ErrorCode = bad_request | unknown_tank | unknown_stage | unknown_nutrient | missing_nutrient
@@ -53,9 +55,27 @@ fn reply_to(farm: Farm, id: RequestId, datagram: [u8]) -> Reply {
     return :refused(refusal(id, e))
   }
 
-  Plan { dose, predicted } = advice.best_plan(farm, found)
-  on_target = found.is_on_target(predicted.mg_per_l)
-  :dose(DoseReply { id, water_l: dose.water_l, steps: dose.steps, predicted, on_target })
+  advice_reply(farm, id, found)
+}
+
+fn advice_reply(farm: Farm, id: RequestId, tank: Tank) -> Reply {
+  claim match result {
+    :dose(reply) => rules.is_good_advice(farm, tank, :dose(Plan {
+      dose: Dose { water_l: reply.water_l, steps: reply.steps },
+      predicted: reply.predicted,
+    }))
+    :drain(reply) => rules.is_good_advice(farm, tank, :drain(reply.down_to_l))
+      and reply.drain_l == tank.volume_l - reply.down_to_l
+    :refused(_) => false
+  }
+
+  match advice.advise(farm, tank) {
+    :dose(Plan { dose, predicted }) => {
+      on_target = tank.is_on_target(predicted.mg_per_l)
+      :dose(DoseReply { id, water_l: dose.water_l, steps: dose.steps, predicted, on_target })
+    }
+    :drain(down_to_l) => :drain(DrainReply { id, drain_l: tank.volume_l - down_to_l, down_to_l })
+  }
 }
 
 fn refusal(id: RequestId, problem: BadReading) -> Refusal {

@@ -21,6 +21,11 @@ test "after rain, a tank gets its stocks in two steps" {
       + `"on_target":true}`
 }
 
+test "a tank that rain has filled to overflowing is told to drain" {
+  expect ask(request("1012.5", after_rain))
+    == `{"advice":"drain","id":7,"drain_l":62.500,"down_to_l":950.000}`
+}
+
 test "a reading has to match the tables" {
   good = request("800", on_target)
   expect ask(good.replace("roof-1", "roof-9")) == refused(`"unknown_tank"`)
@@ -47,5 +52,6 @@ test "a datagram that isn't a request gets no reply" {
 
 test "a reply gets no reply" {
   expect ask(ask(request("800", after_rain))) == "no reply"
+  expect ask(ask(request("1000", after_rain))) == "no reply"
   expect ask(ask(`{"id":7}`)) == "no reply"
 }

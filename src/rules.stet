@@ -1,6 +1,7 @@
 // The terms that the claims use. They are never run, and they share no helper with the code that
 // they judge. Volumes are in microliters, strengths in micrograms per liter, and an amount is a
 // volume times a strength.
+import ./advice { Advice }
 import ./dose { Dose, Prediction, Step }
 import ./farm { Contents, Farm, Goal, Stock }
 import ./tank { Tank }
@@ -140,4 +141,14 @@ pub spec fn does_no_harm(tank: Tank, dose: Dose, predicted: Prediction) -> Bool 
   (dose.water_l == 0 and dose.steps.is_empty())
     or miss(tank, predicted.mg_per_l) < measured_miss(tank)
     or any _, nutrient in tank.nutrients { nutrient.measured > nutrient.goal.ceiling }
+}
+
+// All the rules. Also, a nutrient is only left past its ceiling if the tank is too low to drain.
+pub spec fn is_good_advice(farm: Farm, tank: Tank, advice: Advice) -> Bool {
+  match advice {
+    :dose(plan) => is_sound(farm, tank, plan.dose, plan.predicted)
+      and does_no_harm(tank, plan.dose, plan.predicted)
+      and (is_under_ceilings(farm, tank, plan.dose) or tank.volume_l <= tank.levels.minimum_l)
+    :drain(level) => tank.levels.minimum_l <= level < tank.volume_l
+  }
 }

@@ -1,0 +1,57 @@
+import ./samples { after_rain, on_target, sample_farm, sample_tank }
+
+fn summary(farm: Farm, tank: Tank) -> Text {
+  match advise(farm, tank) {
+    :drain(level) => "drain to {level}"
+    :dose(Plan { dose, predicted }) => {
+      outcome = if tank.is_on_target(predicted.mg_per_l) { "on" } else { "off" }
+      "{dose.water_l} L and {dose.steps.size} steps, {outcome} target"
+    }
+  }
+}
+
+fn advised(volume_l: Volume, mg_per_l: Str) -> Text {
+  summary(sample_farm(), sample_tank(volume_l, mg_per_l))
+}
+
+fn with_potassium(mg_per_l: Int) -> Text { on_target.replace(`"K":210`, `"K":` + "{mg_per_l}") }
+
+test "a full tank is drained only if it needs room for stock" {
+  expect advised(1000, after_rain) == "drain to 950.000"
+  expect advised(950, after_rain) == "0.000 L and 2 steps, on target"
+  expect advised(1000, on_target) == "0.000 L and 0 steps, on target"
+  expect advised(1100, on_target) == "0.000 L and 0 steps, on target"
+}
+
+// The stocks that replace the drained nitrogen and phosphorus bring potassium of their own.
+test "a surplus that water can't dilute enough is drained to the highest mark that will do" {
+  expect advised(900, with_potassium(400)) == "drain to 400.000"
+  expect advised(450, with_potassium(400)) == "drain to 400.000"
+  expect advised(400, with_potassium(400)).ends_with("2 steps, on target")
+}
+
+test "a badly overdosed tank is drained and watered in turns, with no stock" {
+  expect advised(900, with_potassium(5000)) == "drain to 200.000"
+  expect advised(200, with_potassium(5000)) == "800.000 L and 0 steps, off target"
+  expect advised(150, with_potassium(5000)) == "850.000 L and 0 steps, off target"
+}
+
+test "a target that no stock can reach causes no drain, and prevents none" {
+  var farm = sample_farm()
+  farm.stocks.retain(stock => stock.name != "iron_chelate")
+  no_iron = after_rain.replace(`"Fe":1.4`, `"Fe":0`)
+  expect summary(farm, sample_tank(800, no_iron)) == "0.000 L and 2 steps, off target"
+  expect summary(farm, sample_tank(1000, no_iron)) == "drain to 950.000"
+}
+
+test "with no stocks at all, a diluted tank is left as it is" {
+  farm = Farm { ..sample_farm(), stocks: [], incompatible: [] }
+  expect summary(farm, sample_tank(800, after_rain)) == "0.000 L and 0 steps, off target"
+}
+
+test "a pulse that would overshoot isn't given" {
+  var farm = sample_farm()
+  farm.stocks[4].pulse_ml = 1000
+  tank = sample_tank(800, on_target.replace(`"Fe":2`, `"Fe":1.6`))
+  expect summary(farm, tank) == "0.000 L and 0 steps, off target"
+}
