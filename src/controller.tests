@@ -1,0 +1,185 @@
+// A model of a dosing controller and its tank, written from the spec. It reads the reply's JSON and
+// runs the pumps in floats, so it shares no arithmetic with the server.
+import json
+import random
+import ./farm { Farm, Goal, Levels, Stock, Water }
+import ./protocol
+import ./samples { sample_farm }
+import ./units { Liters, MgPerL, Milliliters, Name, Strength }
+
+// The model's floats are allowed this relative error.
+const float_error = 1e-11
+
+// The tank roof-1, whose lettuces are heading.
+type Pool { liters: F64, mg_per_l: Map<Name, F64> }
+
+type Outcome = drained | dosed(on_target: Bool) | left_alone(on_target: Bool)
+
+fn levels(farm: Farm) -> Levels { farm.tanks.get("roof-1") else panic("every farm has it") }
+
+fn goal(farm: Farm, name: Name) -> Goal {
+  farm.stages.get("heading")?.get(name) else panic("no goal")
+}
+
+fn Pool.request(self) -> Text {
+  measured = @mg_per_l.map((name, strength) => "\"{name}\":{strength.to_fixed(3)}").join(",")
+  samples.request(@liters.to_fixed(3), "\{{measured}\}")
+}
+
+// Makes the tank exactly what its sensors report.
+fn Pool.round(edit self) {
+  @liters = (@liters * 1000.0).round() / 1000.0
+  for name in @mg_per_l.keys() {
+    edit strength = @mg_per_l.get(name) else panic("that's a key")
+    strength = (strength * 1000.0).round() / 1000.0
+  }
+}
+
+fn Pool.pour(edit self, farm: Farm, liters: F64, contents: Map<Name, Strength>) {
+  for name in @mg_per_l.keys() {
+    edit strength = @mg_per_l.get(name) else panic("that's a key")
+    before = strength
+    strength = (before * @liters + F64(contents.get(name) else 0) * liters) / (@liters + liters)
+    expect strength <= max(before, F64(goal(farm, name).ceiling)) * (1.0 + float_error)
+  }
+
+  @liters += liters
+  expect liters == 0.0 or @liters <= F64(levels(farm).capacity_l) * (1.0 + float_error)
+}
+
+fn Pool.run_step(edit self, farm: Farm, step: Map<Name, Int>, edit rng: random.Rng) {
+  for (first, second) in farm.incompatible { expect not (step.has(first) and step.has(second)) }
+
+  var pumps = step.entry_list()
+  rng.shuffle(edit pumps)
+  for pump in pumps {
+    stock = farm.stocks.first_where(stock => stock.name == pump.key) else panic("no such pump")
+    @pour(farm, F64(pump.value) * F64(stock.pulse_ml) / 1000.0, stock.mg_per_l)
+  }
+}
+
+// Asks for advice and follows it, expecting every rule to hold on the way.
+fn Pool.follow_advice(edit self, farm: Farm, edit rng: random.Rng) -> Outcome {
+  @round()
+  reply = json.parse(protocol.answer(farm, @request()) else panic("there was no reply"))
+  if reply.at("advice").text() == "drain" {
+    expect reply.at("drain_l").float() > 0.0
+    expect (@liters - reply.at("drain_l").float() - reply.at("down_to_l").float()).abs() < 1e-6
+    @liters = reply.at("down_to_l").float()
+    expect @liters >= F64(levels(farm).minimum_l)
+    return :drained
+  }
+
+  water_l = reply.at("water_l").float()
+  steps = reply.at("steps").decode<List<Map<Name, Int>>>()
+  @pour(farm, water_l, farm.water.mg_per_l)
+  for step in steps { @run_step(farm, step, edit rng) }
+
+  predicted = reply.at("predicted")
+  expect (predicted.at("volume_l").float() - @liters).abs() <= float_error * @liters
+  for name, strength in @mg_per_l {
+    error = (predicted.at("mg_per_l").at(name).float() - strength).abs()
+    expect error <= 0.0005 + float_error * strength
+  }
+
+  on_target = reply.at("on_target").bool()
+  if water_l == 0.0 and steps.is_empty() { :left_alone(on_target) } else { :dosed(on_target) }
+}
+
+// Rain may fill the tank past its capacity, and it overflows at 1,100 L. The sun and the lettuces
+// take water and nutrients at different rates.
+fn Pool.pass_a_day(edit self, edit rng: random.Rng) {
+  liters = max(@liters + F64(rng.below(500) - 220), 100.0)
+  for name in @mg_per_l.keys() {
+    edit strength = @mg_per_l.get(name) else panic("that's a key")
+    strength *= @liters / liters * (0.8 + 0.2 * rng.float())
+  }
+
+  @liters = min(liters, 1100.0)
+}
+
+test "a year of rain and heat ends each day on target, after at most one drain and one dose" {
+  farm = sample_farm()
+  var rng = random.new(1), drains = 0
+  var pool = Pool { liters: 500.0, mg_per_l: Map.of(farm.nutrients, name => (name, 0.0)) }
+  for _ in 0..365 {
+    pool.pass_a_day(edit rng)
+    var outcome = pool.follow_advice(farm, edit rng)
+    if outcome is :drained {
+      drains += 1
+      outcome = pool.follow_advice(farm, edit rng)
+    }
+
+    expect outcome is :dosed(true) | :left_alone(true)
+  }
+
+  expect drains > 0
+}
+
+// A number of thousandths from 1 to `most`, which is as likely to be tiny as huge.
+fn any_size(edit rng: random.Rng, most: Int) -> Int {
+  if rng.below(10) == 0 { return most }
+  F64(most).pow(rng.float()).to_int_clamped(1, most)
+}
+
+fn any_farm(edit rng: random.Rng) -> Farm {
+  most = 1_000_000_000
+  nutrients = List.filled_by(1 + rng.below(5), i => Name("nutrient-{i}"))
+  capacity = 1 + any_size(edit rng, most - 1)
+  minimum = any_size(edit rng, capacity - 1)
+  var water = Water {
+    step_l: Liters.units(any_size(edit rng, capacity - minimum)),
+    mg_per_l: Map(),
+  }
+
+  var goals = Map<Name, Goal>()
+  for name in nutrients {
+    ceiling = any_size(edit rng, most)
+    water.mg_per_l[name] = MgPerL.units(any_size(edit rng, ceiling) - 1)
+    goals[name] = Goal {
+      target: MgPerL.units(rng.below(ceiling + 1)),
+      tolerance: MgPerL.units(any_size(edit rng, ceiling)),
+      ceiling: MgPerL.units(ceiling),
+    }
+  }
+
+  var stocks = List<Stock>(), incompatible = List<(Name, Name)>()
+  for i in 0..rng.below(7) {
+    pulse_ml = Milliliters.units(any_size(edit rng, 100_000_000))
+    var stock = Stock { name: "stock-{i}", pulse_ml, mg_per_l: Map() }
+    for name in nutrients {
+      if rng.below(2) == 0 {
+        stock.mg_per_l[name] = MgPerL.units(any_size(edit rng, most))
+      }
+    }
+
+    for other in stocks {
+      if rng.below(3) == 0 { incompatible.push((stock.name, other.name)) }
+    }
+
+    stocks.push(stock)
+  }
+
+  sizes = Levels { minimum_l: Liters.units(minimum), capacity_l: Liters.units(capacity) }
+  tanks = Map.of_pairs([(Name("roof-1"), sizes)])
+  stages = Map.of_pairs([(Name("heading"), goals)])
+  Farm { nutrients, tanks, stages, water, stocks, incompatible }
+}
+
+test "the rules hold on any tables, and a drain is never followed by another" {
+  var rng = random.new(1)
+  for _ in 0..3000 {
+    farm = any_farm(edit rng)
+    farm.check()
+
+    liters = (F64(levels(farm).capacity_l) * 1.2 * rng.float()).clamp(0.002, 1e6)
+    var pool = Pool { liters, mg_per_l: Map() }
+    for name in farm.nutrients {
+      pool.mg_per_l[name] = min(F64(goal(farm, name).ceiling) * 1.3 * rng.float(), 1e6)
+    }
+
+    if pool.follow_advice(farm, edit rng) is :drained {
+      expect pool.follow_advice(farm, edit rng) is not :drained
+    }
+  }
+}
