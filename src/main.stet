@@ -9,11 +9,16 @@ import net
 import serving
 import settings
 import tasks
+import server/rate
 import ./farm { Farm }
 import ./protocol
 
 // A longer datagram is dropped. The largest request that the tables allow is a quarter of this.
 const max_datagram_size = 8192
+
+// Far more than a gateway for a whole farm sends. It limits what one runaway controller can take
+// from the others, and how many replies a forged sender's address can be flooded with.
+const datagrams_per_address = rate.Rate { name: "datagrams", n: 100, per: 1s, burst: 200 }
 
 data Options is cli.Cli {
   listen: net.Address,  // where controllers send their readings, over UDP
@@ -32,6 +37,9 @@ fn next_datagram(socket: net.Socket) -> tasks.Next<Datagram> {
 }
 
 fn handle_datagram(farm: Farm, socket: net.Socket, datagram: Datagram) {
+  sender = datagram.sender.endpoint() else panic("a UDP sender has an address")
+  if not rate.spend(datagrams_per_address, "{sender.address}", 1) { return }
+
   reply = protocol.answer(farm, datagram.bytes) else return
 
   // A reply that can't be sent is like one that's lost on the way: the controller asks again.

@@ -51,6 +51,14 @@ test "noise and oversized datagrams are dropped, and the server carries on" {
   })
 }
 
+test "a flood from one address is dropped after its burst, until it lets up" {
+  with_server(() => {
+    replies = tasks.map_index(250, i => send("port-{i}", `{"id":7}`))
+    expect replies.count(reply => not reply.is_empty()) == 200
+    expect send("port-0", `{"id":7}`).contains("bad_request")
+  })
+}
+
 test "the server doesn't start on bad tables" {
   tables = each(tables_with(`"Fe"]`, `"Fe", "S"]`), tables_with("ceiling", "cieling"))
   scenarios.run(main, autostart: false, files: [("tables.json", tables)], () => {
