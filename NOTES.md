@@ -12,3 +12,17 @@
 4. The predicted result is what the reply's water and whole pulses really make.
 5. A dose never leaves my tank further from its targets, unless that is the price of getting under a ceiling.
 6. A drain is only ever partial: it never takes the tank below its minimum level.
+
+## Other rules
+- "Closer" means a smaller sum, over the nutrients, of the square of how many tolerances each is off target. So one nutrient may be moved away from its target to help the others.
+- A tank that's already on target gets an empty dose, even if it's low or past its capacity. Water is advised for the nutrients' sake, and never just to top up.
+- Of two doses that are about as close, the one with less water wins, to leave room for rain.
+- A tank that's off target is drained only if no dose gets it under its ceilings, or if the dose that was found misses the targets and a drain to the minimum would lower that sum by more than 1.
+- A drain stops at the highest twentieth of the capacity from which no more draining is needed, or else at the minimum. Asking again at that level, with the same nutrients, gets a dose.
+- A tank at or below its minimum that water can't bring under a ceiling gets all the water that fits and no stock. It's then drained and watered in turns.
+- Each stock's pulses go in one step: the first, in the tables' order, that has nothing incompatible with it. That isn't always the fewest steps.
+- A volume of 0 is refused. It's more likely a failed sensor than an empty tank, and filling a full tank would flood it.
+- A request with an unknown or repeated field, a negative number, or a number over 1,000,000 for its volume or a nutrient is refused.
+- A datagram gets no reply if it's over 8,192 bytes, isn't a JSON object with a readable `id`, or is itself a reply.
+- One address gets 200 datagrams answered at once, and then 100 a second. The rest are dropped.
+- Tables are refused if a name is unknown or repeated, a stage lacks a nutrient, a target is above its ceiling, the water isn't below every ceiling, a tank has no room for a step of water above its minimum, or a pulse is over 100 L.
