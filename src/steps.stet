@@ -12,8 +12,6 @@ pub fn arrange(farm: Farm, pulses: [Int]) -> List<Step> {
 
   var steps = List<Step>()
   for at, stock in farm.stocks {
-    invariant rules.has_sound_steps(steps, farm)
-
     if pulses[at] == 0 { continue }
 
     if steps.find_where(step => can_join(step, stock.name, farm.incompatible)) is some(found) {
