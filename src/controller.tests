@@ -13,12 +13,28 @@ const float_error = 1e-11
 // The tank roof-1, whose lettuces are heading.
 type Pool { liters: F64, mg_per_l: Map<Name, F64> }
 
-type Outcome = drained | dosed(on_target: Bool) | left_alone(on_target: Bool)
+// Sensors and predictions are rounded to a thousandth, so they may be off by this much.
+const rounding_error = 0.0005
+
+type Outcome = drained | dosed | left_alone
 
 fn levels(farm: Farm) -> Levels { farm.tanks.get("roof-1") else panic("every farm has it") }
 
 fn goal(farm: Farm, name: Name) -> Goal {
   farm.stages.get("heading")?.get(name) else panic("no goal")
+}
+
+fn thousandths(number: F64) -> Int {
+  (number * 1000.0).round().to_int() else panic("that isn't a quantity")
+}
+
+// Whether the sensors would show every nutrient within its tolerance, and not past its ceiling.
+fn Pool.is_on_target(self, farm: Farm) -> Bool {
+  @mg_per_l.all((name, strength) => {
+    Goal { target, tolerance, ceiling } = goal(farm, name)
+    lowest = target.units - tolerance.units
+    lowest <= thousandths(strength) <= min(target.units + tolerance.units, ceiling.units)
+  })
 }
 
 fn Pool.request(self) -> Text {
@@ -47,6 +63,11 @@ fn Pool.pour(edit self, farm: Farm, liters: F64, contents: Map<Name, Strength>) 
   expect liters == 0.0 or @liters <= F64(levels(farm).capacity_l) * (1.0 + float_error)
 }
 
+fn Pool.open_valve(edit self, farm: Farm, liters: F64) {
+  expect thousandths(liters) % farm.water.step_l.units == 0
+  @pour(farm, liters, farm.water.mg_per_l)
+}
+
 fn Pool.run_step(edit self, farm: Farm, step: Map<Name, Int>, edit rng: random.Rng) {
   for (first, second) in farm.incompatible { expect not (step.has(first) and step.has(second)) }
 
@@ -72,18 +93,26 @@ fn Pool.follow_advice(edit self, farm: Farm, edit rng: random.Rng) -> Outcome {
 
   water_l = reply.at("water_l").float()
   steps = reply.at("steps").decode<List<Map<Name, Int>>>()
-  @pour(farm, water_l, farm.water.mg_per_l)
+  @open_valve(farm, water_l)
   for step in steps { @run_step(farm, step, edit rng) }
 
-  predicted = reply.at("predicted")
-  expect (predicted.at("volume_l").float() - @liters).abs() <= float_error * @liters
+  predicted = predicted_pool(reply)
+  expect (predicted.liters - @liters).abs() <= float_error * @liters
+  expect predicted.mg_per_l.size == @mg_per_l.size
   for name, strength in @mg_per_l {
-    error = (predicted.at("mg_per_l").at(name).float() - strength).abs()
-    expect error <= 0.0005 + float_error * strength
+    expect (predicted.mg_per_l[name] - strength).abs() <= rounding_error + float_error * strength
   }
 
-  on_target = reply.at("on_target").bool()
-  if water_l == 0.0 and steps.is_empty() { :left_alone(on_target) } else { :dosed(on_target) }
+  expect reply.at("on_target").bool() == predicted.is_on_target(farm)
+  if water_l == 0.0 and steps.is_empty() { :left_alone } else { :dosed }
+}
+
+fn predicted_pool(reply: json.Doc) -> Pool {
+  predicted = reply.at("predicted")
+  Pool {
+    liters: predicted.at("volume_l").float(),
+    mg_per_l: predicted.at("mg_per_l").decode<Map<Name, F64>>(),
+  }
 }
 
 // Rain may fill the tank past its capacity, and it overflows at 1,100 L. The sun and the lettuces
@@ -110,7 +139,7 @@ test "a year of rain and heat ends each day on target, after at most one drain a
       outcome = pool.follow_advice(farm, edit rng)
     }
 
-    expect outcome is :dosed(true) | :left_alone(true)
+    expect outcome is not :drained and pool.is_on_target(farm)
   }
 
   expect drains > 0
