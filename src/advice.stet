@@ -82,6 +82,7 @@ fn best_plan(farm: Farm, tank: Tank) -> Plan {
 
 fn checked_plan(farm: Farm, tank: Tank, dose: Dose) -> Plan {
   proved require rules.has_sound_steps(dose.steps, farm)
+    and rules.is_whole_steps(farm, dose.water_l)
   claim identical(result.dose, dose) and rules.is_sound(farm, tank, dose, result.predicted)
 
   if not safety.is_safe(farm, tank, dose) { panic("the search proposes only safe doses") }

@@ -5,7 +5,7 @@ import ./advice { Advice }
 import ./dose { Dose, Prediction, Step }
 import ./farm { Contents, Farm, Goal, Stock }
 import ./tank { Tank }
-import ./units { Name, Strength }
+import ./units { Liters, Name, Strength }
 
 pub spec fn pulses(dose: Dose, stock: Stock) -> Int {
   dose.steps.sum(step => step.get(stock.name) else 0)
@@ -73,6 +73,11 @@ pub spec fn has_sound_steps(steps: [Step], farm: Farm) -> Bool {
   }
 }
 
+// The prediction only comes true if the valve can deliver the water.
+pub spec fn is_whole_steps(farm: Farm, water_l: Liters) -> Bool {
+  water_l.units % farm.water.step_l.units == 0
+}
+
 // A tank that rain has filled past its capacity may be left as it is.
 pub spec fn never_overfills(farm: Farm, tank: Tank, dose: Dose) -> Bool {
   volume_after(farm, tank, dose) <= 1000 * max(tank.levels.capacity_l.units, tank.volume_l.units)
@@ -117,6 +122,7 @@ pub spec fn is_sound(farm: Farm, tank: Tank, dose: Dose, predicted: Prediction) 
     and stocks_keep_ceilings(farm, tank, dose)
     and water_keeps_ceilings(farm, tank)
     and has_sound_steps(dose.steps, farm)
+    and is_whole_steps(farm, dose.water_l)
     and is_prediction(predicted, farm, tank, dose)
 }
 

@@ -3,6 +3,7 @@
 import ./blend { Liquid }
 import ./dose { WaterVolume }
 import ./farm { Farm }
+import ./rules
 import ./tank { Tank }
 import ./units { microliters }
 
@@ -27,6 +28,8 @@ type Nudge { portion: Int, count: Int }
 
 // If no water that fits can bring the tank under its ceilings, this proposes as much as fits.
 pub fn propose(farm: Farm, tank: Tank) -> Proposal {
+  claim rules.is_whole_steps(farm, result.water_l)
+
   portions = farm.stocks.map(stock => blend.pulse(stock, tank)) + [blend.water_step(farm, tank)]
   search = Search { capacity: microliters(tank.levels.capacity_l), portions }
   var mix = Mix { counts: List.filled(portions.size, 0), liquid: blend.solution(tank) }
