@@ -2,6 +2,7 @@
 
 ## Open questions
 - **What does "past its ceiling" mean for a tank that is already past it?** Here, such a tank gets no stock at all until water, or a drain and then water, has brought every nutrient back to its ceiling.
+- **What is "the price of getting under a ceiling" in rule 5?** Here, it's what the least water that gets the tank under its ceilings would do by itself. Stock, or more water, is only added if that ends closer. If no water that fits is enough, the price is all that fits.
 - **When is a drain worth the solution that it wastes?** The spec doesn't say. Here, the grower gives each nutrient a tolerance, and a drain is advised only if a nutrient can't otherwise be brought down to its ceiling, or if the targets are out of reach and draining gets clearly closer.
 - **Who may ask?** The spec names no sign-in, so the server answers anyone who can reach its port. It has to be kept on the farm's own network.
 

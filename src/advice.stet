@@ -1,4 +1,5 @@
 // Decides what to tell a controller about its tank.
+import ./dilution
 import ./dose { Dose, Prediction }
 import ./farm { Farm, miss_at_tolerance }
 import ./rules
@@ -65,19 +66,25 @@ fn Plan.is_good_enough(self, farm: Farm, tank: Tank, deepest_miss: i128?) -> Boo
 
 fn best_plan(farm: Farm, tank: Tank) -> Plan {
   claim rules.is_sound(farm, tank, result.dose, result.predicted)
-  claim rules.does_no_harm(tank, result.dose, result.predicted)
+  claim rules.does_no_harm(farm, tank, result.dose, result.predicted)
+  claim rules.heads_under_ceilings(farm, tank, result.dose)
 
   // A tank that's on target is left alone, so that a sensor's noise doesn't keep the pumps running.
-  measured = tank.measurements()
-  if tank.is_on_target(measured) { return checked_plan(farm, tank, Dose {}) }
+  if tank.is_on_target(tank.measurements()) { return checked_plan(farm, tank, Dose {}) }
+
+  // This is an empty dose unless the tank is past a ceiling.
+  diluted = checked_plan(farm, tank, Dose { water_l: dilution.least_water(farm, tank) })
+  proof water_alone(farm, tank, diluted)
+  if not dilution.is_possible(farm, tank) { return diluted }
 
   proposal = search.propose(farm, tank)
   dose = Dose { water_l: proposal.water_l, steps: steps.arrange(farm, proposal.pulses) }
   plan = checked_plan(farm, tank, dose)
 
-  // The search works in floats, so whether its dose helps is settled here.
-  is_closer = tank.miss(plan.predicted.mg_per_l) < tank.miss(measured)
-  if is_closer or tank.is_past_a_ceiling() { plan } else { checked_plan(farm, tank, Dose {}) }
+  // The search works in floats, and its score counts water too, so whether it helped is settled
+  // here.
+  is_closer = tank.miss(plan.predicted.mg_per_l) < tank.miss(diluted.predicted.mg_per_l)
+  if is_closer and safety.stays_under_ceilings(farm, tank, dose) { plan } else { diluted }
 }
 
 fn checked_plan(farm: Farm, tank: Tank, dose: Dose) -> Plan {
@@ -87,4 +94,19 @@ fn checked_plan(farm: Farm, tank: Tank, dose: Dose) -> Plan {
 
   if not safety.is_safe(farm, tank, dose) { panic("the search proposes only safe doses") }
   Plan { dose, predicted: dose.predict(farm, tank) }
+}
+
+proof fn water_alone(farm: Farm, tank: Tank, plan: Plan) {
+  require plan.dose.steps.is_empty() and rules.is_prediction(plan.predicted, farm, tank, plan.dose)
+  claim rules.is_under_ceilings(farm, tank, plan.dose)
+    == rules.is_enough_water(farm, tank, plan.dose.water_l.units)
+  claim if plan.dose.water_l == 0 {
+    rules.miss(tank, plan.predicted.mg_per_l) == rules.measured_miss(tank)
+  }
+
+  prove if plan.dose.water_l == 0 {
+    every name, nutrient in tank.nutrients {
+      rules.listed(plan.predicted.mg_per_l, name) == nutrient.measured.units
+    }
+  }
 }

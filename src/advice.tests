@@ -1,3 +1,4 @@
+import ./farm { Stock }
 import ./samples { after_rain, on_target, sample_farm, sample_tank }
 
 fn summary(farm: Farm, tank: Tank) -> Text {
@@ -54,4 +55,17 @@ test "a pulse that would overshoot isn't given" {
   farm.stocks[4].pulse_ml = 1000
   tank = sample_tank(800, on_target.replace(`"Fe":2`, `"Fe":1.6`))
   expect summary(farm, tank) == "0.000 L and 0 steps, off target"
+}
+
+// The search would pour in the acid too, because that makes the new water a smaller share.
+test "a tank that's past a ceiling gets no stock that takes it further than its water does" {
+  var farm = sample_farm()
+  farm.water.step_l = 700
+  farm.stocks = [Stock { name: "acid", pulse_ml: 100, mg_per_l: Map() }]
+  farm.incompatible = []
+
+  var tank = sample_tank(20, on_target.replace(`"N":150`, `"N":210`))
+  tank.nutrients.retain((name, _) => name == "N")
+  tank.nutrients["N"].goal.tolerance = 140
+  expect summary(farm, tank) == "700.000 L and 0 steps, off target"
 }

@@ -37,6 +37,58 @@ fn Pool.is_on_target(self, farm: Farm) -> Bool {
   })
 }
 
+// The sum of the squares of how many tolerances each nutrient is off target.
+fn Pool.miss(self, farm: Farm) -> F64 {
+  var total = 0.0
+  for name, strength in @mg_per_l {
+    Goal { target, tolerance, .. } = goal(farm, name)
+    total += (F64(thousandths(strength) - target.units) / F64(tolerance.units)).powi(2)
+  }
+
+  total
+}
+
+// The server drops what's under a millionth from each nutrient's square.
+fn Pool.is_no_further_than(self, other: Pool, farm: Farm) -> Bool {
+  @miss(farm) <= other.miss(farm) * (1.0 + float_error) + 1e-6 * F64(@mg_per_l.size)
+}
+
+// The micrograms of a nutrient, times a thousand, and the milliliters after some steps of water.
+// These are exact, since one step more or less may turn on a tie.
+fn Pool.after_water(self, farm: Farm, name: Name, steps: Int) -> (i128, i128) {
+  own = i128(thousandths(@liters))
+  added = i128(steps * farm.water.step_l.units)
+  supply = farm.water.mg_per_l.get(name) else 0
+  (own * thousandths(@mg_per_l[name]) + added * supply.units, own + added)
+}
+
+fn Pool.is_enough_water(self, farm: Farm, steps: Int) -> Bool {
+  farm.nutrients.all(name => {
+    (amount, volume) = @after_water(farm, name, steps)
+    amount <= volume * goal(farm, name).ceiling.units
+  })
+}
+
+fn Pool.steps_that_fit(self, farm: Farm) -> Int {
+  max(levels(farm).capacity_l.units - thousandths(@liters), 0) / farm.water.step_l.units
+}
+
+// What the sensors would show after just enough water to get under the ceilings, or all that fits.
+fn Pool.diluted(self, farm: Farm) -> Pool {
+  var steps = 0, most = @steps_that_fit(farm)
+  while steps < most {
+    middle = (steps + most) / 2
+    if @is_enough_water(farm, middle) { most = middle } else { steps = middle + 1 }
+  }
+
+  mg_per_l = Map.of(farm.nutrients, name => {
+    (amount, volume) = @after_water(farm, name, steps)
+    (name, F64(Int((amount + volume / 2) / volume)) / 1000.0)
+  })
+
+  Pool { liters: @liters + F64(steps) * F64(farm.water.step_l), mg_per_l }
+}
+
 fn Pool.request(self) -> Text {
   measured = @mg_per_l.map((name, strength) => "\"{name}\":{strength.to_fixed(3)}").join(",")
   samples.request(@liters.to_fixed(3), "\{{measured}\}")
@@ -91,6 +143,7 @@ fn Pool.follow_advice(edit self, farm: Farm, edit rng: random.Rng) -> Outcome {
     return :drained
   }
 
+  before = copy self
   water_l = reply.at("water_l").float()
   steps = reply.at("steps").decode<List<Map<Name, Int>>>()
   @open_valve(farm, water_l)
@@ -103,6 +156,8 @@ fn Pool.follow_advice(edit self, farm: Farm, edit rng: random.Rng) -> Outcome {
     expect (predicted.mg_per_l[name] - strength).abs() <= rounding_error + float_error * strength
   }
 
+  expect predicted.is_no_further_than(before, farm)
+    or predicted.is_no_further_than(before.diluted(farm), farm)
   expect reply.at("on_target").bool() == predicted.is_on_target(farm)
   if water_l == 0.0 and steps.is_empty() { :left_alone } else { :dosed }
 }

@@ -1,7 +1,7 @@
 // The terms that the claims use. They are never run, and they share no helper with the code that
 // they judge. Volumes are in microliters, strengths in micrograms per liter, and an amount is a
 // volume times a strength.
-import ./advice { Advice }
+import ./advice { Advice, Plan }
 import ./dose { Dose, Prediction, Step }
 import ./farm { Contents, Farm, Goal, Stock }
 import ./tank { Tank }
@@ -142,18 +142,76 @@ pub spec fn measured_miss(tank: Tank) -> Int {
     .sum(entry => squared_error(entry.value.goal, entry.value.measured.units))
 }
 
+pub spec fn is_past_a_ceiling(tank: Tank) -> Bool {
+  any _, nutrient in tank.nutrients { nutrient.measured > nutrient.goal.ceiling }
+}
+
+// Whether this many milliliters of water leave every nutrient at or under its ceiling.
+pub spec fn is_enough_water(farm: Farm, tank: Tank, water_ml: Int) -> Bool {
+  every name, nutrient in tank.nutrients {
+    tank.volume_l.units * nutrient.measured.units + water_ml * listed(farm.water.mg_per_l, name)
+      <= nutrient.goal.ceiling.units * (tank.volume_l.units + water_ml)
+  }
+}
+
+// The milliliters in all the whole steps of water that fit.
+pub spec fn most_water(farm: Farm, tank: Tank) -> Int {
+  room = max(tank.levels.capacity_l.units - tank.volume_l.units, 0)
+  room / farm.water.step_l.units * farm.water.step_l.units
+}
+
+pub spec fn can_dilute(farm: Farm, tank: Tank) -> Bool {
+  is_enough_water(farm, tank, most_water(farm, tank))
+}
+
+// The least water that the valve can deliver to get under the ceilings, or else all that fits.
+pub spec fn is_least_water(farm: Farm, tank: Tank, water_l: Liters) -> Bool {
+  is_whole_steps(farm, water_l)
+    and if can_dilute(farm, tank) {
+      is_enough_water(farm, tank, water_l.units)
+        and (water_l == 0
+          or not is_enough_water(farm, tank, water_l.units - farm.water.step_l.units))
+    } else {
+      water_l.units == most_water(farm, tank)
+    }
+}
+
+// The price of getting under a ceiling is what the least water would do to the tank by itself.
+pub spec fn is_within_price(farm: Farm, tank: Tank, predicted: Prediction) -> Bool {
+  any diluted: Plan {
+    diluted.dose.steps.is_empty()
+      and is_least_water(farm, tank, diluted.dose.water_l)
+      and is_prediction(diluted.predicted, farm, tank, diluted.dose)
+      and miss(tank, predicted.mg_per_l) <= miss(tank, diluted.predicted.mg_per_l)
+  }
+}
+
 // Rule 5.
-pub spec fn does_no_harm(tank: Tank, dose: Dose, predicted: Prediction) -> Bool {
-  (dose.water_l == 0 and dose.steps.is_empty())
-    or miss(tank, predicted.mg_per_l) < measured_miss(tank)
-    or any _, nutrient in tank.nutrients { nutrient.measured > nutrient.goal.ceiling }
+pub spec fn does_no_harm(farm: Farm, tank: Tank, dose: Dose, predicted: Prediction) -> Bool {
+  if is_past_a_ceiling(tank) {
+    is_within_price(farm, tank, predicted)
+  } else {
+    (dose.water_l == 0 and dose.steps.is_empty())
+      or miss(tank, predicted.mg_per_l) < measured_miss(tank)
+  }
+}
+
+// A dose gets under the ceilings if water can. Otherwise it's all the water that fits, and no
+// stock.
+pub spec fn heads_under_ceilings(farm: Farm, tank: Tank, dose: Dose) -> Bool {
+  if can_dilute(farm, tank) {
+    is_under_ceilings(farm, tank, dose)
+  } else {
+    dose.steps.is_empty() and dose.water_l.units == most_water(farm, tank)
+  }
 }
 
 // All the rules. Also, a nutrient is only left past its ceiling if the tank is too low to drain.
 pub spec fn is_good_advice(farm: Farm, tank: Tank, advice: Advice) -> Bool {
   match advice {
     :dose(plan) => is_sound(farm, tank, plan.dose, plan.predicted)
-      and does_no_harm(tank, plan.dose, plan.predicted)
+      and does_no_harm(farm, tank, plan.dose, plan.predicted)
+      and heads_under_ceilings(farm, tank, plan.dose)
       and (is_under_ceilings(farm, tank, plan.dose) or tank.volume_l <= tank.levels.minimum_l)
     :drain(level) => tank.levels.minimum_l <= level < tank.volume_l
   }

@@ -1,6 +1,7 @@
 // Searches for the whole pulses and steps of water that bring a tank closest to its targets. It
 // rounds the ideal blend down, and then tries small changes until none of them helps.
 import ./blend { Liquid }
+import ./dilution
 import ./dose { WaterVolume }
 import ./farm { Farm }
 import ./rules
@@ -34,7 +35,8 @@ pub fn propose(farm: Farm, tank: Tank) -> Proposal {
   search = Search { capacity: microliters(tank.levels.capacity_l), portions }
   var mix = Mix { counts: List.filled(portions.size, 0), liquid: blend.solution(tank) }
 
-  search.add(edit mix, search.water(), search.water_for_ceilings(mix.liquid))
+  least_steps = dilution.least_water(farm, tank).units / farm.water.step_l.units
+  search.add(edit mix, search.water(), least_steps)
   if search.allows(mix.liquid) { mix = search.best_from(tank, mix) }
 
   Proposal {
@@ -57,17 +59,6 @@ fn Search.add(self, edit mix: Mix, portion: Int, count: Int) {
 // How many of a portion there's room for.
 fn Search.room_for(self, liquid: Liquid, portion: Int) -> Int {
   max(@capacity - liquid.volume, 0) / @portions[portion].volume
-}
-
-// The fewest steps of water that bring every nutrient down to its ceiling, or all that fit. The
-// tables' water is below every ceiling, so each step provides some headroom.
-fn Search.water_for_ceilings(self, liquid: Liquid) -> Int {
-  var steps = i128(0)
-  for at, excess in liquid.excess {
-    steps = max(steps, -excess.floor_div(@portions[@water()].excess[at]))
-  }
-
-  Int(min(steps, i128(@room_for(liquid, @water()))))
 }
 
 // Adds the whole part of `ideal` portions, or as many as the capacity and the ceilings allow.

@@ -48,10 +48,6 @@ pub fn Tank.measurements(self) -> Contents {
   contents
 }
 
-pub fn Tank.is_past_a_ceiling(self) -> Bool {
-  @nutrients.any((_, nutrient) => nutrient.measured > nutrient.goal.ceiling)
-}
-
 // Whether the tank would meet all of its goals if it held `contents`.
 pub fn Tank.is_on_target(self, contents: Contents) -> Bool {
   @nutrients.all((name, nutrient) => nutrient.goal.is_met_by(strength_in(contents, name)))
