@@ -23,6 +23,9 @@ pub type Advice = dose(Plan) | drain(down_to_l: Volume)
 pub fn advise(farm: Farm, tank: Tank) -> Advice {
   claim rules.is_good_advice(farm, tank, result)
 
+  // A tank that's on target is left alone, so that a sensor's noise doesn't keep the pumps running.
+  if tank.is_on_target(tank.measurements()) { return :dose(checked_plan(farm, tank, Dose {})) }
+
   minimum = tank.levels.minimum_l
   plan = best_plan(farm, tank)
   if tank.volume_l <= minimum or plan.reaches_targets(farm, tank) { return :dose(plan) }
@@ -68,9 +71,6 @@ fn best_plan(farm: Farm, tank: Tank) -> Plan {
   claim rules.is_sound(farm, tank, result.dose, result.predicted)
   claim rules.does_no_harm(farm, tank, result.dose, result.predicted)
   claim rules.heads_under_ceilings(farm, tank, result.dose)
-
-  // A tank that's on target is left alone, so that a sensor's noise doesn't keep the pumps running.
-  if tank.is_on_target(tank.measurements()) { return checked_plan(farm, tank, Dose {}) }
 
   // This is an empty dose unless the tank is past a ceiling.
   diluted = checked_plan(farm, tank, Dose { water_l: dilution.least_water(farm, tank) })

@@ -136,6 +136,7 @@ fn Pool.follow_advice(edit self, farm: Farm, edit rng: random.Rng) -> Outcome {
   @round()
   reply = json.parse(protocol.answer(farm, @request()) else panic("there was no reply"))
   if reply.at("advice").text() == "drain" {
+    expect not @is_on_target(farm)
     expect reply.at("drain_l").float() > 0.0
     expect (@liters - reply.at("drain_l").float() - reply.at("down_to_l").float()).abs() < 1e-6
     @liters = reply.at("down_to_l").float()
@@ -159,7 +160,10 @@ fn Pool.follow_advice(edit self, farm: Farm, edit rng: random.Rng) -> Outcome {
   expect predicted.is_no_further_than(before, farm)
     or predicted.is_no_further_than(before.diluted(farm), farm)
   expect reply.at("on_target").bool() == predicted.is_on_target(farm)
-  if water_l == 0.0 and steps.is_empty() { :left_alone } else { :dosed }
+  if water_l == 0.0 and steps.is_empty() { return :left_alone }
+
+  expect not before.is_on_target(farm)
+  :dosed
 }
 
 fn predicted_pool(reply: json.Doc) -> Pool {

@@ -63,7 +63,7 @@ fn advice_reply(farm: Farm, id: RequestId, tank: Tank) -> Reply {
     :dose(reply) => rules.is_good_advice(farm, tank, :dose(Plan {
       dose: Dose { water_l: reply.water_l, steps: reply.steps },
       predicted: reply.predicted,
-    }))
+    })) and reply.on_target == rules.is_on_target(tank, reply.predicted.mg_per_l)
     :drain(reply) => rules.is_good_advice(farm, tank, :drain(reply.down_to_l))
       and reply.drain_l == tank.volume_l - reply.down_to_l
     :refused(_) => false

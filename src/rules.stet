@@ -126,6 +126,21 @@ pub spec fn is_sound(farm: Farm, tank: Tank, dose: Dose, predicted: Prediction) 
     and is_prediction(predicted, farm, tank, dose)
 }
 
+pub spec fn meets_goal(goal: Goal, strength: Int) -> Bool {
+  goal.target.units - goal.tolerance.units <= strength
+    and strength <= min(goal.target.units + goal.tolerance.units, goal.ceiling.units)
+}
+
+pub spec fn is_on_target(tank: Tank, contents: Contents) -> Bool {
+  every name, nutrient in tank.nutrients { meets_goal(nutrient.goal, listed(contents, name)) }
+}
+
+pub spec fn is_measured_on_target(tank: Tank) -> Bool {
+  every _, nutrient in tank.nutrients { meets_goal(nutrient.goal, nutrient.measured.units) }
+}
+
+pub spec fn is_empty(dose: Dose) -> Bool { dose.water_l == 0 and dose.steps.is_empty() }
+
 // The square of how many tolerances a strength is off target, in millionths.
 pub spec fn squared_error(goal: Goal, strength: Int) -> Int {
   off = strength - goal.target.units
@@ -191,8 +206,7 @@ pub spec fn does_no_harm(farm: Farm, tank: Tank, dose: Dose, predicted: Predicti
   if is_past_a_ceiling(tank) {
     is_within_price(farm, tank, predicted)
   } else {
-    (dose.water_l == 0 and dose.steps.is_empty())
-      or miss(tank, predicted.mg_per_l) < measured_miss(tank)
+    is_empty(dose) or miss(tank, predicted.mg_per_l) < measured_miss(tank)
   }
 }
 
@@ -206,13 +220,16 @@ pub spec fn heads_under_ceilings(farm: Farm, tank: Tank, dose: Dose) -> Bool {
   }
 }
 
-// All the rules. Also, a nutrient is only left past its ceiling if the tank is too low to drain.
+// All the rules. Also, a nutrient is only left past its ceiling if the tank is too low to drain,
+// and a tank that's on target is left alone.
 pub spec fn is_good_advice(farm: Farm, tank: Tank, advice: Advice) -> Bool {
   match advice {
     :dose(plan) => is_sound(farm, tank, plan.dose, plan.predicted)
       and does_no_harm(farm, tank, plan.dose, plan.predicted)
       and heads_under_ceilings(farm, tank, plan.dose)
       and (is_under_ceilings(farm, tank, plan.dose) or tank.volume_l <= tank.levels.minimum_l)
-    :drain(level) => tank.levels.minimum_l <= level < tank.volume_l
+      and (is_empty(plan.dose) or not is_measured_on_target(tank))
+    :drain(level) =>
+      tank.levels.minimum_l <= level < tank.volume_l and not is_measured_on_target(tank)
   }
 }

@@ -50,6 +50,8 @@ pub fn Tank.measurements(self) -> Contents {
 
 // Whether the tank would meet all of its goals if it held `contents`.
 pub fn Tank.is_on_target(self, contents: Contents) -> Bool {
+  claim result == rules.is_on_target(self, contents)
+
   @nutrients.all((name, nutrient) => nutrient.goal.is_met_by(strength_in(contents, name)))
 }
 
