@@ -22,6 +22,9 @@ pub type Advice = dose(Plan) | drain(down_to_l: Volume)
 // Advises a dose if that's good enough, and otherwise the smallest drain after which one would be.
 pub fn advise(farm: Farm, tank: Tank) -> Advice {
   claim rules.is_good_advice(farm, tank, result)
+  claim if result is :dose(plan) and not rules.is_measured_on_target(tank) {
+    identical(plan, best_plan(farm, tank))
+  }
 
   // A tank that's on target is left alone, so that a sensor's noise doesn't keep the pumps running.
   if tank.is_on_target(tank.measurements()) { return :dose(checked_plan(farm, tank, Dose {})) }
@@ -30,44 +33,66 @@ pub fn advise(farm: Farm, tank: Tank) -> Advice {
   plan = best_plan(farm, tank)
   if tank.volume_l <= minimum or plan.reaches_targets(farm, tank) { return :dose(plan) }
 
-  deepest = miss_after_deepest_drain(farm, tank)
+  deepest = best_plan(farm, Tank { ..tank, volume_l: minimum })
   if plan.is_good_enough(farm, tank, deepest) { return :dose(plan) }
 
-  var drained = copy tank
-  for mark in reverse 1..drain_marks {
-    level = Liters.units(tank.levels.capacity_l.units * mark / drain_marks)
-    if not minimum < level < tank.volume_l { continue }
-
-    drained.volume_l = level
-    if best_plan(farm, drained).is_good_enough(farm, drained, deepest) { return :drain(level) }
-  }
-
-  :drain(minimum)
+  :drain(least_drain(farm, tank, deepest))
 }
 
-// It's none if even that drain would leave a nutrient past its ceiling.
-fn miss_after_deepest_drain(farm: Farm, tank: Tank) -> i128? {
-  drained = Tank { ..tank, volume_l: tank.levels.minimum_l }
-  plan = best_plan(farm, drained)
-  if not safety.stays_under_ceilings(farm, drained, plan.dose) { return none }
-  tank.miss(plan.predicted.mg_per_l)
+// No solution is thrown away for nothing. Asking again after a drain gets a dose, and unless the
+// drain was the only way under a ceiling, that dose is on target or beats the one without a drain.
+pub proof fn a_drain_pays_off(farm: Farm, tank: Tank) {
+  claim if advise(farm, tank) returns :drain(level) {
+    if advise(farm, rules.drained_to(tank, level)) returns next {
+      next is :dose(plan) and (not rules.can_dilute(farm, tank) or is_gain(farm, tank, plan))
+    }
+  }
+}
+
+spec fn is_gain(farm: Farm, tank: Tank, plan: Plan) -> Bool {
+  rules.is_on_target(tank, plan.predicted.mg_per_l)
+    or rules.miss(tank, plan.predicted.mg_per_l) < rules.miss(tank, rules.found(farm, tank))
+}
+
+// `deepest` is the plan for the tank at its minimum.
+fn least_drain(farm: Farm, tank: Tank, deepest: Plan) -> Volume {
+  proved require tank.volume_l > tank.levels.minimum_l and not rules.is_measured_on_target(tank)
+  proved require identical(deepest, best_plan(farm, rules.drained_to(tank, tank.levels.minimum_l)))
+  claim rules.is_least_drain(farm, tank, result)
+
+  minimum = tank.levels.minimum_l
+  for mark in reverse 1..drain_marks {
+    invariant every higher in mark..drain_marks {
+      if minimum < rules.mark_level(tank, higher) < tank.volume_l {
+        rules.needs_drain(farm, rules.drained_to(tank, rules.mark_level(tank, higher)))
+      }
+    }
+
+    level = Liters.units(tank.levels.capacity_l.units * mark / drain_marks)
+    prove level == rules.mark_level(tank, mark)
+    if not minimum < level < tank.volume_l { continue }
+
+    drained = Tank { ..copy tank, volume_l: level }
+    if best_plan(farm, drained).is_good_enough(farm, drained, deepest) { return level }
+  }
+
+  minimum
 }
 
 fn Plan.reaches_targets(self, farm: Farm, tank: Tank) -> Bool {
-  safety.stays_under_ceilings(farm, tank, @dose) and tank.is_on_target(@predicted.mg_per_l)
+  dilution.is_possible(farm, tank) and tank.is_on_target(@predicted.mg_per_l)
 }
 
 // Some targets can't be reached with the farm's stocks at all, so a plan is also good enough if the
 // deepest drain would gain no more than one nutrient's tolerance.
-fn Plan.is_good_enough(self, farm: Farm, tank: Tank, deepest_miss: i128?) -> Bool {
-  if not safety.stays_under_ceilings(farm, tank, @dose) { return false }
+fn Plan.is_good_enough(self, farm: Farm, tank: Tank, deepest: Plan) -> Bool {
+  if not dilution.is_possible(farm, tank) { return false }
 
-  attainable = deepest_miss else return true
   tank.is_on_target(@predicted.mg_per_l)
-    or tank.miss(@predicted.mg_per_l) <= attainable + miss_at_tolerance
+    or tank.miss(@predicted.mg_per_l) <= tank.miss(deepest.predicted.mg_per_l) + miss_at_tolerance
 }
 
-fn best_plan(farm: Farm, tank: Tank) -> Plan {
+pub fn best_plan(farm: Farm, tank: Tank) -> Plan {
   claim rules.is_sound(farm, tank, result.dose, result.predicted)
   claim rules.does_no_harm(farm, tank, result.dose, result.predicted)
   claim rules.heads_under_ceilings(farm, tank, result.dose)

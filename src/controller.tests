@@ -131,12 +131,34 @@ fn Pool.run_step(edit self, farm: Farm, step: Map<Name, Int>, edit rng: random.R
   }
 }
 
+fn Pool.ask(self, farm: Farm) -> json.Doc {
+  json.parse(protocol.answer(farm, @request()) else panic("there was no reply"))
+}
+
+fn Pool.ask_at(self, farm: Farm, liters: F64) -> json.Doc { Pool { ..self, liters }.ask(farm) }
+
+// A drain has to gain something that water can't, and no higher mark may be enough.
+fn Pool.expect_drain_is_due(self, farm: Farm, down_to_l: F64) {
+  Levels { minimum_l, capacity_l } = levels(farm)
+  expect not @is_on_target(farm)
+  if @is_enough_water(farm, @steps_that_fit(farm)) {
+    gain = @diluted(farm).miss(farm) - predicted_pool(@ask_at(farm, F64(minimum_l))).miss(farm)
+    expect gain > 0.999
+  }
+
+  marks = List.filled_by(19, i => F64(capacity_l.units * (i + 1) / 20) / 1000.0)
+  expect down_to_l == F64(minimum_l) or marks.has(down_to_l)
+  if marks.first_where(mark => down_to_l < mark < @liters) is some(next_mark) {
+    expect @ask_at(farm, next_mark).at("advice").text() == "drain"
+  }
+}
+
 // Asks for advice and follows it, expecting every rule to hold on the way.
 fn Pool.follow_advice(edit self, farm: Farm, edit rng: random.Rng) -> Outcome {
   @round()
-  reply = json.parse(protocol.answer(farm, @request()) else panic("there was no reply"))
+  reply = @ask(farm)
   if reply.at("advice").text() == "drain" {
-    expect not @is_on_target(farm)
+    @expect_drain_is_due(farm, reply.at("down_to_l").float())
     expect reply.at("drain_l").float() > 0.0
     expect (@liters - reply.at("drain_l").float() - reply.at("down_to_l").float()).abs() < 1e-6
     @liters = reply.at("down_to_l").float()
@@ -202,6 +224,22 @@ test "a year of rain and heat ends each day on target, after at most one drain a
   }
 
   expect drains > 0
+}
+
+// The proofs take the search's word that no dose will do, so this checks that it doesn't give up.
+test "a tank that's only too weak or too strong, and has room to be put right, isn't drained" {
+  farm = sample_farm()
+  var rng = random.new(1)
+  for liters in 250..=950 by 50 {
+    for percent in 0..=95_000 / liters by 5 {
+      mg_per_l = Map.of(farm.nutrients, name => {
+        (name, F64(goal(farm, name).target) * F64(percent) / 100.0)
+      })
+
+      var pool = Pool { liters: F64(liters), mg_per_l }
+      expect pool.follow_advice(farm, edit rng) is not :drained and pool.is_on_target(farm)
+    }
+  }
 }
 
 // A number of thousandths from 1 to `most`, which is as likely to be tiny as huge.

@@ -1,11 +1,12 @@
 // The terms that the claims use. They are never run, and they share no helper with the code that
-// they judge. Volumes are in microliters, strengths in micrograms per liter, and an amount is a
-// volume times a strength.
+// they judge, except that the rules on drains ask `advice.best_plan` what the search finds. Volumes
+// are in microliters, strengths in micrograms per liter, and an amount is a volume times a
+// strength.
 import ./advice { Advice, Plan }
 import ./dose { Dose, Prediction, Step }
 import ./farm { Contents, Farm, Goal, Stock }
 import ./tank { Tank }
-import ./units { Liters, Name, Strength }
+import ./units { Liters, Name, Strength, Volume }
 
 pub spec fn pulses(dose: Dose, stock: Stock) -> Int {
   dose.steps.sum(step => step.get(stock.name) else 0)
@@ -220,16 +221,57 @@ pub spec fn heads_under_ceilings(farm: Farm, tank: Tank, dose: Dose) -> Bool {
   }
 }
 
-// All the rules. Also, a nutrient is only left past its ceiling if the tank is too low to drain,
-// and a tank that's on target is left alone.
-pub spec fn is_good_advice(farm: Farm, tank: Tank, advice: Advice) -> Bool {
-  match advice {
-    :dose(plan) => is_sound(farm, tank, plan.dose, plan.predicted)
-      and does_no_harm(farm, tank, plan.dose, plan.predicted)
-      and heads_under_ceilings(farm, tank, plan.dose)
-      and (is_under_ceilings(farm, tank, plan.dose) or tank.volume_l <= tank.levels.minimum_l)
-      and (is_empty(plan.dose) or not is_measured_on_target(tank))
-    :drain(level) =>
-      tank.levels.minimum_l <= level < tank.volume_l and not is_measured_on_target(tank)
+// The same tank after a drain, which changes no strength.
+pub spec fn drained_to(tank: Tank, level: Volume) -> Tank { Tank { ..tank, volume_l: level } }
+
+// What the best dose that the search finds would make of the tank.
+pub spec fn found(farm: Farm, tank: Tank) -> Contents {
+  advice.best_plan(farm, tank).predicted.mg_per_l
+}
+
+// Whether that dose misses the targets, and a drain to the minimum would lower the miss by over 1.
+pub spec fn is_worth_draining(farm: Farm, tank: Tank) -> Bool {
+  deepest = found(farm, drained_to(tank, tank.levels.minimum_l))
+  not is_on_target(tank, found(farm, tank))
+    and miss(tank, found(farm, tank)) - miss(tank, deepest) > 1_000_000
+}
+
+pub spec fn needs_drain(farm: Farm, tank: Tank) -> Bool {
+  tank.volume_l > tank.levels.minimum_l
+    and not is_measured_on_target(tank)
+    and (not can_dilute(farm, tank) or is_worth_draining(farm, tank))
+}
+
+// The level of a mark, which is a number of twentieths of the capacity.
+pub spec fn mark_level(tank: Tank, mark: Int) -> Liters {
+  Liters.units(tank.levels.capacity_l.units * mark / 20)
+}
+
+// Rule 6. Also, the drain goes far enough, and one that stopped at a higher mark wouldn't.
+pub spec fn is_least_drain(farm: Farm, tank: Tank, level: Volume) -> Bool {
+  tank.levels.minimum_l <= level < tank.volume_l
+    and (level == tank.levels.minimum_l or any mark in 1..20 { level == mark_level(tank, mark) })
+    and not needs_drain(farm, drained_to(tank, level))
+    and every mark in 1..20 {
+      if level < mark_level(tank, mark) < tank.volume_l {
+        needs_drain(farm, drained_to(tank, mark_level(tank, mark)))
+      }
+    }
+}
+
+// Rules 1 to 5. Also, a nutrient is only left past its ceiling if the tank is too low to drain, and
+// a tank that's on target is left alone.
+pub spec fn is_good_plan(farm: Farm, tank: Tank, plan: Plan) -> Bool {
+  is_sound(farm, tank, plan.dose, plan.predicted)
+    and does_no_harm(farm, tank, plan.dose, plan.predicted)
+    and heads_under_ceilings(farm, tank, plan.dose)
+    and (is_under_ceilings(farm, tank, plan.dose) or tank.volume_l <= tank.levels.minimum_l)
+    and (is_empty(plan.dose) or not is_measured_on_target(tank))
+}
+
+pub spec fn is_good_advice(farm: Farm, tank: Tank, advised: Advice) -> Bool {
+  match advised {
+    :dose(plan) => not needs_drain(farm, tank) and is_good_plan(farm, tank, plan)
+    :drain(level) => needs_drain(farm, tank) and is_least_drain(farm, tank, level)
   }
 }
