@@ -5,8 +5,34 @@
 import ./advice { Advice, Plan }
 import ./dose { Dose, Prediction, Step }
 import ./farm { Contents, Farm, Goal, Stock }
-import ./tank { Tank }
+import ./tank { BadReading, Reading, Tank }
 import ./units { Liters, Name, Strength, Volume }
+
+// Whether `tank` is just what the controller reported, with the tables' levels for its name and
+// goals for its stage.
+pub spec fn is_reported(tank: Tank, farm: Farm, reading: Reading) -> Bool {
+  tank.volume_l == reading.volume_l
+    and farm.tanks.get(reading.tank) == tank.levels
+    and farm.stages.get(reading.stage) is some(goals)
+    and every name, _ in goals { tank.nutrients.has(name) }
+    and every name, _ in reading.mg_per_l { tank.nutrients.has(name) }
+    and every name, nutrient in tank.nutrients {
+      goals.get(name) == nutrient.goal and reading.mg_per_l.get(name) == nutrient.measured
+    }
+}
+
+pub spec fn is_wrong_with(problem: BadReading, farm: Farm, reading: Reading) -> Bool {
+  match problem {
+    :unknown_tank => not farm.tanks.has(reading.tank)
+    :unknown_stage => not farm.stages.has(reading.stage)
+    :unknown_nutrient(name) => farm.stages.get(reading.stage) is some(goals)
+      and reading.mg_per_l.has(name)
+      and not goals.has(name)
+    :missing_nutrient(name) => farm.stages.get(reading.stage) is some(goals)
+      and goals.has(name)
+      and not reading.mg_per_l.has(name)
+  }
+}
 
 pub spec fn pulses(dose: Dose, stock: Stock) -> Int {
   dose.steps.sum(step => step.get(stock.name) else 0)

@@ -13,17 +13,8 @@ pub type BadReading = unknown_tank | unknown_stage | unknown_nutrient(Name) | mi
 
 // Every nutrient has to be measured, since one that was guessed could be dosed past its ceiling.
 pub fn Tank.new(farm: Farm, reading: Reading) -> Tank fails BadReading {
-  claim if succeeds {
-    result.volume_l == reading.volume_l and farm.tanks.get(reading.tank) == result.levels
-  }
-
-  claim if succeeds {
-    farm.stages.get(reading.stage) is some(wanted) and every name, goal in wanted {
-      result.nutrients.get(name) is some(nutrient)
-        and nutrient.goal == goal
-        and reading.mg_per_l.get(name) == nutrient.measured
-    }
-  }
+  claim if succeeds { rules.is_reported(result, farm, reading) }
+  claim if fails BadReading(problem) { rules.is_wrong_with(problem, farm, reading) }
 
   levels = farm.tanks.get(reading.tank) else fail :unknown_tank
   goals = farm.stages.get(reading.stage) else fail :unknown_stage
