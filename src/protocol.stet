@@ -37,20 +37,37 @@ data Refusal { id: RequestId, error: ErrorCode, detail: Text? = none }
 
 type ErrorCode = bad_request | unknown_tank | unknown_stage | unknown_nutrient | missing_nutrient
 
-// Returns none for a datagram that isn't a request. If replies were answered, one forged datagram
-// could set two servers refusing each other forever.
+// Returns none for a datagram that has no readable id, or is itself a reply.
 pub fn answer(farm: Farm, datagram: [u8]) -> Text? {
-  envelope = try json.try_decode<Envelope>(try datagram.utf8())
-  if envelope.advice is not none { return none }
+  claim if result is some(text) { is_answer(text, farm, datagram) }
+  claim if is_request(datagram) { result is not none }
 
-  json.encode(reply_to(farm, envelope.id, datagram))
-}
-
-fn reply_to(farm: Farm, id: RequestId, datagram: [u8]) -> Reply {
-  Request { tank, stage, volume_l, mg_per_l, .. } = json.decode_strict<Request>(datagram) catch e {
-    return :refused(Refusal { id, error: :bad_request, detail: "{e.path}: {e.reason}" })
+  request = json.decode_strict<Request>(datagram) catch e {
+    id = try id_to_refuse(datagram)
+    return json.encode(Reply.refused(Refusal {
+      id,
+      error: :bad_request,
+      detail: "{e.path}: {e.reason}",
+    }))
   }
 
+  json.encode(reply_to(farm, request))
+}
+
+// If replies were answered, one forged datagram could set two servers refusing each other forever.
+fn id_to_refuse(datagram: [u8]) -> RequestId? {
+  claim if result is some(id) { has_id(datagram, id) }
+
+  // `decode_strict` skips a byte-order mark by itself.
+  unmarked = datagram.strip_prefix("\u{feff}") else datagram
+  envelope = try json.try_decode<Envelope>(try unmarked.utf8())
+  if envelope.advice is none { envelope.id } else { none }
+}
+
+fn reply_to(farm: Farm, request: Request) -> Reply {
+  claim is_reply_to(result, farm, request)
+
+  Request { id, tank, stage, volume_l, mg_per_l } = request
   found = Tank(farm, Reading { tank, stage, volume_l, mg_per_l }) catch e {
     return :refused(refusal(id, e))
   }
@@ -59,15 +76,7 @@ fn reply_to(farm: Farm, id: RequestId, datagram: [u8]) -> Reply {
 }
 
 fn advice_reply(farm: Farm, id: RequestId, tank: Tank) -> Reply {
-  claim match result {
-    :dose(reply) => rules.is_good_advice(farm, tank, :dose(Plan {
-      dose: Dose { water_l: reply.water_l, steps: reply.steps },
-      predicted: reply.predicted,
-    })) and reply.on_target == rules.is_on_target(tank, reply.predicted.mg_per_l)
-    :drain(reply) => rules.is_good_advice(farm, tank, :drain(reply.down_to_l))
-      and reply.drain_l == tank.volume_l - reply.down_to_l
-    :refused(_) => false
-  }
+  claim is_advice_for(result, farm, id, tank)
 
   match advice.advise(farm, tank) {
     :dose(Plan { dose, predicted }) => {
@@ -84,5 +93,78 @@ fn refusal(id: RequestId, problem: BadReading) -> Refusal {
     :unknown_stage => Refusal { id, error: :unknown_stage }
     :unknown_nutrient(name) => Refusal { id, error: :unknown_nutrient, detail: name }
     :missing_nutrient(name) => Refusal { id, error: :missing_nutrient, detail: name }
+  }
+}
+
+spec fn says(datagram: [u8], request: Request) -> Bool {
+  is_utf8(json.unmarked(datagram)) and json.means_strictly(json.unmarked(datagram), request)
+}
+
+spec fn has_id(datagram: [u8], id: RequestId) -> Bool {
+  json.means(json.unmarked(datagram), Envelope { id, advice: none })
+}
+
+pub spec fn is_request(datagram: [u8]) -> Bool {
+  any request: Request { says(datagram, request) }
+}
+
+// Whether `text` is the JSON of a right reply to the request in `datagram`, or if there's none, of
+// a refusal with the datagram's id.
+pub spec fn is_answer(text: [u8], farm: Farm, datagram: [u8]) -> Bool {
+  any reply: Reply {
+    json.spells(text, reply)
+      and if is_request(datagram) {
+        any request: Request {
+          says(datagram, request) and is_reply_to(reply, farm, request)
+        }
+      } else {
+        reply is :refused(Refusal { id, error: :bad_request, .. }) and has_id(datagram, id)
+      }
+  }
+}
+
+spec fn is_reply_to(reply: Reply, farm: Farm, request: Request) -> Bool {
+  reading = Reading {
+    tank: request.tank,
+    stage: request.stage,
+    volume_l: request.volume_l,
+    mg_per_l: request.mg_per_l,
+  }
+
+  if reply is :refused(refused) {
+    refused.id == request.id and is_true_of(refused, farm, reading)
+  } else {
+    any tank: Tank {
+      rules.is_reported(tank, farm, reading) and is_advice_for(reply, farm, request.id, tank)
+    }
+  }
+}
+
+spec fn is_true_of(refused: Refusal, farm: Farm, reading: Reading) -> Bool {
+  match refused.error {
+    :bad_request => false
+    :unknown_tank => rules.is_wrong_with(:unknown_tank, farm, reading)
+    :unknown_stage => rules.is_wrong_with(:unknown_stage, farm, reading)
+    :unknown_nutrient => any name: Name {
+      refused.detail == name and rules.is_wrong_with(:unknown_nutrient(name), farm, reading)
+    }
+    :missing_nutrient => any name: Name {
+      refused.detail == name and rules.is_wrong_with(:missing_nutrient(name), farm, reading)
+    }
+  }
+}
+
+spec fn is_advice_for(reply: Reply, farm: Farm, id: RequestId, tank: Tank) -> Bool {
+  match reply {
+    :dose(sent) => sent.id == id
+      and sent.on_target == rules.is_on_target(tank, sent.predicted.mg_per_l)
+      and rules.is_good_advice(farm, tank, :dose(Plan {
+        dose: Dose { water_l: sent.water_l, steps: sent.steps },
+        predicted: sent.predicted,
+      }))
+    :drain(sent) => sent.id == id
+      and sent.drain_l == tank.volume_l - sent.down_to_l
+      and rules.is_good_advice(farm, tank, :drain(sent.down_to_l))
+    :refused(_) => false
   }
 }

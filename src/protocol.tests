@@ -26,6 +26,26 @@ test "a tank that rain has filled to overflowing is told to drain" {
     == `{"advice":"drain","id":7,"drain_l":62.500,"down_to_l":950.000}`
 }
 
+test "the request's own id, tank and stage are used" {
+  seedling = `{"N":90,"P":25,"K":120,"Ca":85,"Mg":20,"Fe":1.2}`
+  datagram = request("100", seedling, id: Int.max_value())
+  expect ask(datagram).contains(`"steps":[{`)
+  expect ask(datagram.replace("heading", "seedling")).contains(`"water_l":0.000,"steps":[]`)
+  expect ask(datagram.replace("roof-1", "nursery"))
+    == `{"advice":"drain","id":9223372036854775807,"drain_l":5.000,"down_to_l":95.000}`
+}
+
+test "a byte-order mark makes no difference" {
+  datagram = each(request("800", after_rain), request("0", after_rain))
+  expect ask("\u{feff}" + datagram) == ask(datagram) and ask(datagram) != "no reply"
+}
+
+test "an unknown or repeated field is refused" {
+  datagram =
+    request("800", on_target).replace(`"id":7,`, each(`"id":7,"ph":6,`, `"id":7,"volume_l":80,`))
+  expect ask(datagram).starts_with(`{"advice":"refused","id":7,"error":"bad_request"`)
+}
+
 test "a reading has to match the tables" {
   good = request("800", on_target)
   expect ask(good.replace("roof-1", "roof-9")) == refused(`"unknown_tank"`)
@@ -45,7 +65,7 @@ test "a number that no working sensor gives is refused" {
 }
 
 test "a datagram that isn't a request gets no reply" {
-  for datagram in ["", "hello", "[7]", `{}`, `{"id":-1}`, `{"id":7`] {
+  for datagram in ["", "hello", "[7]", `{}`, `{"id":-1}`, `{"id":7`, `{"id":7,"id":8}`] {
     expect ask(datagram) == "no reply"
   }
 }
