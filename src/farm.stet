@@ -1,5 +1,6 @@
 // The grower's tables, which are read once at the start.
 import json { Json }
+import ./rules
 import ./units { MgPerL, Milliliters, Name, Strength, Volume }
 
 pub const max_nutrients = 32
@@ -52,10 +53,16 @@ pub data BadTables { reason: Text }
 // Checks that the tables agree with each other. A misspelled name would otherwise switch off a
 // ceiling without anyone noticing.
 pub fn Farm.check(self) fails BadTables {
+  claim if succeeds { rules.is_consistent(self) }
+
   if not 1 <= @nutrients.size <= max_nutrients { refuse("list 1 to {max_nutrients} nutrients") }
   if first_repeat(@nutrients) is some(name) { refuse("the nutrient {name} is listed twice") }
 
   for stage, goals in @stages {
+    invariant every done, checked in @stages {
+      _rest.has(done) or every nutrient in @nutrients { checked.has(nutrient) }
+    }
+
     @check_nutrient_names("the stage {stage}", goals.keys())
     for nutrient in @nutrients {
       if not goals.has(nutrient) { refuse("the stage {stage} has no goal for {nutrient}") }
@@ -68,6 +75,8 @@ pub fn Farm.check(self) fails BadTables {
 
 // Draining and refilling has to be able to bring any tank under its ceilings.
 fn Farm.check_water(self) fails BadTables {
+  claim if succeeds { @lists_all(@water.mg_per_l) }
+
   @check_nutrient_names("the water", @water.mg_per_l.keys())
   for stage, goals in @stages {
     for nutrient, goal in goals {
@@ -85,10 +94,20 @@ fn Farm.check_water(self) fails BadTables {
 }
 
 fn Farm.check_stocks(self) fails BadTables {
+  claim if succeeds {
+    rules.has_distinct_stocks(self) and rules.pairs_name_stocks(self)
+  }
+
+  claim if succeeds {
+    every stock in @stocks { @lists_all(stock.mg_per_l) }
+  }
+
   if @stocks.size > max_stocks { refuse("list at most {max_stocks} stocks") }
   names = @stocks.map(stock => stock.name)
   if first_repeat(names) is some(name) { refuse("the stock {name} is listed twice") }
-  for stock in @stocks {
+  for at, stock in @stocks {
+    invariant every checked in @stocks[..at] { @lists_all(checked.mg_per_l) }
+
     @check_nutrient_names("the stock {stock.name}", stock.mg_per_l.keys())
   }
 
@@ -104,6 +123,10 @@ fn Farm.check_stocks(self) fails BadTables {
 }
 
 fn Farm.check_nutrient_names(self, owner: Str, names: [Name]) fails BadTables {
+  claim if succeeds {
+    every name in names { @nutrients.has(name) }
+  }
+
   for name in names {
     if not @nutrients.has(name) {
       refuse("{owner} names {name}, which isn't a listed nutrient")
@@ -111,7 +134,17 @@ fn Farm.check_nutrient_names(self, owner: Str, names: [Name]) fails BadTables {
   }
 }
 
+spec fn Farm.lists_all(self, contents: Contents) -> Bool {
+  every name, _ in contents { @nutrients.has(name) }
+}
+
 fn first_repeat(names: [Name]) -> Name? {
+  claim if result is none {
+    every i in 0..names.size {
+      every j in 0..i { names[i] != names[j] }
+    }
+  }
+
   names.first_where(name => names.count(other => other == name) > 1)
 }
 

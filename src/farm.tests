@@ -37,6 +37,29 @@ test "a liquid holds only listed nutrients, and each stock has its own name" {
   expect complaint("iron_chelate", "calcium_nitrate") == "the stock calcium_nitrate is listed twice"
 }
 
+test "there may be 32 nutrients and 32 stocks, and no more" {
+  var farm = Farm { ..sample_farm(), stages: Map() }
+  while farm.nutrients.size < 32 { farm.nutrients.push("nutrient-{farm.nutrients.size}") }
+  while farm.stocks.size < 32 {
+    farm.stocks.push(Stock { ..farm.stocks[0], name: "stock-{farm.stocks.size}" })
+  }
+
+  farm.check()
+  expect Farm { ..farm, nutrients: farm.nutrients + ["S"] }.check() fails BadTables {
+    reason: "list 1 to 32 nutrients",
+  }
+
+  expect Farm {
+    ..farm,
+    stocks: farm.stocks + [Stock { ..farm.stocks[0], name: "acid" }],
+  }.check() fails BadTables { reason: "list at most 32 stocks" }
+}
+
+test "a pulse may be 100 L, and no more" {
+  expect complaint(`"pulse_ml": 2.5`, `"pulse_ml": 100000`) == "accepted"
+  expect complaint(`"pulse_ml": 2.5`, `"pulse_ml": 100000.001`).contains("pulse_ml")
+}
+
 test "an incompatible pair names two different stocks" {
   expect complaint(`["iron_chelate",`, `["iron",`)
     == "iron is marked incompatible, but isn't a stock"

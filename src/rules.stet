@@ -8,6 +8,37 @@ import ./farm { Contents, Farm, Goal, Stock }
 import ./tank { BadReading, Reading, Tank }
 import ./units { Liters, Name, Strength, Volume }
 
+// The sums below go by position and a step goes by name, so a repeat would be counted twice.
+pub spec fn has_distinct_stocks(farm: Farm) -> Bool {
+  every i in 0..farm.stocks.size {
+    every j in 0..i { farm.stocks[i].name != farm.stocks[j].name }
+  }
+}
+
+// A misspelled name would keep no stocks apart.
+pub spec fn pairs_name_stocks(farm: Farm) -> Bool {
+  every pair in farm.incompatible {
+    pair.0 != pair.1
+      and any stock in farm.stocks { stock.name == pair.0 }
+      and any stock in farm.stocks { stock.name == pair.1 }
+  }
+}
+
+// Whether every stage has a ceiling for each nutrient that's in `contents`.
+pub spec fn has_ceilings_for(farm: Farm, contents: Contents) -> Bool {
+  every _, goals in farm.stages {
+    every name, _ in contents { goals.has(name) }
+  }
+}
+
+// What the rules take for granted of the tables.
+pub spec fn is_consistent(farm: Farm) -> Bool {
+  has_distinct_stocks(farm)
+    and pairs_name_stocks(farm)
+    and has_ceilings_for(farm, farm.water.mg_per_l)
+    and every stock in farm.stocks { has_ceilings_for(farm, stock.mg_per_l) }
+}
+
 // Whether `tank` is just what the controller reported, with the tables' levels for its name and
 // goals for its stage.
 pub spec fn is_reported(tank: Tank, farm: Farm, reading: Reading) -> Bool {
