@@ -12,6 +12,10 @@ import tasks
 import server/rate
 import ./farm { Farm }
 import ./protocol
+import ./rules
+
+// Nothing is sent but the replies that `handle_datagram` has claims about.
+claim never uses Udp except [Udp.listen, Udp.receive, Udp.close, handle_datagram]
 
 // A longer datagram is dropped. The largest request that the tables allow is a quarter of this.
 const max_datagram_size = 8192
@@ -37,6 +41,15 @@ fn next_datagram(socket: net.Socket) -> tasks.Next<Datagram> {
 }
 
 fn handle_datagram(farm: Farm, socket: net.Socket, datagram: Datagram) {
+  proved require rules.is_consistent(farm)
+  claim before Udp.reply(_, to, bytes) {
+    identical(to, datagram.sender) and protocol.is_answer(bytes, farm, datagram.bytes)
+  }
+
+  claim Udp.reply.calls.size <= 1
+  claim never uses Udp except [Udp.reply]
+  claim if protocol.is_request(datagram.bytes) { Udp.reply called or rate.spend returned false }
+
   sender = datagram.sender.endpoint() else panic("a UDP sender has an address")
   if not rate.spend(datagrams_per_address, "{sender.address}", 1) { return }
 
@@ -48,6 +61,8 @@ fn handle_datagram(farm: Farm, socket: net.Socket, datagram: Datagram) {
 
 // Returns true if it was canceled, and false if the socket failed.
 fn serve(farm: Farm, socket: net.Socket) -> Bool {
+  proved require rules.is_consistent(farm)
+
   tasks.workers<Datagram>(
     limits: tasks.request_limits,
     () => next_datagram(socket),

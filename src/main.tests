@@ -59,6 +59,17 @@ test "a flood from one address is dropped after its burst, until it lets up" {
   })
 }
 
+test "after its burst, an address gets 100 answers a second" {
+  with_server(() => {
+    since = checkpoint()
+    _ = tasks.map_index(200, i => send("port-{i}", `{"id":7}`))
+    _ = tasks.sleep(1s)
+    allowed = (checkpoint().at - since.at) / 10
+    replies = tasks.map_index(200, i => send("port-{i}", `{"id":7}`))
+    expect replies.count(reply => not reply.is_empty()) == allowed
+  })
+}
+
 test "the server doesn't start on bad tables" {
   tables = each(tables_with(`"Fe"]`, `"Fe", "S"]`), tables_with("ceiling", "cieling"))
   scenarios.run(main, autostart: false, files: [("tables.json", tables)], () => {
