@@ -169,6 +169,7 @@ fn Pool.follow_advice(edit self, farm: Farm, edit rng: random.Rng) -> Outcome {
   before = copy self
   water_l = reply.at("water_l").float()
   steps = reply.at("steps").decode<List<Map<Name, Int>>>()
+  expect steps.is_empty() or @is_enough_water(farm, thousandths(water_l) / farm.water.step_l.units)
   @open_valve(farm, water_l)
   for step in steps { @run_step(farm, step, edit rng) }
 
@@ -224,6 +225,20 @@ test "a year of rain and heat ends each day on target, after at most one drain a
   }
 
   expect drains > 0
+}
+
+// Each turn leaves a fifth of the surplus, so six of them take the most that can be reported to 64.
+test "draining and watering in turns brings back the most overdosed tank" {
+  farm = sample_farm()
+  var rng = random.new(1)
+  var pool = Pool { liters: 1000.0, mg_per_l: Map.of(farm.nutrients, name => (name, 0.0)) }
+  pool.mg_per_l["K"] = 1e6
+  for _ in 0..6 {
+    expect pool.follow_advice(farm, edit rng) is :drained
+    expect pool.follow_advice(farm, edit rng) is :dosed
+  }
+
+  expect pool.is_on_target(farm)
 }
 
 // The proofs take the search's word that no dose will do, so this checks that it doesn't give up.
@@ -307,5 +322,21 @@ test "the rules hold on any tables, and a drain is never followed by another" {
     if pool.follow_advice(farm, edit rng) is :drained {
       expect pool.follow_advice(farm, edit rng) is not :drained
     }
+  }
+}
+
+// The test above keeps each tank near its capacity and its ceilings, which a faulty sensor won't.
+test "the rules hold for any reading at all" (seed: u32) {
+  var rng = random.new(seed)
+  farm = any_farm(edit rng)
+  var pool = Pool { liters: F64(any_size(edit rng, 1_000_000_000)) / 1000.0, mg_per_l: Map() }
+  for name in farm.nutrients {
+    target = goal(farm, name).target.units
+    strength = if rng.below(2) == 0 { target } else { any_size(edit rng, 1_000_000_001) - 1 }
+    pool.mg_per_l[name] = F64(strength) / 1000.0
+  }
+
+  if pool.follow_advice(farm, edit rng) is :drained {
+    expect pool.follow_advice(farm, edit rng) is not :drained
   }
 }

@@ -28,5 +28,14 @@ test "each stock's pulses are in just one step, whatever is incompatible" (
   for at, stock in farm.stocks {
     counts = steps.filter_map(step => step.get(stock.name))
     expect counts.size <= 1 and counts.sum() == pulses[at]
+
+    // It's the first step that will do.
+    own = steps.find_where(step => step.has(stock.name)) else continue
+    for earlier in steps[..own] {
+      expect pairs.any(((a, b)) => {
+        (a == at and b < at and earlier.has(farm.stocks[b].name))
+          or (b == at and a < at and earlier.has(farm.stocks[a].name))
+      })
+    }
   }
 }
