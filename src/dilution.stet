@@ -10,11 +10,7 @@ pub fn is_possible(farm: Farm, tank: Tank) -> Bool {
   claim result == rules.can_dilute(farm, tank)
   claim result or rules.is_past_a_ceiling(tank)
 
-  needed = steps_needed(farm, tank)
-  room = steps_that_fit(farm, tank)
-  proof more_water_is_enough(farm, tank, needed, room)
-  proof more_water_is_enough(farm, tank, room, needed - 1)
-  needed <= room
+  steps_needed(farm, tank) <= steps_that_fit(farm, tank)
 }
 
 // The least water that brings every nutrient down to its ceiling, or else all that fits.
@@ -79,11 +75,4 @@ spec fn does_water_dilute(farm: Farm, tank: Tank) -> Bool {
 
 spec fn are_enough_steps(farm: Farm, tank: Tank, steps: Int) -> Bool {
   rules.is_enough_water(farm, tank, steps * farm.water.step_l.units)
-}
-
-proof fn more_water_is_enough(farm: Farm, tank: Tank, fewer: Int, more: Int) {
-  require does_water_dilute(farm, tank)
-  claim if fewer <= more and are_enough_steps(farm, tank, fewer) {
-    are_enough_steps(farm, tank, more)
-  }
 }
