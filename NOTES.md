@@ -24,6 +24,6 @@
 - Each stock's pulses go in one step: the first, in the tables' order, that has nothing incompatible with it. That isn't always the fewest steps.
 - A volume of 0 is refused. It's more likely a failed sensor than an empty tank, and filling a full tank would flood it.
 - A request with an unknown or repeated field, a negative number, or a number over 1,000,000 for its volume or a nutrient is refused.
-- A datagram gets no reply if it's over 8,192 bytes, isn't a JSON object with a readable `id`, or is itself a reply.
+- A datagram gets no reply if it's over 8,192 bytes, isn't a JSON object with one readable `id`, or is itself a reply. A leading byte-order mark is skipped.
 - One address gets 200 datagrams answered at once, and then 100 a second. The rest are dropped.
 - Tables are refused if a name is unknown or repeated, a stage lacks a nutrient, a target is above its ceiling, the water isn't below every ceiling, a tank has no room for a step of water above its minimum, or a pulse is over 100 L.
