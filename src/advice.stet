@@ -22,9 +22,6 @@ pub type Advice = dose(Plan) | drain(down_to_l: Volume)
 // Advises a dose if that's good enough, and otherwise the smallest drain after which one would be.
 pub fn advise(farm: Farm, tank: Tank) -> Advice {
   claim rules.is_good_advice(farm, tank, result)
-  claim if result is :dose(plan) and not rules.is_measured_on_target(tank) {
-    identical(plan, best_plan(farm, tank))
-  }
 
   // A tank that's on target is left alone, so that a sensor's noise doesn't keep the pumps running.
   if tank.is_on_target(tank.measurements()) { return :dose(checked_plan(farm, tank, Dose {})) }

@@ -1,7 +1,6 @@
 // The terms that the claims use. They are never run, and they share no helper with the code that
-// they judge, except that the rules on drains ask `advice.best_plan` what the search finds. Volumes
-// are in microliters, strengths in micrograms per liter, and an amount is a volume times a
-// strength.
+// they judge, except that some ask `advice.best_plan` what the search finds. Volumes are in
+// microliters, strengths in micrograms per liter, and an amount is a volume times a strength.
 import ./advice { Advice, Plan }
 import ./dose { Dose, Prediction, Step }
 import ./farm { Contents, Farm, Goal, Stock }
@@ -316,14 +315,18 @@ pub spec fn is_least_drain(farm: Farm, tank: Tank, level: Volume) -> Bool {
     }
 }
 
-// Rules 1 to 5. Also, a nutrient is only left past its ceiling if the tank is too low to drain, and
-// a tank that's on target is left alone.
+// Rules 1 to 5. Also, a nutrient is only left past its ceiling if the tank is too low to drain. A
+// tank that's on target is left alone, and any other gets the dose that the search found.
 pub spec fn is_good_plan(farm: Farm, tank: Tank, plan: Plan) -> Bool {
   is_sound(farm, tank, plan.dose, plan.predicted)
     and does_no_harm(farm, tank, plan.dose, plan.predicted)
     and heads_under_ceilings(farm, tank, plan.dose)
     and (is_under_ceilings(farm, tank, plan.dose) or tank.volume_l <= tank.levels.minimum_l)
-    and (is_empty(plan.dose) or not is_measured_on_target(tank))
+    and if is_measured_on_target(tank) {
+      is_empty(plan.dose)
+    } else {
+      identical(plan, advice.best_plan(farm, tank))
+    }
 }
 
 pub spec fn is_good_advice(farm: Farm, tank: Tank, advised: Advice) -> Bool {
