@@ -1,5 +1,5 @@
-import ./farm { Stock }
-import ./samples { after_rain, on_target, sample_farm, sample_tank }
+import ./farm { Contents, Stock }
+import ./samples { after_heat, after_rain, on_target, sample_farm, sample_tank }
 
 fn summary(farm: Farm, tank: Tank) -> Text {
   match advise(farm, tank) {
@@ -68,4 +68,22 @@ test "a tank that's past a ceiling gets no stock that takes it further than its 
   tank.nutrients.retain((name, _) => name == "N")
   tank.nutrients["N"].goal.tolerance = 140
   expect summary(farm, tank) == "700.000 L and 0 steps, off target"
+}
+
+fn farm_with_extra(contents: Contents) -> Farm {
+  var farm = sample_farm()
+  farm.stocks.push(Stock { name: "extra", pulse_ml: 5, mg_per_l: contents })
+  farm
+}
+
+// The water holds calcium, so in the second tank the acid would even end closer.
+test "an acid isn't poured in place of water" {
+  tank =
+    each(sample_tank(640, after_heat), sample_tank(500, on_target.replace(`"Ca":130`, `"Ca":180`)))
+  expect advise(farm_with_extra(Map()), tank) == advise(sample_farm(), tank)
+}
+
+test "a weak stock doesn't take up room that water alone would leave for rain" {
+  farm = farm_with_extra(Map.of_pairs([("Mg", 40)]))
+  expect best_plan(farm, sample_tank(640, after_heat)).predicted.volume_l <= 800
 }

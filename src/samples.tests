@@ -19,6 +19,9 @@ pub fn tables_with(original: Str, replacement: Str) -> Text {
 pub const on_target = `{"N":150,"P":40,"K":210,"Ca":130,"Mg":35,"Fe":2}`
 pub const after_rain = `{"N":105,"P":28,"K":140,"Ca":95,"Mg":25,"Fe":1.4}`
 
+// 640 L of this is what's left when the sun takes 160 L of water from a tank that's on target.
+pub const after_heat = `{"N":187.5,"P":50,"K":262.5,"Ca":158.75,"Mg":43.25,"Fe":2.5}`
+
 // A request about the tank roof-1, whose lettuces are heading.
 pub fn request(volume_l: Str, mg_per_l: Str, id: Int = 7) -> Text {
   `{"id":`

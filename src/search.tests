@@ -1,6 +1,6 @@
 import random
 import ./farm { Goal, Levels, Stock, Water }
-import ./samples { after_rain, sample_farm, sample_tank }
+import ./samples { after_heat, after_rain, sample_farm, sample_tank }
 import ./tank { Nutrient }
 import ./units { Liters, MgPerL, Milliliters, Name, Strength }
 
@@ -11,8 +11,7 @@ test "a diluted tank gets stock, and no water that it doesn't need" {
 
 // 160 L would restore this tank exactly, but the last step gains less than its room is worth.
 test "a concentrated tank gets water" {
-  hot = `{"N":187.5,"P":50,"K":262.5,"Ca":158.75,"Mg":43.25,"Fe":2.5}`
-  expect propose(sample_farm(), sample_tank(640, hot))
+  expect propose(sample_farm(), sample_tank(640, after_heat))
     == Proposal { water_l: 159.5, pulses: [0, 0, 0, 0, 0] }
 }
 
