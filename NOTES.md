@@ -13,6 +13,7 @@
 4. The predicted result is what the reply's water and whole pulses really make.
 5. A dose never leaves my tank further from its targets, unless that is the price of getting under a ceiling.
 6. A drain is only ever partial: it never takes the tank below its minimum level.
+7. A stock that could only dilute my tank, such as an acid with no nutrients, is never pumped.
 
 ## Other rules
 - "Closer" means a smaller sum, over the nutrients, of the square of how many tolerances each is off target. So one nutrient may be moved away from its target to help the others.

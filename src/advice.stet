@@ -93,6 +93,7 @@ pub fn best_plan(farm: Farm, tank: Tank) -> Plan {
   claim rules.is_sound(farm, tank, result.dose, result.predicted)
   claim rules.does_no_harm(farm, tank, result.dose, result.predicted)
   claim rules.heads_under_ceilings(farm, tank, result.dose)
+  claim rules.pumps_only_to_feed(farm, tank, result.dose)
 
   // This is an empty dose unless the tank is past a ceiling.
   diluted = checked_plan(farm, tank, Dose { water_l: dilution.least_water(farm, tank) })

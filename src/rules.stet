@@ -277,6 +277,25 @@ pub spec fn heads_under_ceilings(farm: Farm, tank: Tank, dose: Dose) -> Bool {
   }
 }
 
+// Whether all that a stock could do is dilute: of each nutrient, it has no more than the water has,
+// or no more than both the tank and its target.
+pub spec fn only_dilutes(farm: Farm, tank: Tank, stock: Stock) -> Bool {
+  every name, nutrient in tank.nutrients {
+    strength = listed(stock.mg_per_l, name)
+    strength <= listed(farm.water.mg_per_l, name)
+      or (strength <= nutrient.measured.units and strength <= nutrient.goal.target.units)
+  }
+}
+
+// Rule 7.
+pub spec fn pumps_only_to_feed(farm: Farm, tank: Tank, dose: Dose) -> Bool {
+  every step in dose.steps {
+    every name, _ in step {
+      any stock in farm.stocks { stock.name == name and not only_dilutes(farm, tank, stock) }
+    }
+  }
+}
+
 // The same tank after a drain, which changes no strength.
 pub spec fn drained_to(tank: Tank, level: Volume) -> Tank { Tank { ..tank, volume_l: level } }
 
@@ -315,12 +334,13 @@ pub spec fn is_least_drain(farm: Farm, tank: Tank, level: Volume) -> Bool {
     }
 }
 
-// Rules 1 to 5. Also, a nutrient is only left past its ceiling if the tank is too low to drain. A
-// tank that's on target is left alone, and any other gets the dose that the search found.
+// Rules 1 to 5, and 7. Also, a nutrient is only left past its ceiling if the tank is too low to
+// drain. A tank that's on target is left alone, and any other gets the dose that the search found.
 pub spec fn is_good_plan(farm: Farm, tank: Tank, plan: Plan) -> Bool {
   is_sound(farm, tank, plan.dose, plan.predicted)
     and does_no_harm(farm, tank, plan.dose, plan.predicted)
     and heads_under_ceilings(farm, tank, plan.dose)
+    and pumps_only_to_feed(farm, tank, plan.dose)
     and (is_under_ceilings(farm, tank, plan.dose) or tank.volume_l <= tank.levels.minimum_l)
     and if is_measured_on_target(tank) {
       is_empty(plan.dose)
