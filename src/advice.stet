@@ -4,7 +4,7 @@ import ./dose { Dose, Prediction }
 import ./farm { Farm, miss_at_tolerance }
 import ./rules
 import ./safety
-import ./search
+import ./search { Proposal }
 import ./steps
 import ./tank { Tank }
 import ./units { Liters, Volume }
@@ -100,11 +100,12 @@ pub fn best_plan(farm: Farm, tank: Tank) -> Plan {
   proof water_alone(farm, tank, diluted)
   if not dilution.is_possible(farm, tank) { return diluted }
 
-  proposal = search.propose(farm, tank)
-  dose = Dose { water_l: proposal.water_l, steps: steps.arrange(farm, proposal.pulses) }
+  stocks = farm.stocks.filter(stock => tank.is_fed_by(stock, farm.water))
+  Proposal { water_l, pulses } = search.propose(farm, tank, stocks)
+  dose = Dose { water_l, steps: steps.arrange(stocks, pulses, farm.incompatible) }
   plan = checked_plan(farm, tank, dose)
 
-  // The search works in floats, and its score counts water too, so whether it helped is settled
+  // The search works in floats, and its score counts room too, so whether it helped is settled
   // here.
   is_closer = tank.miss(plan.predicted.mg_per_l) < tank.miss(diluted.predicted.mg_per_l)
   if is_closer and safety.stays_under_ceilings(farm, tank, dose) { plan } else { diluted }

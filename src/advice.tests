@@ -58,7 +58,6 @@ test "a pulse that would overshoot isn't given" {
   expect summary(farm, tank) == "0.000 L and 0 steps, off target"
 }
 
-// The search would pour in the acid too, because that makes the new water a smaller share.
 test "a tank that's past a ceiling gets no stock that takes it further than its water does" {
   var farm = sample_farm()
   farm.water.step_l = 700

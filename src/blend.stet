@@ -5,11 +5,12 @@ import ./safety
 import ./tank { Tank }
 import ./units { microliters }
 
-// Of two mixes that are about as good, the one that leaves more room for rain should win. So new
-// water is scored as one more nutrient, in which it's further off than other liquids. They're off
-// too, since a square that started from 0 would make the first liters almost free.
-const water_offset = 1.25
-const other_offset = 1.0
+// Of two mixes that are about as good, the one that leaves more room for rain should win. So being
+// new is scored as one more nutrient, in which water and stocks are further off than the tank's own
+// solution. That's off too, since a square that started from 0 would make the first liters almost
+// free.
+const added_offset = 1.25
+const own_offset = 1.0
 
 // How much more a limit weighs than a target. Rounding to whole pulses then makes the limit exact.
 const stiffness = 1000.0
@@ -40,11 +41,11 @@ fn bulk(tank: Tank, volume: Int, contents: Contents, last_offset: F64) -> Liquid
 }
 
 pub fn solution(tank: Tank) -> Liquid {
-  bulk(tank, microliters(tank.volume_l), tank.measurements(), other_offset)
+  bulk(tank, microliters(tank.volume_l), tank.measurements(), own_offset)
 }
 
 pub fn water_step(farm: Farm, tank: Tank) -> Liquid {
-  bulk(tank, microliters(farm.water.step_l), farm.water.mg_per_l, water_offset)
+  bulk(tank, microliters(farm.water.step_l), farm.water.mg_per_l, added_offset)
 }
 
 pub fn pulse(stock: Stock, tank: Tank) -> Liquid {
@@ -53,7 +54,7 @@ pub fn pulse(stock: Stock, tank: Tank) -> Liquid {
     i128(volume) * safety.excess(stock, name, nutrient.goal.ceiling)
   })
 
-  Liquid { volume, offsets: offsets(tank, volume, stock.mg_per_l, other_offset), excess }
+  Liquid { volume, offsets: offsets(tank, volume, stock.mg_per_l, added_offset), excess }
 }
 
 // Mixes in `count` of a portion, or takes them back out if it's negative.

@@ -3,7 +3,7 @@
 // microliters, strengths in micrograms per liter, and an amount is a volume times a strength.
 import ./advice { Advice, Plan }
 import ./dose { Dose, Prediction, Step }
-import ./farm { Contents, Farm, Goal, Stock }
+import ./farm { Contents, Farm, Goal, Stock, Water }
 import ./tank { BadReading, Reading, Tank }
 import ./units { Liters, Name, Strength, Volume }
 
@@ -117,16 +117,16 @@ pub spec fn keeps_apart(step: Step, incompatible: [(Name, Name)]) -> Bool {
   }
 }
 
-// The sums above go by the farm's stocks, so they would overlook a pump with any other name.
-pub spec fn names_only_stocks(step: Step, farm: Farm) -> Bool {
+pub spec fn names_only(step: Step, stocks: [Stock]) -> Bool {
   every name, _ in step {
-    any stock in farm.stocks { stock.name == name }
+    any stock in stocks { stock.name == name }
   }
 }
 
+// The sums above go by the farm's stocks, so they would overlook a pump with any other name.
 pub spec fn has_sound_steps(steps: [Step], farm: Farm) -> Bool {
   every step in steps {
-    keeps_apart(step, farm.incompatible) and names_only_stocks(step, farm)
+    keeps_apart(step, farm.incompatible) and names_only(step, farm.stocks)
   }
 }
 
@@ -279,10 +279,10 @@ pub spec fn heads_under_ceilings(farm: Farm, tank: Tank, dose: Dose) -> Bool {
 
 // Whether all that a stock could do is dilute: of each nutrient, it has no more than the water has,
 // or no more than both the tank and its target.
-pub spec fn only_dilutes(farm: Farm, tank: Tank, stock: Stock) -> Bool {
+pub spec fn only_dilutes(stock: Stock, tank: Tank, water: Water) -> Bool {
   every name, nutrient in tank.nutrients {
     strength = listed(stock.mg_per_l, name)
-    strength <= listed(farm.water.mg_per_l, name)
+    strength <= listed(water.mg_per_l, name)
       or (strength <= nutrient.measured.units and strength <= nutrient.goal.target.units)
   }
 }
@@ -291,7 +291,9 @@ pub spec fn only_dilutes(farm: Farm, tank: Tank, stock: Stock) -> Bool {
 pub spec fn pumps_only_to_feed(farm: Farm, tank: Tank, dose: Dose) -> Bool {
   every step in dose.steps {
     every name, _ in step {
-      any stock in farm.stocks { stock.name == name and not only_dilutes(farm, tank, stock) }
+      any stock in farm.stocks {
+        stock.name == name and not only_dilutes(stock, tank, farm.water)
+      }
     }
   }
 }

@@ -3,7 +3,7 @@
 import ./blend { Liquid }
 import ./dilution
 import ./dose { WaterVolume }
-import ./farm { Farm }
+import ./farm { Farm, Stock }
 import ./rules
 import ./tank { Tank }
 import ./units { microliters }
@@ -15,7 +15,7 @@ const least_gain = 1e-6
 // from creeping along for no visible gain.
 const max_changes = 100
 
-// `pulses` has a count for each of the farm's stocks.
+// `pulses` has a count for each of the stocks that the search was offered.
 pub data Proposal { water_l: WaterVolume, pulses: List<Int> }
 
 // `portions` has a pulse of each stock, and then a step of water.
@@ -28,10 +28,10 @@ type Mix { counts: List<Int>, liquid: Liquid }
 type Nudge { portion: Int, count: Int }
 
 // If no water that fits can bring the tank under its ceilings, this proposes as much as fits.
-pub fn propose(farm: Farm, tank: Tank) -> Proposal {
+pub fn propose(farm: Farm, tank: Tank, stocks: [Stock]) -> Proposal {
   claim rules.is_whole_steps(farm, result.water_l)
 
-  portions = farm.stocks.map(stock => blend.pulse(stock, tank)) + [blend.water_step(farm, tank)]
+  portions = stocks.map(stock => blend.pulse(stock, tank)) + [blend.water_step(farm, tank)]
   search = Search { capacity: microliters(tank.levels.capacity_l), portions }
   var mix = Mix { counts: List.filled(portions.size, 0), liquid: blend.solution(tank) }
 

@@ -4,24 +4,29 @@ import ./samples { after_heat, after_rain, sample_farm, sample_tank }
 import ./tank { Nutrient }
 import ./units { Liters, MgPerL, Milliliters, Name, Strength }
 
+fn proposed(tank: Tank) -> Proposal {
+  farm = sample_farm()
+  propose(farm, tank, farm.stocks)
+}
+
 test "a diluted tank gets stock, and no water that it doesn't need" {
-  proposal = propose(sample_farm(), sample_tank(800, after_rain))
+  proposal = proposed(sample_tank(800, after_rain))
   expect proposal.water_l == 0 and proposal.pulses.all(count => count > 0)
 }
 
 // 160 L would restore this tank exactly, but the last step gains less than its room is worth.
 test "a concentrated tank gets water" {
-  expect propose(sample_farm(), sample_tank(640, after_heat))
+  expect proposed(sample_tank(640, after_heat))
     == Proposal { water_l: 159.5, pulses: [0, 0, 0, 0, 0] }
 }
 
 test "a tank that water can't bring under a ceiling gets all the water that fits, and no stock" {
-  expect propose(sample_farm(), sample_tank(900.2, after_rain.replace(`"N":105`, `"N":300`)))
+  expect proposed(sample_tank(900.2, after_rain.replace(`"N":105`, `"N":300`)))
     == Proposal { water_l: 99.5, pulses: [0, 0, 0, 0, 0] }
 }
 
 test "a full tank gets nothing" {
-  expect propose(sample_farm(), sample_tank(each(Liters(1000), Liters(1020)), after_rain))
+  expect proposed(sample_tank(each(Liters(1000), Liters(1020)), after_rain))
     == Proposal { water_l: 0, pulses: [0, 0, 0, 0, 0] }
 }
 
@@ -68,7 +73,7 @@ fn plain_score(farm: Farm, tank: Tank, water_l: F64, pulses: [Int]) -> F64? {
     total += ((mg / volume - 100.0) / 10.0).powi(2)
   }
 
-  total + (1.0 + 0.25 * water_l / volume).powi(2) - 1.0
+  total + (1.0 + 0.25 * (volume - F64(tank.volume_l)) / volume).powi(2) - 1.0
 }
 
 fn best_by_brute_force(farm: Farm, tank: Tank) -> F64? {
@@ -94,7 +99,7 @@ test "the search comes close to the best of all mixes" {
   for _ in 0..200 {
     (farm, tank) = small_world(edit rng)
     best = best_by_brute_force(farm, tank) else continue
-    Proposal { water_l, pulses } = propose(farm, tank)
+    Proposal { water_l, pulses } = propose(farm, tank, farm.stocks)
     score = plain_score(farm, tank, F64(water_l), pulses) else panic("the mix isn't allowed")
     worlds += 1
     if score < best + 1e-5 { exact += 1 }

@@ -1,20 +1,22 @@
 // Arranges a mix's pulses into dosing steps.
 import ./dose { Pulses, Step }
-import ./farm { Farm }
+import ./farm { Stock }
 import ./rules
 import ./units { Name }
 
-// `pulses` has a count for each of the farm's stocks. In the tables' order, each stock goes into
-// the first step that has nothing incompatible with it.
-pub fn arrange(farm: Farm, pulses: [Int]) -> List<Step> {
-  require pulses.size == farm.stocks.size
-  claim rules.has_sound_steps(result, farm)
+// `pulses` has a count for each of `stocks`. In their order, each goes into the first step that has
+// nothing incompatible with it.
+pub fn arrange(stocks: [Stock], pulses: [Int], incompatible: [(Name, Name)]) -> List<Step> {
+  require pulses.size == stocks.size
+  claim every step in result {
+    rules.keeps_apart(step, incompatible) and rules.names_only(step, stocks)
+  }
 
   var steps = List<Step>()
-  for at, stock in farm.stocks {
+  for at, stock in stocks {
     if pulses[at] == 0 { continue }
 
-    if steps.find_where(step => can_join(step, stock.name, farm.incompatible)) is some(found) {
+    if steps.find_where(step => can_join(step, stock.name, incompatible)) is some(found) {
       steps[found][stock.name] = pulses[at]
     } else {
       var step = Map<Name, Pulses>()

@@ -1,7 +1,10 @@
 import json
 import ./samples { sample_farm }
 
-fn arranged(pulses: [Int]) -> Text { json.encode(arrange(sample_farm(), pulses)) }
+fn arranged(pulses: [Int]) -> Text {
+  farm = sample_farm()
+  json.encode(arrange(farm.stocks, pulses, farm.incompatible))
+}
 
 test "compatible stocks share a step, and a stock with no pulses is left out" {
   expect arranged([0, 0, 0, 0, 0]) == "[]"
@@ -23,7 +26,7 @@ test "each stock's pulses are in just one step, whatever is incompatible" (
 ) {
   var farm = sample_farm()
   farm.incompatible = pairs.map(((a, b)) => (farm.stocks[a].name, farm.stocks[b].name))
-  steps = arrange(farm, pulses.map(count => Int(count)))
+  steps = arrange(farm.stocks, pulses.map(count => Int(count)), farm.incompatible)
 
   for at, stock in farm.stocks {
     counts = steps.filter_map(step => step.get(stock.name))

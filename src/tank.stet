@@ -1,5 +1,5 @@
 // One tank as a controller found it, joined with what the tables say about it.
-import ./farm { Contents, Farm, Goal, Levels, strength_in }
+import ./farm { Contents, Farm, Goal, Levels, Stock, Water, strength_in }
 import ./rules
 import ./units { Name, Strength, Volume }
 
@@ -37,6 +37,17 @@ pub fn Tank.measurements(self) -> Contents {
   var contents = Map<Name, Strength>()
   for name, nutrient in @nutrients { contents[name] = nutrient.measured }
   contents
+}
+
+// Whether a stock brings something that water doesn't. One that only dilutes would look as good as
+// water to the search, though it may be an acid.
+pub fn Tank.is_fed_by(self, stock: Stock, water: Water) -> Bool {
+  claim result == not rules.only_dilutes(stock, self, water)
+
+  @nutrients.any((name, nutrient) => {
+    to_beat = max(strength_in(water.mg_per_l, name), min(nutrient.measured, nutrient.goal.target))
+    strength_in(stock.mg_per_l, name) > to_beat
+  })
 }
 
 // Whether the tank would meet all of its goals if it held `contents`.
