@@ -106,3 +106,14 @@ test "a tank that has only lost water gets back no more than it lost, whatever s
   predicted = best_plan(farm, tank).predicted
   expect tank.is_on_target(predicted.mg_per_l) and predicted.volume_l <= 800
 }
+
+// The search's own dose is closer overall, but leaves one nutrient just outside its tolerance.
+test "a tank that a little water puts on target isn't drained" {
+  var tank = sample_tank(980, `{"N":136.8,"P":35.73,"K":228.07,"Ca":146.27,"Mg":37.96,"Fe":1.91}`)
+  for name in tank.nutrients.keys() {
+    edit goal = tank.nutrients[name].goal
+    goal.ceiling = goal.target + goal.tolerance
+  }
+
+  expect summary(sample_farm(), tank) == "10.000 L and 0 steps, on target"
+}
