@@ -46,6 +46,15 @@ pub proof fn a_drain_pays_off(farm: Farm, tank: Tank) {
   }
 }
 
+// Unlike the rules on drains, this doesn't take the search's word that no dose will do.
+pub proof fn water_is_tried_before_a_drain(farm: Farm, tank: Tank) {
+  claim if rules.is_cured_by_water(farm, tank) {
+    if advise(farm, tank) returns advised {
+      advised is :dose(plan) and rules.is_on_target(tank, plan.predicted.mg_per_l)
+    }
+  }
+}
+
 spec fn is_gain(farm: Farm, tank: Tank, plan: Plan) -> Bool {
   rules.is_on_target(tank, plan.predicted.mg_per_l)
     or rules.miss(tank, plan.predicted.mg_per_l) < rules.miss(tank, rules.found(farm, tank))
@@ -94,6 +103,9 @@ pub fn best_plan(farm: Farm, tank: Tank) -> Plan {
   claim rules.does_no_harm(farm, tank, result.dose, result.predicted)
   claim rules.heads_under_ceilings(farm, tank, result.dose)
   claim rules.pumps_only_to_feed(farm, tank, result.dose)
+  claim if rules.is_cured_by_water(farm, tank) {
+    rules.is_on_target(tank, result.predicted.mg_per_l)
+  }
 
   // This is an empty dose unless the tank is past a ceiling.
   diluted = checked_plan(farm, tank, Dose { water_l: dilution.least_water(farm, tank) })

@@ -248,12 +248,24 @@ pub spec fn is_least_water(farm: Farm, tank: Tank, water_l: Liters) -> Bool {
     }
 }
 
+pub spec fn is_least_water_alone(farm: Farm, tank: Tank, plan: Plan) -> Bool {
+  plan.dose.steps.is_empty()
+    and is_least_water(farm, tank, plan.dose.water_l)
+    and is_prediction(plan.predicted, farm, tank, plan.dose)
+}
+
+// Whether the water that gets the tank under its ceilings also puts it on target, whichever way a
+// tie is rounded.
+pub spec fn is_cured_by_water(farm: Farm, tank: Tank) -> Bool {
+  can_dilute(farm, tank) and every diluted: Plan {
+    if is_least_water_alone(farm, tank, diluted) { is_on_target(tank, diluted.predicted.mg_per_l) }
+  }
+}
+
 // The price of getting under a ceiling is what the least water would do to the tank by itself.
 pub spec fn is_within_price(farm: Farm, tank: Tank, predicted: Prediction) -> Bool {
   any diluted: Plan {
-    diluted.dose.steps.is_empty()
-      and is_least_water(farm, tank, diluted.dose.water_l)
-      and is_prediction(diluted.predicted, farm, tank, diluted.dose)
+    is_least_water_alone(farm, tank, diluted)
       and miss(tank, predicted.mg_per_l) <= miss(tank, diluted.predicted.mg_per_l)
   }
 }
