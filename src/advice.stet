@@ -119,8 +119,14 @@ pub fn best_plan(farm: Farm, tank: Tank) -> Plan {
 
   // The search works in floats, and its score counts room too, so whether it helped is settled
   // here.
-  is_closer = tank.miss(plan.predicted.mg_per_l) < tank.miss(diluted.predicted.mg_per_l)
-  if is_closer and safety.stays_under_ceilings(farm, tank, dose) { plan } else { diluted }
+  is_better = plan.beats(diluted, tank)
+  if is_better and safety.stays_under_ceilings(farm, tank, dose) { plan } else { diluted }
+}
+
+// A plan can be closer overall and still push one nutrient outside its tolerance.
+fn Plan.beats(self, other: Plan, tank: Tank) -> Bool {
+  tank.miss(@predicted.mg_per_l) < tank.miss(other.predicted.mg_per_l)
+    and (tank.is_on_target(@predicted.mg_per_l) or not tank.is_on_target(other.predicted.mg_per_l))
 }
 
 fn checked_plan(farm: Farm, tank: Tank, dose: Dose) -> Plan {
