@@ -117,3 +117,22 @@ test "a tank that a little water puts on target isn't drained" {
 
   expect summary(sample_farm(), tank) == "10.000 L and 0 steps, on target"
 }
+
+// The sample farm, with pulses that are `times` as large.
+fn farm_with_pumps(times: Int) -> Farm {
+  var farm = sample_farm()
+  for edit stock in farm.stocks { stock.pulse_ml *= times }
+  farm
+}
+
+fn nursery(volume_l: Volume, mg_per_l: Str) -> Tank {
+  sample_tank(volume_l, mg_per_l, tank: "nursery", stage: "seedling")
+}
+
+test "a tank that's too low for a whole pulse gets water along with its stock" {
+  low = nursery(1, `{"N":60,"P":17,"K":80,"Ca":60,"Mg":14,"Fe":0.8}`)
+  expect summary(sample_farm(), low).ends_with("2 steps, on target")
+
+  weak = nursery(26.2, `{"N":64.3,"P":19.1,"K":91,"Ca":63.9,"Mg":16.4,"Fe":0.8}`)
+  expect summary(farm_with_pumps(2), weak).ends_with("2 steps, on target")
+}

@@ -2,7 +2,7 @@
 import json
 import ./farm { Contents, Farm }
 import ./tank { Reading, Tank }
-import ./units { Volume }
+import ./units { Name, Volume }
 
 pub const tables: [u8] = embed "../tables.json"
 
@@ -33,9 +33,14 @@ pub fn request(volume_l: Str, mg_per_l: Str, id: Int = 7) -> Text {
     + "}"
 }
 
-// The tank that `request` describes.
-pub fn sample_tank(volume_l: Volume, mg_per_l: Str) -> Tank {
+// By default, the tank that `request` describes.
+pub fn sample_tank(
+  volume_l: Volume,
+  mg_per_l: Str,
+  tank: Name = "roof-1",
+  stage: Name = "heading",
+) -> Tank {
   measured = json.try_decode<Contents>(mg_per_l) else panic("those aren't measurements")
-  reading = Reading { tank: "roof-1", stage: "heading", volume_l, mg_per_l: measured }
+  reading = Reading { tank, stage, volume_l, mg_per_l: measured }
   Tank(sample_farm(), reading) catch _ { panic("the reading doesn't match the tables") }
 }
