@@ -136,3 +136,22 @@ test "a tank that's too low for a whole pulse gets water along with its stock" {
   weak = nursery(26.2, `{"N":64.3,"P":19.1,"K":91,"Ca":63.9,"Mg":16.4,"Fe":0.8}`)
   expect summary(farm_with_pumps(2), weak).ends_with("2 steps, on target")
 }
+
+type PumpScale = Int where 1 <= it <= 3
+type LowMilliliters = Int where 1 <= it <= 60_000
+type Percent = Int where 0 <= it <= 100
+
+// Even the largest of these pulses is under two tolerances in a nursery that's nearly full.
+test "a weak tank with room to spare is put on target, however low it is" (
+  times: PumpScale,
+  milliliters: LowMilliliters,
+  percent: Percent,
+) {
+  var tank = nursery(Liters.units(milliliters), on_target)
+  for name in tank.nutrients.keys() {
+    edit nutrient = tank.nutrients[name]
+    nutrient.measured = MgPerL.units(nutrient.goal.target.units * percent / 100)
+  }
+
+  expect summary(farm_with_pumps(times), tank).ends_with("on target")
+}
