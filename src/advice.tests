@@ -53,9 +53,14 @@ test "with no stocks at all, a diluted tank is left as it is" {
 
 test "a pulse that would overshoot isn't given" {
   var farm = sample_farm()
-  farm.stocks[4].pulse_ml = 1000
+  farm.stocks[4].pulse_ml = 2000
   tank = sample_tank(800, on_target.replace(`"Fe":2`, `"Fe":1.6`))
   expect summary(farm, tank) == "0.000 L and 0 steps, off target"
+
+  // Half of that pulse only stops overshooting once some of the tank has made way for water.
+  farm.stocks[4].pulse_ml = 1000
+  expect summary(farm, tank) == "drain to 750.000"
+  expect summary(farm, Tank { ..tank, volume_l: 750 }).ends_with("2 steps, on target")
 }
 
 test "a tank that's past a ceiling gets no stock that takes it further than its water does" {

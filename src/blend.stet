@@ -64,6 +64,14 @@ pub fn Liquid.add(edit self, portion: Liquid, count: Int) {
   for at, excess in portion.excess { @excess[at] += count * excess }
 }
 
+// The volume times the most tolerances that any nutrient is off target. The last offset is no
+// nutrient's.
+pub fn Liquid.worst_offset(self) -> F64 {
+  var worst = 0.0
+  for offset in @offsets[..@offsets.size - 1] { worst = max(worst, offset.abs()) }
+  worst
+}
+
 // The sum of the squares of how many tolerances each nutrient is off target. Lower is better.
 pub fn Liquid.score(self) -> F64 { @score_with(self, 0) }
 

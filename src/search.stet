@@ -15,6 +15,13 @@ const least_gain = 1e-6
 // from creeping along for no visible gain.
 const max_changes = 100
 
+// A pulse is coarse if it moves a nutrient by more than this many tolerances.
+const coarse_pulse = 0.5
+
+// The shares of a tank's room that water may take, to make coarse pulses finer. The last leaves
+// some for the stocks.
+const room_shares = [0.0625, 0.125, 0.25, 0.5, 0.75, 0.9]
+
 // `pulses` has a count for each of the stocks that the search was offered.
 pub data Proposal { water_l: WaterVolume, pulses: List<Int> }
 
@@ -77,18 +84,34 @@ fn Search.best_from(self, tank: Tank, start: Mix) -> Mix {
   ideal_water = blend.ideal_counts(tank, start.liquid, @portions)[@water()]
 
   var best = copy start
-  for water in [ideal_water, ideal_water + 1.0] {
-    var mix = copy start
-    @add_up_to(edit mix, @water(), water)
-    for stock, ideal in blend.ideal_counts(tank, mix.liquid, @portions[..@water()]) {
-      @add_up_to(edit mix, stock, ideal)
-    }
+  for water in [ideal_water, ideal_water + 1.0] { @try_water(tank, start, water, edit best) }
 
-    for _ in 0..max_changes { mix = @best_neighbor(mix) else break }
-    if mix.liquid.score() < best.liquid.score() - least_gain { best = mix }
+  // The ideal blend can use part of a pulse, so it doesn't know that a low tank needs more volume.
+  for share in room_shares {
+    if not @needs_volume(best.liquid) { break }
+    @try_water(tank, start, share * F64(@room_for(start.liquid, @water())), edit best)
   }
 
   best
+}
+
+// Adds `water` steps to `start`, and then the stocks that suit it. Keeps that mix if it's the best.
+fn Search.try_water(self, tank: Tank, start: Mix, water: F64, edit best: Mix) {
+  var mix = copy start
+  @add_up_to(edit mix, @water(), water)
+  for stock, ideal in blend.ideal_counts(tank, mix.liquid, @portions[..@water()]) {
+    @add_up_to(edit mix, stock, ideal)
+  }
+
+  for _ in 0..max_changes { mix = @best_neighbor(mix) else break }
+  if mix.liquid.score() < best.liquid.score() - least_gain { best = mix }
+}
+
+// Whether a liquid is off target, and so small that a pulse is coarse in it.
+fn Search.needs_volume(self, liquid: Liquid) -> Bool {
+  volume = F64(liquid.volume)
+  liquid.worst_offset() > volume
+    and @portions[..@water()].any(pulse => pulse.worst_offset() > coarse_pulse * volume)
 }
 
 // The best allowed mix that's one or two nudges away, if any is better. Pairs let one stock give
