@@ -13,6 +13,7 @@ import server/rate
 import ./farm { Farm }
 import ./protocol
 import ./rules
+import ./time_share
 
 // Nothing is sent but the replies that `handle_datagram` has claims about.
 claim never uses Udp except [Udp.listen, Udp.receive, Udp.close, handle_datagram]
@@ -20,8 +21,8 @@ claim never uses Udp except [Udp.listen, Udp.receive, Udp.close, handle_datagram
 // A longer datagram is dropped. The largest request that the tables allow is a quarter of this.
 const max_datagram_size = 8192
 
-// Far more than a gateway for a whole farm sends. It limits what one runaway controller can take
-// from the others, and how many replies a forged sender's address can be flooded with.
+// Far more than a gateway for a whole farm sends. It limits how many replies a forged sender's
+// address can be flooded with.
 const datagrams_per_address = rate.Rate { name: "datagrams", n: 100, per: 1s, burst: 200 }
 
 data Options is cli.Cli {
@@ -48,12 +49,19 @@ fn handle_datagram(farm: Farm, socket: net.Socket, datagram: Datagram) {
 
   claim Udp.reply.calls.size <= 1
   claim never uses Udp except [Udp.reply]
-  claim if protocol.is_request(datagram.bytes) { Udp.reply called or rate.spend returned false }
+  claim if protocol.is_request(datagram.bytes) {
+    Udp.reply called or rate.spend returned false or time_share.has_time returned false
+  }
 
   sender = datagram.sender.endpoint() else panic("a UDP sender has an address")
-  if not rate.spend(datagrams_per_address, "{sender.address}", 1) { return }
+  address = "{sender.address}"
+  if not time_share.has_time(address) { return }
+  if not rate.spend(datagrams_per_address, address, 1) { return }
 
-  reply = protocol.answer(farm, datagram.bytes) else return
+  started = Clock.monotonic_micros()
+  answer = protocol.answer(farm, datagram.bytes)
+  time_share.charge(address, Clock.monotonic_micros() - started)
+  reply = answer else return
 
   // A reply that can't be sent is like one that's lost on the way: the controller asks again.
   _ = Udp.reply(socket, datagram.sender, reply)
