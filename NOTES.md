@@ -2,8 +2,11 @@
 
 ## Open questions
 - **What does "past its ceiling" mean for a tank that is already past it?** Here, such a tank gets no stock at all until water, or a drain and then water, has brought every nutrient back to its ceiling.
-- **What is "the price of getting under a ceiling" in rule 5?** Here, it's what the least water that gets the tank under its ceilings would do by itself. Stock, or more water, is only added if that ends closer. If no water that fits is enough, the price is all that fits.
-- **When is a drain worth the solution that it wastes?** The spec doesn't say. Here, the grower gives each nutrient a tolerance, and a drain is advised only if a nutrient can't otherwise be brought down to its ceiling, or if the targets are out of reach and draining gets clearly closer.
+- **What is "the price of getting under a ceiling" in rule 5?** Here, it's what the least water that gets the tank under its ceilings would do by itself. Stock, or more water, is only added if that ends closer, and stays on target if the water alone would. If no water that fits is enough, the price is all that fits.
+- **When is a drain worth the solution that it wastes?** The spec doesn't say. Here, the grower gives each nutrient a tolerance, and a drain is advised only if a nutrient can't otherwise be brought down to its ceiling, or if the closest dose that's found misses a tolerance and draining gets clearly closer.
+- **Is a dose that barely meets every tolerance better than a drain?** The search aims at the targets, and not at the tolerances' edges, so it can miss such a dose and advise a drain. Aiming at the edges would save some solution, and leave those tanks about to go off target again.
+- **Should a dose have a limit on each stock?** The tables give none, and say nothing of pH. A very weak stock is given by the hundred liters if that ends closer, and an acid that holds a listed nutrient is dosed for that nutrient.
+- **How near its minimum is a tank too low to drain?** Here, only at or below it. An overdosed tank that reads 1 mL above is told to drain that 1 mL, so one whose outlet stops short of the minimum never gets its water. Until there's a margin, set `minimum_l` a little above where the outlet stops.
 - **Who may ask?** The spec names no sign-in, so the server answers anyone who can reach its port. It has to be kept on the farm's own network.
 
 ## Rules that must always hold
@@ -17,8 +20,9 @@
 
 ## Other rules
 - "Closer" means a smaller sum, over the nutrients, of the square of how many tolerances each is off target. So one nutrient may be moved away from its target to help the others.
-- A tank that's already on target gets an empty dose, even if it's low or past its capacity. Water is advised for the nutrients' sake, and never just to top up.
-- Of two doses that are about as close, the one with less water wins, to leave room for rain.
+- A tank that's already on target gets an empty dose, even if it's low or past its capacity. Water is advised for the nutrients' sake, and never just to top up. That includes making a low tank large enough for a whole pulse.
+- Of two doses that are about as close, the one with less water and stock wins, to leave room for rain.
+- A stock is only pumped if it has more of some nutrient than the water has, and more than the tank has or than its target.
 - A tank that's off target is drained only if no dose gets it under its ceilings, or if the dose that was found misses the targets and a drain to the minimum would lower that sum by more than 1.
 - A drain stops at the highest twentieth of the capacity from which no more draining is needed, or else at the minimum. Asking again at that level, with the same nutrients, gets a dose.
 - A tank at or below its minimum that water can't bring under a ceiling gets all the water that fits and no stock. It's then drained and watered in turns.
@@ -26,5 +30,5 @@
 - A volume of 0 is refused. It's more likely a failed sensor than an empty tank, and filling a full tank would flood it.
 - A request with an unknown or repeated field, a negative number, or a number over 1,000,000 for its volume or a nutrient is refused.
 - A datagram gets no reply if it's over 8,192 bytes, isn't a JSON object with one readable `id`, or is itself a reply. A leading byte-order mark is skipped.
-- One address gets 200 datagrams answered at once, and then 100 a second. The rest are dropped.
+- One address gets 200 datagrams answered at once, and then 100 a second. It also gets two seconds of the server's time at once, and then a quarter of it. The rest are dropped.
 - Tables are refused if a name is unknown or repeated, a stage lacks a nutrient, a target is above its ceiling, the water isn't below every ceiling, a tank has no room for a step of water above its minimum, or a pulse is over 100 L.

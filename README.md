@@ -51,19 +51,21 @@ Datagrams get lost and repeated. Give each reading a new `id`, a whole number fr
 src/rules.stet states the rules. The proofs run from the bytes of a datagram to the bytes that are sent back, for any tables that the server accepts.
 
 **Proved of each reply**
-- A datagram gets at most one reply, which goes to its sender and has its `id`. The server sends no other datagram.
+- Handling a datagram sends at most one reply, which goes to its sender and has its `id`. The server sends no other datagram.
 - Advice is for the request's own tank, stage, volume and readings. A well-formed request is only refused if its names don't match the tables, and the reason that's given is true.
 
 **Proved of a dose**
 - Stocks that are marked incompatible never share a step, and a step names only the farm's stocks.
 - Its water is a whole number of the valve's steps.
 - The predicted volume is exactly what the reply's water and pulses make, and each predicted nutrient is the exact value rounded to 0.001 mg/L. `on_target` is true of those rounded values.
-- A tank that's on target gets an empty dose.
+- A tank that's on target gets an empty dose, and any other dose is the one that the search settled on.
+- It has no stock that could only dilute the tank, such as an acid with no nutrients.
 - If the tank is under its ceilings, a dose that adds anything is predicted to end closer to the targets.
 - If it's past a ceiling, the dose gets it under whenever the water that fits can, and is predicted to end no further from the targets than the least such water would by itself. If water can't, the tank only gets a dose when it's too low to drain, and that's all the water that fits and no stock.
 
 **Proved of a drain**
 - It lowers the tank, and never below its minimum.
+- If the least water that gets a tank under its ceilings would put it on target, however a tie is rounded, it gets an on-target dose and no drain.
 - It's advised exactly when a tank is off target and above its minimum, and either water can't get it under its ceilings, or the dose that was found misses the targets and a drain to the minimum would gain more than NOTES.md's threshold.
 - It stops at the highest twentieth of the capacity where that's no longer so, or else at the minimum.
 - Asking again at that level, with the same nutrients, gets a dose. Unless the drain was needed to get under a ceiling, that dose is on target, or closer than the one that was found without a drain.
@@ -75,8 +77,8 @@ src/rules.stet states the rules. The proofs run from the bytes of a datagram to 
 - Water never takes a nutrient past its ceiling. A dose with any pulses has every nutrient at or under its ceiling from the first pulse to the last, in whatever order the pumps run.
 
 **Where the proofs stop**
-- They cover the calls that finish. A well-formed request that's within the rate limit is proved to be answered unless the server panics on it, and that it doesn't is only tested.
-- They take the search's word for what the best dose is. It isn't certain to find the best one, so a tank may be drained, or left off target, though a better dose exists.
+- They cover the calls that finish. A well-formed request that's within its address's limits is proved to be answered unless the server panics on it, and that it doesn't is only tested.
+- They take the search's word for what the best dose is. It isn't certain to find the best one, so a tank may be drained, or left off target, though a better dose exists. A search that never proposed any stock would pass them.
 - They rely on what Stet's JSON library says a text means, and on the tank, valve and pumps being as the tables and the sensors say.
 
-**Only tested:** that the search finds a good dose, the names of the JSON fields, which malformed datagrams are refused and which are ignored, reading the tables' file and their other checks, which step a stock goes in, receiving datagrams, and the rate limit. A test compares the search with trying every mix in small tanks. A model controller follows the advice through a year of weather, on 3,000 random farms and on generated readings, and checks the rules and its own tank for itself.
+**Only tested:** that the search finds a good dose and wastes no room, the names of the JSON fields, which malformed datagrams are refused and which are ignored, reading the tables' file and their other checks, which step a stock goes in, receiving datagrams and handling each just once, and the limits on an address. A test compares the search with trying every mix in small tanks. A model controller follows the advice through a year of weather, on 3,000 random farms and on generated readings, and checks the rules and its own tank for itself.
