@@ -160,3 +160,50 @@ test "a weak tank with room to spare is put on target, however low it is" (
 
   expect summary(farm_with_pumps(times), tank).ends_with("on target")
 }
+
+// The predicted liters, and then each nutrient.
+fn prediction(tank: Tank) -> Text {
+  :dose(Plan { predicted, .. }) = advise(sample_farm(), tank) else return "no dose"
+  "{predicted.volume_l} L: {predicted.mg_per_l.map((_, strength) => "{strength}").join(" ")}"
+}
+
+const iron_overdose = `{"N":150,"P":40,"K":210,"Ca":130,"Mg":35,"Fe":20}`
+const nursery_overdose = `{"N":90,"P":25,"K":120,"Ca":85,"Mg":20,"Fe":20}`
+
+test "an overdosed tank whose outlet stopped a little short gets its water" {
+  expect advised(203, iron_overdose) == "797.000 L and 0 steps, off target"
+  expect prediction(sample_tank(203, iron_overdose))
+    == "1000.000000 L: 30.450 8.120 42.630 38.345 8.699 4.060"
+}
+
+test "the margin ends a hundredth of the way from the minimum to the capacity" {
+  expect advised(208, iron_overdose) == "792.000 L and 0 steps, off target"
+  expect prediction(sample_tank(208, iron_overdose)).ends_with(" 4.160")
+  expect advised(208.001, iron_overdose) == "drain to 200.000"
+
+  at_edge = nursery(20.8, nursery_overdose)
+  expect summary(sample_farm(), at_edge) == "79.000 L and 0 steps, off target"
+  expect prediction(at_edge).starts_with("99.800000 L") and prediction(at_edge).ends_with(" 4.168")
+  expect summary(sample_farm(), nursery(20.801, nursery_overdose)) == "drain to 20.000"
+}
+
+test "a tank inside the margin is still drained if no step of water fits" {
+  var farm = sample_farm()
+  farm.water.step_l = 80
+  expect summary(farm, nursery(20.5, nursery_overdose)) == "drain to 20.000"
+
+  farm.water.step_l = 79.5
+  expect summary(farm, nursery(20.5, nursery_overdose)) == "79.500 L and 0 steps, off target"
+}
+
+// This tank only needs room for stock, which the mark at 950 L has. The larger step of water
+// doesn't fit there.
+test "a drain passes a mark that's inside the margin, and stops at the minimum" {
+  var farm = sample_farm(), tank = sample_tank(1000, after_rain)
+  farm.water.step_l = each(Liters(0.5), Liters(50.2))
+  tank.levels.minimum_l = 949.494
+  expect summary(farm, tank) == "drain to 950.000"
+
+  tank.levels.minimum_l = 949.495
+  expect summary(farm, tank) == "drain to 949.495"
+}
