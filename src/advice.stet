@@ -55,6 +55,18 @@ pub proof fn water_is_tried_before_a_drain(farm: Farm, tank: Tank) {
   }
 }
 
+// Rule 8. An outlet that stops a little short can't keep an overdosed tank from its water.
+pub proof fn a_low_tank_gets_its_water(farm: Farm, tank: Tank) {
+  claim if rules.is_too_low_to_drain(farm, tank) {
+    if advise(farm, tank) returns advised {
+      advised is :dose(plan)
+        and if rules.is_past_a_ceiling(tank) and rules.has_room_for_water(farm, tank) {
+          plan.dose.water_l > 0
+        }
+    }
+  }
+}
+
 spec fn is_gain(farm: Farm, tank: Tank, plan: Plan) -> Bool {
   rules.is_on_target(tank, plan.predicted.mg_per_l)
     or rules.miss(tank, plan.predicted.mg_per_l) < rules.miss(tank, rules.found(farm, tank))

@@ -325,8 +325,23 @@ pub spec fn is_worth_draining(farm: Farm, tank: Tank) -> Bool {
     and miss(tank, found(farm, tank)) - miss(tank, deepest) > 1_000_000
 }
 
+// Whether a level is over a hundredth of the way from the tank's minimum to its capacity.
+pub spec fn is_above_margin(tank: Tank, level: Liters) -> Bool {
+  minimum = tank.levels.minimum_l.units
+  100 * (level.units - minimum) > tank.levels.capacity_l.units - minimum
+}
+
+pub spec fn has_room_for_water(farm: Farm, tank: Tank) -> Bool {
+  tank.volume_l.units + farm.water.step_l.units <= tank.levels.capacity_l.units
+}
+
+pub spec fn is_too_low_to_drain(farm: Farm, tank: Tank) -> Bool {
+  tank.volume_l <= tank.levels.minimum_l
+    or (not is_above_margin(tank, tank.volume_l) and has_room_for_water(farm, tank))
+}
+
 pub spec fn needs_drain(farm: Farm, tank: Tank) -> Bool {
-  tank.volume_l > tank.levels.minimum_l
+  not is_too_low_to_drain(farm, tank)
     and not is_measured_on_target(tank)
     and (not can_dilute(farm, tank) or is_worth_draining(farm, tank))
 }
@@ -336,14 +351,17 @@ pub spec fn mark_level(tank: Tank, mark: Int) -> Liters {
   Liters.units(tank.levels.capacity_l.units * mark / 20)
 }
 
-// Rule 6. Also, the drain goes far enough, and one that stopped at a higher mark wouldn't.
+// Rule 6. Also, the drain goes far enough, and one that stopped at a higher mark wouldn't. Only the
+// marks above the margin count.
 pub spec fn is_least_drain(farm: Farm, tank: Tank, level: Volume) -> Bool {
   tank.levels.minimum_l <= level < tank.volume_l
     and (level == tank.levels.minimum_l or any mark in 1..20 { level == mark_level(tank, mark) })
+    and (level == tank.levels.minimum_l or is_above_margin(tank, level))
     and not needs_drain(farm, drained_to(tank, level))
     and every mark in 1..20 {
-      if level < mark_level(tank, mark) < tank.volume_l {
-        needs_drain(farm, drained_to(tank, mark_level(tank, mark)))
+      higher = mark_level(tank, mark)
+      if level < higher < tank.volume_l and is_above_margin(tank, higher) {
+        needs_drain(farm, drained_to(tank, higher))
       }
     }
 }
@@ -355,7 +373,7 @@ pub spec fn is_good_plan(farm: Farm, tank: Tank, plan: Plan) -> Bool {
     and does_no_harm(farm, tank, plan.dose, plan.predicted)
     and heads_under_ceilings(farm, tank, plan.dose)
     and pumps_only_to_feed(farm, tank, plan.dose)
-    and (is_under_ceilings(farm, tank, plan.dose) or tank.volume_l <= tank.levels.minimum_l)
+    and (is_under_ceilings(farm, tank, plan.dose) or is_too_low_to_drain(farm, tank))
     and if is_measured_on_target(tank) {
       is_empty(plan.dose)
     } else {
