@@ -6,7 +6,6 @@
 - **When is a drain worth the solution that it wastes?** The spec doesn't say. Here, the grower gives each nutrient a tolerance, and a drain is advised only if a nutrient can't otherwise be brought down to its ceiling, or if the closest dose that's found misses a tolerance and draining gets clearly closer.
 - **Is a dose that barely meets every tolerance better than a drain?** The search aims at the targets, and not at the tolerances' edges, so it can miss such a dose and advise a drain. Aiming at the edges would save some solution, and leave those tanks about to go off target again.
 - **Should a dose have a limit on each stock?** The tables give none, and say nothing of pH. A very weak stock is given by the hundred liters if that ends closer, and an acid that holds a listed nutrient is dosed for that nutrient.
-- **How near its minimum is a tank too low to drain?** Here, only at or below it. An overdosed tank that reads 1 mL above is told to drain that 1 mL, so one whose outlet stops short of the minimum never gets its water. Until there's a margin, set `minimum_l` a little above where the outlet stops.
 - **Who may ask?** The spec names no sign-in, so the server answers anyone who can reach its port. It has to be kept on the farm's own network.
 
 ## Rules that must always hold
@@ -17,6 +16,8 @@
 5. A dose never leaves my tank further from its targets, unless that is the price of getting under a ceiling.
 6. A drain is only ever partial: it never takes the tank below its minimum level.
 7. A stock that could only dilute my tank, such as an acid with no nutrients, is never pumped.
+8. A tank that's too low to drain is never told to drain, and if it's past a ceiling, it gets water whenever a step fits.
+9. Asking again where a drain stops, with the same nutrients, gets a dose.
 
 ## Other rules
 - "Closer" means a smaller sum, over the nutrients, of the square of how many tolerances each is off target. So one nutrient may be moved away from its target to help the others.
@@ -24,8 +25,9 @@
 - Of two doses that are about as close, the one with less water and stock wins, to leave room for rain.
 - A stock is only pumped if it has more of some nutrient than the water has, and more than the tank has or than its target.
 - A tank that's off target is drained only if no dose gets it under its ceilings, or if the dose that was found misses the targets and a drain to the minimum would lower that sum by more than 1.
-- A drain stops at the highest twentieth of the capacity from which no more draining is needed, or else at the minimum. Asking again at that level, with the same nutrients, gets a dose.
-- A tank at or below its minimum that water can't bring under a ceiling gets all the water that fits and no stock. It's then drained and watered in turns.
+- A tank's margin runs from its minimum up to and including a hundredth of the way to its capacity. A tank is too low to drain if it's at or below its minimum, or if it's inside the margin and a step of water fits.
+- A drain stops at the highest twentieth of the capacity that's above the margin and from which no more draining is needed, or else at the minimum. It passes a mark inside the margin even if no step of water fits there.
+- A tank that's too low to drain, and that water can't bring under a ceiling, gets all the water that fits and no stock. It's then drained and watered in turns.
 - Each stock's pulses go in one step: the first, in the tables' order, that has nothing incompatible with it. That isn't always the fewest steps.
 - A volume of 0 is refused. It's more likely a failed sensor than an empty tank, and filling a full tank would flood it.
 - A request with an unknown or repeated field, a negative number, or a number over 1,000,000 for its volume or a nutrient is refused.

@@ -29,6 +29,8 @@ The reply is one of three kinds.
 
     {"advice":"drain","id":7,"drain_l":62.500,"down_to_l":950.000}
 
+An outlet may stop a little short, so each tank has a margin above its minimum, of a hundredth of the way to its capacity. For roof-1 that's up to and including 208 L. A tank is **too low to drain** if it's at or below its minimum, or if it's inside the margin and a step of water fits.
+
 **A refusal,** as for a reading with no iron. The other errors are `bad_request`, `unknown_tank`, `unknown_stage` and `unknown_nutrient`.
 
     {"advice":"refused","id":7,"error":"missing_nutrient","detail":"Fe"}
@@ -65,9 +67,10 @@ src/rules.stet states the rules. The proofs run from the bytes of a datagram to 
 
 **Proved of a drain**
 - It lowers the tank, and never below its minimum.
+- A tank that's too low to drain is never told to. If it's past a ceiling, it gets water whenever a step fits.
 - If the least water that gets a tank under its ceilings would put it on target, however a tie is rounded, it gets an on-target dose and no drain.
-- It's advised exactly when a tank is off target and above its minimum, and either water can't get it under its ceilings, or the dose that was found misses the targets and a drain to the minimum would gain more than NOTES.md's threshold.
-- It stops at the highest twentieth of the capacity where that's no longer so, or else at the minimum.
+- It's advised exactly when a tank is off target and not too low to drain, and either water can't get it under its ceilings, or the dose that was found misses the targets and a drain to the minimum would gain more than NOTES.md's threshold.
+- It stops at the highest twentieth of the capacity, above the margin, where that's no longer so, or else at the minimum.
 - Asking again at that level, with the same nutrients, gets a dose. Unless the drain was needed to get under a ceiling, that dose is on target, or closer than the one that was found without a drain.
 
 **Proved of the tables:** the server doesn't serve any in which two stocks share a name, an incompatible pair doesn't name two different stocks, or a stock or the water holds a nutrient that some stage has no ceiling for.

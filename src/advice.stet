@@ -26,11 +26,10 @@ pub fn advise(farm: Farm, tank: Tank) -> Advice {
   // A tank that's on target is left alone, so that a sensor's noise doesn't keep the pumps running.
   if tank.is_on_target(tank.measurements()) { return :dose(checked_plan(farm, tank, Dose {})) }
 
-  minimum = tank.levels.minimum_l
   plan = best_plan(farm, tank)
-  if tank.volume_l <= minimum or plan.reaches_targets(farm, tank) { return :dose(plan) }
+  if tank.is_too_low_to_drain(farm.water) or plan.reaches_targets(farm, tank) { return :dose(plan) }
 
-  deepest = best_plan(farm, Tank { ..tank, volume_l: minimum })
+  deepest = best_plan(farm, Tank { ..tank, volume_l: tank.levels.minimum_l })
   if plan.is_good_enough(farm, tank, deepest) { return :dose(plan) }
 
   :drain(least_drain(farm, tank, deepest))
@@ -65,6 +64,20 @@ pub proof fn a_low_tank_gets_its_water(farm: Farm, tank: Tank) {
         }
     }
   }
+
+  if advise(farm, tank) returns :dose(plan) { water_comes_first(farm, tank, plan.dose) }
+}
+
+proof fn water_comes_first(farm: Farm, tank: Tank, dose: Dose) {
+  require rules.stocks_keep_ceilings(farm, tank, dose)
+  require rules.heads_under_ceilings(farm, tank, dose)
+  claim if rules.is_past_a_ceiling(tank) and rules.has_room_for_water(farm, tank) {
+    dose.water_l > 0
+  }
+
+  // With no water, the moment before the first pulse is the tank as it was measured.
+  prove if dose.water_l == 0 { rules.is_partway(Dose {}, dose, farm) }
+  prove if rules.is_past_a_ceiling(tank) { not rules.is_under_ceilings(farm, tank, Dose {}) }
 }
 
 spec fn is_gain(farm: Farm, tank: Tank, plan: Plan) -> Bool {
@@ -78,23 +91,23 @@ fn least_drain(farm: Farm, tank: Tank, deepest: Plan) -> Volume {
   proved require identical(deepest, best_plan(farm, rules.drained_to(tank, tank.levels.minimum_l)))
   claim rules.is_least_drain(farm, tank, result)
 
-  minimum = tank.levels.minimum_l
   for mark in reverse 1..drain_marks {
     invariant every higher in mark..drain_marks {
-      if minimum < rules.mark_level(tank, higher) < tank.volume_l {
-        rules.needs_drain(farm, rules.drained_to(tank, rules.mark_level(tank, higher)))
+      passed = rules.mark_level(tank, higher)
+      if passed < tank.volume_l and rules.is_above_margin(tank, passed) {
+        rules.needs_drain(farm, rules.drained_to(tank, passed))
       }
     }
 
     level = Liters.units(tank.levels.capacity_l.units * mark / drain_marks)
     prove level == rules.mark_level(tank, mark)
-    if not minimum < level < tank.volume_l { continue }
+    if level >= tank.volume_l or not tank.levels.is_above_margin(level) { continue }
 
     drained = Tank { ..copy tank, volume_l: level }
     if best_plan(farm, drained).is_good_enough(farm, drained, deepest) { return level }
   }
 
-  minimum
+  tank.levels.minimum_l
 }
 
 fn Plan.reaches_targets(self, farm: Farm, tank: Tank) -> Bool {

@@ -137,16 +137,24 @@ fn Pool.ask(self, farm: Farm) -> json.Doc {
 
 fn Pool.ask_at(self, farm: Farm, liters: F64) -> json.Doc { Pool { ..self, liters }.ask(farm) }
 
+fn is_above_margin(farm: Farm, liters: F64) -> Bool {
+  Levels { minimum_l, capacity_l } = levels(farm)
+  thousandths(liters) > minimum_l.units + (capacity_l.units - minimum_l.units) / 100
+}
+
 // A drain has to gain something that water can't, and no higher mark may be enough.
 fn Pool.expect_drain_is_due(self, farm: Farm, down_to_l: F64) {
   Levels { minimum_l, capacity_l } = levels(farm)
   expect not @is_on_target(farm)
+  expect is_above_margin(farm, @liters) or @steps_that_fit(farm) == 0
   if @is_enough_water(farm, @steps_that_fit(farm)) {
     gain = @diluted(farm).miss(farm) - predicted_pool(@ask_at(farm, F64(minimum_l))).miss(farm)
     expect gain > 0.999
   }
 
-  marks = List.filled_by(19, i => F64(capacity_l.units * (i + 1) / 20) / 1000.0)
+  marks = List
+    .filled_by(19, i => F64(capacity_l.units * (i + 1) / 20) / 1000.0)
+    .filter(mark => is_above_margin(farm, mark))
   expect down_to_l == F64(minimum_l) or marks.has(down_to_l)
   if marks.first_where(mark => down_to_l < mark < @liters) is some(next_mark) {
     expect @ask_at(farm, next_mark).at("advice").text() == "drain"

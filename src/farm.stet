@@ -1,7 +1,7 @@
 // The grower's tables, which are read once at the start.
 import json { Json }
 import ./rules
-import ./units { MgPerL, Milliliters, Name, Strength, Volume }
+import ./units { Liters, MgPerL, Milliliters, Name, Strength, Volume }
 
 pub const max_nutrients = 32
 pub const max_stocks = 32
@@ -29,6 +29,12 @@ pub fn Goal.miss(self, strength: Strength) -> i128 {
 // A tank may be filled up to `capacity_l`, and drained down to `minimum_l`.
 pub data Levels { minimum_l: Volume, capacity_l: Volume }
   where minimum_l < capacity_l, "needs a minimum below its capacity"
+
+// An outlet may stop a little short of the minimum, so there's a margin above it, which is a
+// hundredth of the way to the capacity.
+pub fn Levels.is_above_margin(self, level: Liters) -> Bool {
+  100 * (level.units - @minimum_l.units) > @capacity_l.units - @minimum_l.units
+}
 
 // What a liquid holds. It has none of a nutrient that isn't listed.
 pub type Contents = Map<Name, Strength>

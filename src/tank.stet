@@ -39,6 +39,12 @@ pub fn Tank.measurements(self) -> Contents {
   contents
 }
 
+// Inside the margin, a drain is still of use if it's the only way to fit a step of water.
+pub fn Tank.is_too_low_to_drain(self, water: Water) -> Bool {
+  @volume_l <= @levels.minimum_l
+    or (not @levels.is_above_margin(@volume_l) and @volume_l + water.step_l <= @levels.capacity_l)
+}
+
 // Whether a stock brings something that water doesn't. One that only dilutes would look as good as
 // water to the search, though it may be an acid.
 pub fn Tank.is_fed_by(self, stock: Stock, water: Water) -> Bool {
