@@ -207,3 +207,17 @@ test "a drain passes a mark that's inside the margin, and stops at the minimum" 
   tank.levels.minimum_l = 949.495
   expect summary(farm, tank) == "drain to 949.495"
 }
+
+const nearly_full = `{"N":111.54,"P":29.171,"K":124.438,"Ca":74.981,"Mg":20.048,"Fe":1.207}`
+
+// In each, the closest dose leaves a nutrient outside its tolerance, and another dose doesn't.
+test "a tank isn't drained where a dose would do" {
+  expect advised(983.819, nearly_full).ends_with("on target")
+
+  strong = `{"N":188.976,"P":47.832,"K":221.768,"Ca":128.934,"Mg":42.487,"Fe":2.099}`
+  expect advised(817.652, strong).ends_with("on target")
+}
+
+test "a weak tank in which nothing fits is still drained" {
+  expect advised(1000, `{"N":90,"P":24,"K":126,"Ca":78,"Mg":21,"Fe":1.2}`) == "drain to 950.000"
+}

@@ -235,14 +235,17 @@ test "a year of rain and heat ends each day on target, after at most one drain a
   expect drains > 0
 }
 
-// Each turn leaves a fifth of the surplus, so six of them take the most that can be reported to 64.
+// Each turn leaves about a fifth of the surplus, so six of them take the most that can be reported
+// to under 100.
 test "draining and watering in turns brings back the most overdosed tank" {
   farm = sample_farm()
+  outlet_stops_at = each(200.0, 200.001, 203.0, 208.0)
   var rng = random.new(1)
   var pool = Pool { liters: 1000.0, mg_per_l: Map.of(farm.nutrients, name => (name, 0.0)) }
   pool.mg_per_l["K"] = 1e6
   for _ in 0..6 {
     expect pool.follow_advice(farm, edit rng) is :drained
+    pool.liters = max(pool.liters, outlet_stops_at)
     expect pool.follow_advice(farm, edit rng) is :dosed
   }
 
