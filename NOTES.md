@@ -4,7 +4,6 @@
 - **What does "past its ceiling" mean for a tank that is already past it?** Here, such a tank gets no stock at all until water, or a drain and then water, has brought every nutrient back to its ceiling.
 - **What is "the price of getting under a ceiling" in rule 5?** Here, it's what the least water that gets the tank under its ceilings would do by itself. Stock, or more water, is only added if that ends closer, and stays on target if the water alone would. If no water that fits is enough, the price is all that fits.
 - **When is a drain worth the solution that it wastes?** The spec doesn't say. Here, the grower gives each nutrient a tolerance, and a drain is advised only if a nutrient can't otherwise be brought down to its ceiling, or if the closest dose that's found misses a tolerance and draining gets clearly closer.
-- **Is a dose that barely meets every tolerance better than a drain?** The search aims at the targets, and not at the tolerances' edges, so it can miss such a dose and advise a drain. Aiming at the edges would save some solution, and leave those tanks about to go off target again.
 - **Should a dose have a limit on each stock?** The tables give none, and say nothing of pH. A very weak stock is given by the hundred liters if that ends closer, and an acid that holds a listed nutrient is dosed for that nutrient.
 - **Who may ask?** The spec names no sign-in, so the server answers anyone who can reach its port. It has to be kept on the farm's own network.
 
@@ -18,13 +17,15 @@
 7. A stock that could only dilute my tank, such as an acid with no nutrients, is never pumped.
 8. A tank that's too low to drain is never told to drain, and if it's past a ceiling, it gets water whenever a step fits.
 9. Asking again where a drain stops, with the same nutrients, gets a dose.
+10. If a dose that keeps these rules can leave every nutrient within nine tenths of its tolerance, I get an on-target dose and no drain, short of README.md's limit on coarse pulses. The same goes for each mark that a drain could stop at.
 
 ## Other rules
 - "Closer" means a smaller sum, over the nutrients, of the square of how many tolerances each is off target. So one nutrient may be moved away from its target to help the others.
 - A tank that's already on target gets an empty dose, even if it's low or past its capacity. Water is advised for the nutrients' sake, and never just to top up. That includes making a low tank large enough for a whole pulse.
+- The closest dose is advised if it's on target. If it isn't, the next choice is the closest that keeps every nutrient within about nine tenths of its tolerance, or as near to that as it can while on target. That too has to end closer than the tank was, by rule 5.
 - Of two doses that are about as close, the one with less water and stock wins, to leave room for rain.
 - A stock is only pumped if it has more of some nutrient than the water has, and more than the tank has or than its target.
-- A tank that's off target is drained only if no dose gets it under its ceilings, or if the dose that was found misses the targets and a drain to the minimum would lower that sum by more than 1.
+- A tank that's off target is drained only if no dose gets it under its ceilings, or if the dose that was found misses the targets and the closest dose after a drain to the minimum would lower that sum by more than 1.
 - A tank's margin runs from its minimum up to and including a hundredth of the way to its capacity. A tank is too low to drain if it's at or below its minimum, or if it's inside the margin and a step of water fits.
 - A drain stops at the highest twentieth of the capacity that's above the margin and from which no more draining is needed, or else at the minimum. It passes a mark inside the margin even if no step of water fits there.
 - A tank that's too low to drain, and that water can't bring under a ceiling, gets all the water that fits and no stock. It's then drained and watered in turns.

@@ -37,6 +37,13 @@ An outlet may stop a little short, so each tank has a margin above its minimum, 
 
 Datagrams get lost and repeated. Give each reading a new `id`, a whole number from 0 up, and send it again if no reply comes. The same request always gets the same reply, so **act only on the first reply with your latest id.**
 
+## When a dose may be missed
+If a dose that keeps the rules in NOTES.md can leave every nutrient within nine tenths of its tolerance, the reply is an on-target dose, and a drain goes no lower than the first mark where that's so. Where the only on-target doses are nearer the edge, the reply may be either.
+
+**The limit is coarse pulses.** A dose may be missed if one pulse of every stock, together, would add or dilute away more than a twentieth of some nutrient's tolerance in the tank at that level. A large step of water is no obstacle by itself, since the whole steps on both sides of the ideal amount are tried.
+
+On the sample tables, roof-1 is covered at either stage and at any level, since a low tank has room for the water that makes its pulses fine. The nursery isn't: even when it's full, a pulse of magnesium sulfate is a third of a seedling's tolerance.
+
 ## The grower's tables
 [tables.json](tables.json) is a sample, whose numbers are only for illustration.
 
@@ -61,6 +68,7 @@ src/rules.stet states the rules. The proofs run from the bytes of a datagram to 
 - Its water is a whole number of the valve's steps.
 - The predicted volume is exactly what the reply's water and pulses make, and each predicted nutrient is the exact value rounded to 0.001 mg/L. `on_target` is true of those rounded values.
 - A tank that's on target gets an empty dose, and any other dose is the one that the search settled on.
+- If the closest dose that the search finds is on target, that's the one. Another only takes its place by being on target.
 - It has no stock that could only dilute the tank, such as an acid with no nutrients.
 - If the tank is under its ceilings, a dose that adds anything is predicted to end closer to the targets.
 - If it's past a ceiling, the dose gets it under whenever the water that fits can, and is predicted to end no further from the targets than the least such water would by itself. If water can't, the tank only gets a dose when it's too low to drain, and that's all the water that fits and no stock.
@@ -69,7 +77,7 @@ src/rules.stet states the rules. The proofs run from the bytes of a datagram to 
 - It lowers the tank, and never below its minimum.
 - A tank that's too low to drain is never told to. If it's past a ceiling, it gets water whenever a step fits.
 - If the least water that gets a tank under its ceilings would put it on target, however a tie is rounded, it gets an on-target dose and no drain.
-- It's advised exactly when a tank is off target and not too low to drain, and either water can't get it under its ceilings, or the dose that was found misses the targets and a drain to the minimum would gain more than NOTES.md's threshold.
+- It's advised exactly when a tank is off target and not too low to drain, and either water can't get it under its ceilings, or the dose that was found misses the targets and the closest one after a drain to the minimum would gain more than NOTES.md's threshold.
 - It stops at the highest twentieth of the capacity, above the margin, where that's no longer so, or else at the minimum.
 - Asking again at that level, with the same nutrients, gets a dose. Unless the drain was needed to get under a ceiling, that dose is on target, or closer than the one that was found without a drain.
 
@@ -84,4 +92,4 @@ src/rules.stet states the rules. The proofs run from the bytes of a datagram to 
 - They take the search's word for what the best dose is. It isn't certain to find the best one, so a tank may be drained, or left off target, though a better dose exists. A search that never proposed any stock would pass them.
 - They rely on what Stet's JSON library says a text means, and on the tank, valve and pumps being as the tables and the sensors say.
 
-**Only tested:** that the search finds a good dose and wastes no room, the names of the JSON fields, which malformed datagrams are refused and which are ignored, reading the tables' file and their other checks, which step a stock goes in, receiving datagrams and handling each just once, and the limits on an address. A test compares the search with trying every mix in small tanks. A model controller follows the advice through a year of weather, on 3,000 random farms and on generated readings, and checks the rules and its own tank for itself.
+**Only tested:** that the search finds a good dose and wastes no room, that it finds an on-target one whenever nine tenths of every tolerance can be reached, the names of the JSON fields, which malformed datagrams are refused and which are ignored, reading the tables' file and their other checks, which step a stock goes in, receiving datagrams and handling each just once, and the limits on an address. A test compares the search with trying every mix in small tanks. Two others work tanks out backward from a dose that ends within nine tenths, for roof-1 and for random farms with fine pulses. A model controller follows the advice through a year of weather, on 3,000 random farms and on generated readings, and checks the rules and its own tank for itself.

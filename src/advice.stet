@@ -1,4 +1,5 @@
 // Decides what to tell a controller about its tank.
+import ./blend { Aim }
 import ./dilution
 import ./dose { Dose, Prediction }
 import ./farm { Farm, miss_at_tolerance }
@@ -12,6 +13,11 @@ import ./units { Liters, Volume }
 // A drain stops at one of this many evenly spaced marks, or at the tank's minimum. One that stopped
 // at the last possible drop would be undone by the next reading's noise.
 const drain_marks = 20
+
+// The shares of each tolerance that a dose aims to stay within, if the closest one is off target.
+// The first leaves a tenth for rounding to whole pulses. The second is for when that would end no
+// closer overall than the tank is already, which rule 5 forbids.
+const bands = [0.9, 0.97]
 
 // A dose, and what it's predicted to make.
 pub data Plan { dose: Dose, predicted: Prediction }
@@ -29,7 +35,7 @@ pub fn advise(farm: Farm, tank: Tank) -> Advice {
   plan = best_plan(farm, tank)
   if tank.is_too_low_to_drain(farm.water) or plan.reaches_targets(farm, tank) { return :dose(plan) }
 
-  deepest = best_plan(farm, Tank { ..tank, volume_l: tank.levels.minimum_l })
+  deepest = closest_plan(farm, Tank { ..tank, volume_l: tank.levels.minimum_l })
   if plan.is_good_enough(farm, tank, deepest) { return :dose(plan) }
 
   :drain(least_drain(farm, tank, deepest))
@@ -85,10 +91,13 @@ spec fn is_gain(farm: Farm, tank: Tank, plan: Plan) -> Bool {
     or rules.miss(tank, plan.predicted.mg_per_l) < rules.miss(tank, rules.found(farm, tank))
 }
 
-// `deepest` is the plan for the tank at its minimum.
+// `deepest` is the closest plan for the tank at its minimum.
 fn least_drain(farm: Farm, tank: Tank, deepest: Plan) -> Volume {
   proved require tank.volume_l > tank.levels.minimum_l and not rules.is_measured_on_target(tank)
-  proved require identical(deepest, best_plan(farm, rules.drained_to(tank, tank.levels.minimum_l)))
+  proved require identical(
+    deepest,
+    closest_plan(farm, rules.drained_to(tank, tank.levels.minimum_l)),
+  )
   claim rules.is_least_drain(farm, tank, result)
 
   for mark in reverse 1..drain_marks {
@@ -123,7 +132,9 @@ fn Plan.is_good_enough(self, farm: Farm, tank: Tank, deepest: Plan) -> Bool {
     or tank.miss(@predicted.mg_per_l) <= tank.miss(deepest.predicted.mg_per_l) + miss_at_tolerance
 }
 
+// The closest plan, unless that's off target and another one isn't.
 pub fn best_plan(farm: Farm, tank: Tank) -> Plan {
+  claim rules.strays_only_to_get_on_target(farm, tank, result)
   claim rules.is_sound(farm, tank, result.dose, result.predicted)
   claim rules.does_no_harm(farm, tank, result.dose, result.predicted)
   claim rules.heads_under_ceilings(farm, tank, result.dose)
@@ -132,20 +143,58 @@ pub fn best_plan(farm: Farm, tank: Tank) -> Plan {
     rules.is_on_target(tank, result.predicted.mg_per_l)
   }
 
-  // This is an empty dose unless the tank is past a ceiling.
-  diluted = checked_plan(farm, tank, Dose { water_l: dilution.least_water(farm, tank) })
+  closest = closest_plan(farm, tank)
+  if tank.is_on_target(closest.predicted.mg_per_l) or not dilution.is_possible(farm, tank) {
+    return closest
+  }
+
+  diluted = diluted_plan(farm, tank)
+  proof water_alone(farm, tank, diluted)
+  for band in bands {
+    plan = searched_plan(farm, tank, :within(band))
+    if not tank.is_on_target(plan.predicted.mg_per_l) { break }
+    if plan.beats(diluted, tank) and safety.stays_under_ceilings(farm, tank, plan.dose) {
+      return plan
+    }
+  }
+
+  closest
+}
+
+pub fn closest_plan(farm: Farm, tank: Tank) -> Plan {
+  claim rules.is_sound(farm, tank, result.dose, result.predicted)
+  claim rules.does_no_harm(farm, tank, result.dose, result.predicted)
+  claim rules.heads_under_ceilings(farm, tank, result.dose)
+  claim rules.pumps_only_to_feed(farm, tank, result.dose)
+  claim if rules.is_cured_by_water(farm, tank) {
+    rules.is_on_target(tank, result.predicted.mg_per_l)
+  }
+
+  diluted = diluted_plan(farm, tank)
   proof water_alone(farm, tank, diluted)
   if not dilution.is_possible(farm, tank) { return diluted }
 
-  stocks = farm.stocks.filter(stock => tank.is_fed_by(stock, farm.water))
-  Proposal { water_l, pulses } = search.propose(farm, tank, stocks)
-  dose = Dose { water_l, steps: steps.arrange(stocks, pulses, farm.incompatible) }
-  plan = checked_plan(farm, tank, dose)
+  plan = searched_plan(farm, tank, :closest)
 
   // The search works in floats, and its score counts room too, so whether it helped is settled
   // here.
   is_better = plan.beats(diluted, tank)
-  if is_better and safety.stays_under_ceilings(farm, tank, dose) { plan } else { diluted }
+  if is_better and safety.stays_under_ceilings(farm, tank, plan.dose) { plan } else { diluted }
+}
+
+// This is an empty dose unless the tank is past a ceiling.
+fn diluted_plan(farm: Farm, tank: Tank) -> Plan {
+  checked_plan(farm, tank, Dose { water_l: dilution.least_water(farm, tank) })
+}
+
+fn searched_plan(farm: Farm, tank: Tank, aim: Aim) -> Plan {
+  claim rules.is_sound(farm, tank, result.dose, result.predicted)
+  claim rules.pumps_only_to_feed(farm, tank, result.dose)
+
+  stocks = farm.stocks.filter(stock => tank.is_fed_by(stock, farm.water))
+  Proposal { water_l, pulses } = search.propose(farm, tank, stocks, aim)
+  dose = Dose { water_l, steps: steps.arrange(stocks, pulses, farm.incompatible) }
+  checked_plan(farm, tank, dose)
 }
 
 // A plan can be closer overall and still push one nutrient outside its tolerance.

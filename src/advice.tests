@@ -27,9 +27,9 @@ test "a full tank is drained only if it needs room for stock" {
 
 // The stocks that replace the drained nitrogen and phosphorus bring potassium of their own.
 test "a surplus that water can't dilute enough is drained to the highest mark that will do" {
-  expect advised(900, with_potassium(400)) == "drain to 400.000"
-  expect advised(450, with_potassium(400)) == "drain to 400.000"
-  expect advised(400, with_potassium(400)).ends_with("2 steps, on target")
+  expect advised(900, with_potassium(400)) == "drain to 500.000"
+  expect advised(550, with_potassium(400)) == "drain to 500.000"
+  expect advised(500, with_potassium(400)).ends_with("2 steps, on target")
 }
 
 test "a badly overdosed tank is drained and watered in turns, with no stock" {
@@ -220,4 +220,42 @@ test "a tank isn't drained where a dose would do" {
 
 test "a weak tank in which nothing fits is still drained" {
   expect advised(1000, `{"N":90,"P":24,"K":126,"Ca":78,"Mg":21,"Fe":1.2}`) == "drain to 950.000"
+}
+
+// The most tolerances that the advised dose leaves any nutrient off target.
+fn worst_offset(tank: Tank) -> F64 {
+  :dose(plan) = advise(sample_farm(), tank) else panic("the tank was drained")
+  var worst = 0.0
+  for name, nutrient in tank.nutrients {
+    off = plan.predicted.mg_per_l[name].units - nutrient.goal.target.units
+    worst = max(worst, F64(off.abs()) / F64(nutrient.goal.tolerance.units))
+  }
+
+  worst
+}
+
+// Rounding to whole pulses moves a nutrient by up to 0.02 tolerances in this tank.
+test "a dose goes no nearer the edge than it has to" {
+  expect worst_offset(sample_tank(983.819, nearly_full)) < 0.92
+  expect worst_offset(sample_tank(800, after_rain)) < 0.2
+}
+
+// Potassium can't quite reach nine tenths, and iron chelate could fill the last half liter.
+test "a nutrient isn't pushed to its edge to dilute another by a trace" {
+  tank =
+    sample_tank(987.526, `{"N":154.556,"P":34.499,"K":231.565,"Ca":143.751,"Mg":39.583,"Fe":1.97}`)
+  predicted = best_plan(sample_farm(), tank).predicted.mg_per_l
+  expect tank.is_on_target(predicted) and predicted["Fe"] < 2.1
+}
+
+// Nitrogen is just off target, and the stocks that have it also raise nutrients that are high.
+test "a dose stays nearer the edge if nine tenths would leave the tank further off overall" {
+  farm = sample_farm()
+  tank =
+    sample_tank(999.924, `{"N":134.544,"P":37.5,"K":226.568,"Ca":142.426,"Mg":39.142,"Fe":1.751}`)
+  before = tank.miss(tank.measurements())
+  expect tank.miss(searched_plan(farm, tank, :within(0.9)).predicted.mg_per_l) > before
+
+  predicted = best_plan(farm, tank).predicted.mg_per_l
+  expect tank.is_on_target(predicted) and tank.miss(predicted) < before
 }

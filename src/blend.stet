@@ -15,6 +15,16 @@ const own_offset = 1.0
 // How much more a limit weighs than a target. Rounding to whole pulses then makes the limit exact.
 const stiffness = 1000.0
 
+// The edge of a band is only this share as stiff, so it gives by a few hundredths of a tolerance at
+// most. A rigid one would have a stock pumped to its own edge, to dilute another nutrient by a
+// trace.
+const band_stiffness = 0.04
+
+// The mix that's closest to the targets overall may leave one nutrient outside its tolerance. So a
+// search can also aim for the closest mix that keeps each within a band, which is a share of its
+// tolerance.
+pub type Aim = closest | within(band: F64)
+
 // A quantity of liquid. All of its numbers add up when liquids are mixed.
 pub data Liquid {
   volume: Int,         // in microliters
@@ -72,6 +82,8 @@ pub fn Liquid.worst_offset(self) -> F64 {
   worst
 }
 
+pub fn Liquid.is_off_target(self) -> Bool { @worst_offset() > F64(@volume) }
+
 // The sum of the squares of how many tolerances each nutrient is off target. Lower is better.
 pub fn Liquid.score(self) -> F64 { @score_with(self, 0) }
 
@@ -83,15 +95,16 @@ pub fn Liquid.score_with(self, portion: Liquid, count: Int) -> F64 {
 }
 
 // How many of each portion bring `base` closest to the targets, within the tank's capacity and
-// ceilings. `base` has to be within them already.
+// ceilings, and as nearly as they can within the aim's band. `base` has to be within the capacity
+// and the ceilings already.
 //
 // A strength is a ratio, which least squares can't fit. But it's linear in each liquid's share of
 // the final volume, so the base gets an unknown too, and a row asks for a total volume of 1. Every
 // other row's right side is 0, so missing that total only scales the answer. Each limit becomes an
 // equation by a slack unknown of its own.
-pub fn ideal_counts(tank: Tank, base: Liquid, portions: [Liquid]) -> List<F64> {
+pub fn ideal_counts(tank: Tank, base: Liquid, portions: [Liquid], aim: Aim) -> List<F64> {
   liquids = [base] + copy portions
-  limits = limit_rows(tank, liquids)
+  limits = limit_rows(tank, liquids, aim)
   no_slack = List.filled(limits.size, 0.0)
 
   var rows = List<List<F64>>()
@@ -109,9 +122,20 @@ pub fn ideal_counts(tank: Tank, base: Liquid, portions: [Liquid]) -> List<F64> {
   values[1..liquids.size].map(value => value / values[0])
 }
 
-// A row for the capacity and one for each ceiling, whose totals mustn't be positive. They're scaled
-// to be comparable with offsets. The base is the first liquid.
-fn limit_rows(tank: Tank, liquids: [Liquid]) -> List<List<F64>> {
+// Whether these counts of each portion, fractions and all, bring `base` within every tolerance.
+pub fn meets_tolerances(base: Liquid, portions: [Liquid], counts: [F64]) -> Bool {
+  var volume = F64(base.volume), blended = copy base.offsets[..base.excess.size]
+  for which, portion in portions {
+    volume += counts[which] * F64(portion.volume)
+    for at in 0..blended.size { blended[at] += counts[which] * portion.offsets[at] }
+  }
+
+  blended.all(offset => offset.abs() <= volume)
+}
+
+// A row for the capacity, each ceiling and each edge of a band, whose totals mustn't be positive.
+// They're scaled to be comparable with offsets. The base is the first liquid.
+fn limit_rows(tank: Tank, liquids: [Liquid], aim: Aim) -> List<List<F64>> {
   var strongest = 1.0
   for liquid in liquids {
     for offset in liquid.offsets {
@@ -125,6 +149,12 @@ fn limit_rows(tank: Tank, liquids: [Liquid]) -> List<List<F64>> {
   var rows: List<List<F64>> = [capacity]
   for at, nutrient in tank.nutrients.values() {
     rows.push(liquids.map(liquid => F64(liquid.excess[at]) / F64(nutrient.goal.tolerance.units)))
+    if aim is :within(band) {
+      for side in [1.0, -1.0] {
+        outside = liquids.map(liquid => side * liquid.offsets[at] - band * F64(liquid.volume))
+        rows.push(outside.map(weight => band_stiffness * weight))
+      }
+    }
   }
 
   rows

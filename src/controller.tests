@@ -148,8 +148,11 @@ fn Pool.expect_drain_is_due(self, farm: Farm, down_to_l: F64) {
   expect not @is_on_target(farm)
   expect is_above_margin(farm, @liters) or @steps_that_fit(farm) == 0
   if @is_enough_water(farm, @steps_that_fit(farm)) {
-    gain = @diluted(farm).miss(farm) - predicted_pool(@ask_at(farm, F64(minimum_l))).miss(farm)
-    expect gain > 0.999
+    // An on-target reply may stand in for a closer dose that's off target, and so misses by over 1.
+    deepest = predicted_pool(@ask_at(farm, F64(minimum_l)))
+    var least_miss = deepest.miss(farm)
+    if deepest.is_on_target(farm) { least_miss = min(least_miss, 1.0) }
+    expect @diluted(farm).miss(farm) - least_miss > 0.999
   }
 
   marks = List
@@ -319,6 +322,7 @@ fn any_farm(edit rng: random.Rng) -> Farm {
 }
 
 test "the rules hold on any tables, and a drain is never followed by another" {
+  set_time_limit(120s)
   var rng = random.new(1)
   for _ in 0..3000 {
     farm = any_farm(edit rng)

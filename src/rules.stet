@@ -1,5 +1,5 @@
 // The terms that the claims use. They are never run, and they share no helper with the code that
-// they judge, except that some ask `advice.best_plan` what the search finds. Volumes are in
+// they judge, except that some ask advice.stet what the search finds. Volumes are in
 // microliters, strengths in micrograms per liter, and an amount is a volume times a strength.
 import ./advice { Advice, Plan }
 import ./dose { Dose, Prediction, Step }
@@ -313,14 +313,23 @@ pub spec fn pumps_only_to_feed(farm: Farm, tank: Tank, dose: Dose) -> Bool {
 // The same tank after a drain, which changes no strength.
 pub spec fn drained_to(tank: Tank, level: Volume) -> Tank { Tank { ..tank, volume_l: level } }
 
+// Whether a plan is the closest one that the search finds, or is on target where that one isn't.
+pub spec fn strays_only_to_get_on_target(farm: Farm, tank: Tank, plan: Plan) -> Bool {
+  closest = advice.closest_plan(farm, tank)
+  identical(plan, closest)
+    or (is_on_target(tank, plan.predicted.mg_per_l)
+      and not is_on_target(tank, closest.predicted.mg_per_l))
+}
+
 // What the best dose that the search finds would make of the tank.
 pub spec fn found(farm: Farm, tank: Tank) -> Contents {
   advice.best_plan(farm, tank).predicted.mg_per_l
 }
 
-// Whether that dose misses the targets, and a drain to the minimum would lower the miss by over 1.
+// Whether that dose misses the targets, and the closest one after a drain to the minimum would
+// lower the miss by over 1.
 pub spec fn is_worth_draining(farm: Farm, tank: Tank) -> Bool {
-  deepest = found(farm, drained_to(tank, tank.levels.minimum_l))
+  deepest = advice.closest_plan(farm, drained_to(tank, tank.levels.minimum_l)).predicted.mg_per_l
   not is_on_target(tank, found(farm, tank))
     and miss(tank, found(farm, tank)) - miss(tank, deepest) > 1_000_000
 }

@@ -1,6 +1,6 @@
 // Searches for the whole pulses and steps of water that bring a tank closest to its targets. It
 // rounds the ideal blend down, and then tries small changes until none of them helps.
-import ./blend { Liquid }
+import ./blend { Aim, Liquid }
 import ./dilution
 import ./dose { WaterVolume }
 import ./farm { Farm, Stock }
@@ -26,7 +26,7 @@ const room_shares = [0.0625, 0.125, 0.25, 0.5, 0.75, 0.9]
 pub data Proposal { water_l: WaterVolume, pulses: List<Int> }
 
 // `portions` has a pulse of each stock, and then a step of water.
-type Search { capacity: Int, portions: List<Liquid> }
+type Search { capacity: Int, portions: List<Liquid>, aim: Aim }
 
 // A count for each of the search's portions, and the tank with those in it.
 type Mix { counts: List<Int>, liquid: Liquid }
@@ -35,11 +35,11 @@ type Mix { counts: List<Int>, liquid: Liquid }
 type Nudge { portion: Int, count: Int }
 
 // If no water that fits can bring the tank under its ceilings, this proposes as much as fits.
-pub fn propose(farm: Farm, tank: Tank, stocks: [Stock]) -> Proposal {
+pub fn propose(farm: Farm, tank: Tank, stocks: [Stock], aim: Aim) -> Proposal {
   claim rules.is_whole_steps(farm, result.water_l)
 
   portions = stocks.map(stock => blend.pulse(stock, tank)) + [blend.water_step(farm, tank)]
-  search = Search { capacity: microliters(tank.levels.capacity_l), portions }
+  search = Search { capacity: microliters(tank.levels.capacity_l), portions, aim }
   var mix = Mix { counts: List.filled(portions.size, 0), liquid: blend.solution(tank) }
 
   least_steps = dilution.least_water(farm, tank).units / farm.water.step_l.units
@@ -81,14 +81,19 @@ fn Search.add_up_to(self, edit mix: Mix, portion: Int, ideal: F64) {
 // A step of water may be far larger than a pulse, so water is rounded first, both ways, and the
 // stocks are then blended again to suit it.
 fn Search.best_from(self, tank: Tank, start: Mix) -> Mix {
-  ideal_water = blend.ideal_counts(tank, start.liquid, @portions)[@water()]
+  ideal = blend.ideal_counts(tank, start.liquid, @portions, @aim)
+  if @aim is :within(_) and not blend.meets_tolerances(start.liquid, @portions, ideal) {
+    return start
+  }
 
+  ideal_water = ideal[@water()]
   var best = copy start
   for water in [ideal_water, ideal_water + 1.0] { @try_water(tank, start, water, edit best) }
 
   // The ideal blend can use part of a pulse, so it doesn't know that a low tank needs more volume.
+  // Trying these for each band too would make the slowest requests several times slower.
   for share in room_shares {
-    if not @needs_volume(best.liquid) { break }
+    if @aim is :within(_) or not @needs_volume(best.liquid) { break }
     @try_water(tank, start, share * F64(@room_for(start.liquid, @water())), edit best)
   }
 
@@ -99,19 +104,33 @@ fn Search.best_from(self, tank: Tank, start: Mix) -> Mix {
 fn Search.try_water(self, tank: Tank, start: Mix, water: F64, edit best: Mix) {
   var mix = copy start
   @add_up_to(edit mix, @water(), water)
-  for stock, ideal in blend.ideal_counts(tank, mix.liquid, @portions[..@water()]) {
+  for stock, ideal in blend.ideal_counts(tank, mix.liquid, @portions[..@water()], @aim) {
     @add_up_to(edit mix, stock, ideal)
   }
 
   for _ in 0..max_changes { mix = @best_neighbor(mix) else break }
-  if mix.liquid.score() < best.liquid.score() - least_gain { best = mix }
+  if @prefers(mix.liquid, best.liquid) { best = mix }
+}
+
+// A band is only of use if it ends on target.
+fn Search.prefers(self, liquid: Liquid, other: Liquid) -> Bool {
+  is_closer = liquid.score() < other.score() - least_gain
+  match @aim {
+    :closest => is_closer
+    :within(_) => not liquid.is_off_target() and (is_closer or other.is_off_target())
+  }
+}
+
+// Rounding may have left a mix a little outside its band. A change mustn't take it further out.
+fn Search.keeps_band(self, before: Liquid, after: Liquid) -> Bool {
+  :within(band) = @aim else return true
+  after.worst_offset() / F64(after.volume) <= max(band, before.worst_offset() / F64(before.volume))
 }
 
 // Whether a liquid is off target, and so small that a pulse is coarse in it.
 fn Search.needs_volume(self, liquid: Liquid) -> Bool {
-  volume = F64(liquid.volume)
-  liquid.worst_offset() > volume
-    and @portions[..@water()].any(pulse => pulse.worst_offset() > coarse_pulse * volume)
+  liquid.is_off_target()
+    and @portions[..@water()].any(pulse => pulse.worst_offset() > coarse_pulse * F64(liquid.volume))
 }
 
 // The best allowed mix that's one or two nudges away, if any is better. Pairs let one stock give
@@ -131,7 +150,7 @@ fn Search.best_neighbor(self, mix: Mix) -> Mix? {
       if score >= to_beat { continue }
 
       neighbor = @nudged(nudged, second)
-      if @allows(neighbor.liquid) {
+      if @allows(neighbor.liquid) and @keeps_band(mix.liquid, neighbor.liquid) {
         best = neighbor
         to_beat = score
       }

@@ -6,7 +6,7 @@ import ./units { Liters, MgPerL, Milliliters, Name, Strength }
 
 fn proposed(tank: Tank) -> Proposal {
   farm = sample_farm()
-  propose(farm, tank, farm.stocks)
+  propose(farm, tank, farm.stocks, :closest)
 }
 
 test "a diluted tank gets stock, and no water that it doesn't need" {
@@ -99,7 +99,7 @@ test "the search comes close to the best of all mixes" {
   for _ in 0..200 {
     (farm, tank) = small_world(edit rng)
     best = best_by_brute_force(farm, tank) else continue
-    Proposal { water_l, pulses } = propose(farm, tank, farm.stocks)
+    Proposal { water_l, pulses } = propose(farm, tank, farm.stocks, :closest)
     score = plain_score(farm, tank, F64(water_l), pulses) else panic("the mix isn't allowed")
     worlds += 1
     if score < best + 1e-5 { exact += 1 }
