@@ -1,11 +1,7 @@
 # Notes
 
 ## Open questions
-- **What does "past its ceiling" mean for a tank that is already past it?** Here, such a tank gets no stock at all until water, or a drain and then water, has brought every nutrient back to its ceiling.
-- **What is "the price of getting under a ceiling" in rule 5?** Here, it's what the least water that gets the tank under its ceilings would do by itself. Stock, or more water, is only added if that ends closer, and stays on target if the water alone would. If no water that fits is enough, the price is all that fits.
-- **When is a drain worth the solution that it wastes?** The spec doesn't say. Here, the grower gives each nutrient a tolerance, and a drain is advised only if a nutrient can't otherwise be brought down to its ceiling, or if the closest dose that's found misses a tolerance and draining gets clearly closer.
-- **Should a dose have a limit on each stock?** The tables give none, and say nothing of pH. A very weak stock is given by the hundred liters if that ends closer, and an acid that holds a listed nutrient is dosed for that nutrient.
-- **Who may ask?** The spec names no sign-in, so the server answers anyone who can reach its port. It has to be kept on the farm's own network.
+None.
 
 ## Rules that must always hold
 1. Advice never overfills my tank.
@@ -21,8 +17,10 @@
 
 ## Other rules
 - "Closer" means a smaller sum, over the nutrients, of the square of how many tolerances each is off target. So one nutrient may be moved away from its target to help the others.
+- A tank that's past a ceiling gets no stock at all until water, or a drain and then water, has brought every nutrient back to its ceiling.
+- Rule 5's price is what the least water that gets the tank under its ceilings would do by itself. Stock, or more water, is only added if that ends closer, and stays on target if the water alone would. If no water that fits is enough, the price is all that fits.
 - A tank that's already on target gets an empty dose, even if it's low or past its capacity. Water is advised for the nutrients' sake, and never just to top up. That includes making a low tank large enough for a whole pulse.
-- The closest dose is advised if it's on target. If it isn't, the next choice is the closest that keeps every nutrient within about nine tenths of its tolerance, or as near to that as it can while on target. That too has to end closer than the tank was, by rule 5.
+- The closest dose is advised if it's on target. If it isn't, the next choice is the closest that keeps every nutrient within about nine tenths of its tolerance, or as near to that as it can while on target. That too has to end closer than the tank was, or than rule 5's price.
 - Of two doses that are about as close, the one with less water and stock wins, to leave room for rain.
 - A stock is only pumped if it has more of some nutrient than the water has, and more than the tank has or than its target.
 - A tank that's off target is drained only if no dose gets it under its ceilings, or if the dose that was found misses the targets and the closest dose after a drain to the minimum would lower that sum by more than 1.

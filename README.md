@@ -5,7 +5,7 @@ A UDP server for a lettuce farm's dosing controllers. A controller sends its tan
     stet build
     tmp/main --listen 127.0.0.1:9000 --tables tables.json
 
-It answers anyone who can reach it, so keep it on the farm's own network. It reads the tables once, and exits with 2 if they're wrong.
+There's no sign-in. It answers anyone who can reach it, so keep it on the farm's own network. It reads the tables once, and exits with 2 if they're wrong.
 
 ## Asking for advice
 A request is one datagram of JSON. Volumes are in liters and nutrients in mg/L, with at most three decimal places. Every nutrient in the tables has to be measured. From bash:
@@ -55,6 +55,10 @@ On the sample tables, roof-1 is covered at either stage and at any level, since 
 | `water` | `step_l`, the least that the valve delivers, and the nutrients that the supply already holds. |
 | `stocks` | Up to 32, each with a `name`, its pump's `pulse_ml` and its nutrients in `mg_per_l`. |
 | `incompatible` | Pairs of stocks that may not share a step. |
+
+**There's no limit on each stock,** other than the ceilings and the tank's capacity. A very weak stock may be given by the hundred liters.
+
+**pH isn't modeled,** so check it yourself. An acid that holds a listed nutrient is dosed for that nutrient, like any other stock.
 
 ## What's proved, and what's tested
 src/rules.stet states the rules. The proofs run from the bytes of a datagram to the bytes that are sent back, for any tables that the server accepts.
