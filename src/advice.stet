@@ -30,10 +30,15 @@ pub fn advise(farm: Farm, tank: Tank) -> Advice {
   claim rules.is_good_advice(farm, tank, result)
 
   // A tank that's on target is left alone, so that a sensor's noise doesn't keep the pumps running.
-  if tank.is_on_target(tank.measurements()) { return :dose(checked_plan(farm, tank, Dose {})) }
+  is_on_target = tank.is_on_target(tank.measurements())
+  if is_on_target and not tank.is_due_a_fill(farm.water) {
+    return :dose(checked_plan(farm, tank, Dose {}))
+  }
 
   plan = best_plan(farm, tank)
-  if tank.is_too_low_to_drain(farm.water) or plan.reaches_targets(farm, tank) { return :dose(plan) }
+  if is_on_target or tank.is_too_low_to_drain(farm.water) or plan.reaches_targets(farm, tank) {
+    return :dose(plan)
+  }
 
   deepest = closest_plan(farm, Tank { ..tank, volume_l: tank.levels.minimum_l })
   if plan.is_good_enough(farm, tank, deepest) { return :dose(plan) }
@@ -182,7 +187,7 @@ pub fn closest_plan(farm: Farm, tank: Tank) -> Plan {
   if is_better and safety.stays_under_ceilings(farm, tank, plan.dose) { plan } else { diluted }
 }
 
-// This is an empty dose unless the tank is past a ceiling.
+// This is an empty dose unless the tank is past a ceiling or due a fill.
 fn diluted_plan(farm: Farm, tank: Tank) -> Plan {
   checked_plan(farm, tank, Dose { water_l: dilution.least_water(farm, tank) })
 }

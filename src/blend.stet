@@ -96,15 +96,21 @@ pub fn Liquid.score_with(self, portion: Liquid, count: Int) -> F64 {
 
 // How many of each portion bring `base` closest to the targets, within the tank's capacity and
 // ceilings, and as nearly as they can within the aim's band. `base` has to be within the capacity
-// and the ceilings already.
+// and the ceilings already. If it's short of `least_volume` microliters, the blend makes that up.
 //
 // A strength is a ratio, which least squares can't fit. But it's linear in each liquid's share of
 // the final volume, so the base gets an unknown too, and a row asks for a total volume of 1. Every
 // other row's right side is 0, so missing that total only scales the answer. Each limit becomes an
 // equation by a slack unknown of its own.
-pub fn ideal_counts(tank: Tank, base: Liquid, portions: [Liquid], aim: Aim) -> List<F64> {
+pub fn ideal_counts(
+  tank: Tank,
+  base: Liquid,
+  portions: [Liquid],
+  aim: Aim,
+  least_volume: Int,
+) -> List<F64> {
   liquids = [base] + copy portions
-  limits = limit_rows(tank, liquids, aim)
+  limits = limit_rows(tank, liquids, aim, least_volume)
   no_slack = List.filled(limits.size, 0.0)
 
   var rows = List<List<F64>>()
@@ -133,9 +139,9 @@ pub fn meets_tolerances(base: Liquid, portions: [Liquid], counts: [F64]) -> Bool
   blended.all(offset => offset.abs() <= volume)
 }
 
-// A row for the capacity, each ceiling and each edge of a band, whose totals mustn't be positive.
-// They're scaled to be comparable with offsets. The base is the first liquid.
-fn limit_rows(tank: Tank, liquids: [Liquid], aim: Aim) -> List<List<F64>> {
+// A row for the capacity, a fill's least volume, each ceiling and each edge of a band, whose totals
+// mustn't be positive. They're scaled to be comparable with offsets. The base is the first liquid.
+fn limit_rows(tank: Tank, liquids: [Liquid], aim: Aim, least_volume: Int) -> List<List<F64>> {
   var strongest = 1.0
   for liquid in liquids {
     for offset in liquid.offsets {
@@ -147,6 +153,12 @@ fn limit_rows(tank: Tank, liquids: [Liquid], aim: Aim) -> List<List<F64>> {
   capacity[0] = strongest * F64(liquids[0].volume - microliters(tank.levels.capacity_l))
 
   var rows: List<List<F64>> = [capacity]
+  if liquids[0].volume < least_volume {
+    var shortfall = liquids.map(liquid => -strongest * F64(liquid.volume))
+    shortfall[0] = strongest * F64(least_volume - liquids[0].volume)
+    rows.push(shortfall)
+  }
+
   for at, nutrient in tank.nutrients.values() {
     rows.push(liquids.map(liquid => F64(liquid.excess[at]) / F64(nutrient.goal.tolerance.units)))
     if aim is :within(band) {

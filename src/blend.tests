@@ -5,7 +5,9 @@ import ./units { Volume }
 fn ideal(tank: Tank) -> Text {
   farm = sample_farm()
   portions = [water_step(farm, tank)] + farm.stocks.map(stock => pulse(stock, tank))
-  ideal_counts(tank, solution(tank), portions, :closest).map(count => count.to_fixed(0)).join(" ")
+  ideal_counts(tank, solution(tank), portions, :closest, 0)
+    .map(count => count.to_fixed(0))
+    .join(" ")
 }
 
 fn short_of_iron(volume_l: Volume) -> Tank {

@@ -1,9 +1,10 @@
-// What water alone can do for a tank that's past a ceiling. No stock may go in until it has.
+// What water alone can do for a tank that's past a ceiling or short of its level. No stock may go
+// in until it's under its ceilings.
 import ./dose { WaterVolume }
 import ./farm { Farm, strength_in }
 import ./rules
 import ./tank { Nutrient, Tank }
-import ./units { Name }
+import ./units { Liters, Name }
 
 // Whether the water that fits can bring every nutrient down to its ceiling.
 pub fn is_possible(farm: Farm, tank: Tank) -> Bool {
@@ -13,13 +14,14 @@ pub fn is_possible(farm: Farm, tank: Tank) -> Bool {
   steps_needed(farm, tank) <= steps_that_fit(farm, tank)
 }
 
-// The least water that brings every nutrient down to its ceiling, or else all that fits.
+// The least water that brings every nutrient down to its ceiling and reaches the level, or else all
+// that fits.
 pub fn least_water(farm: Farm, tank: Tank) -> WaterVolume {
   claim rules.is_least_water(farm, tank, result)
   claim result == 0 or rules.is_past_a_ceiling(tank)
 
   steps = if is_possible(farm, tank) {
-    steps_needed(farm, tank)
+    max(steps_needed(farm, tank), steps_up_to(farm, tank, tank.fill_to_l else tank.volume_l))
   } else {
     steps_that_fit(farm, tank)
   }
@@ -27,8 +29,16 @@ pub fn least_water(farm: Farm, tank: Tank) -> WaterVolume {
   farm.water.step_l * steps
 }
 
-fn steps_that_fit(farm: Farm, tank: Tank) -> Int {
-  max(tank.levels.capacity_l.units - tank.volume_l.units, 0) / farm.water.step_l.units
+// The steps that have to go in before any stock, or else all that fit. They needn't reach the
+// level, since stock counts toward that too.
+pub fn steps_before_stock(farm: Farm, tank: Tank) -> Int {
+  min(steps_needed(farm, tank), steps_that_fit(farm, tank))
+}
+
+fn steps_that_fit(farm: Farm, tank: Tank) -> Int { steps_up_to(farm, tank, tank.levels.capacity_l) }
+
+fn steps_up_to(farm: Farm, tank: Tank, level: Liters) -> Int {
+  max(level.units - tank.volume_l.units, 0) / farm.water.step_l.units
 }
 
 fn steps_needed(farm: Farm, tank: Tank) -> Int {

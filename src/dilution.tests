@@ -18,3 +18,11 @@ test diluted {
   1100, "200"     => "0.000 L is enough"
   1100, "200.001" => "0.000 L is not enough"
 }
+
+test "the least water both reaches the level and gets under the ceilings" {
+  tank = sample_tank(400, on_target.replace("150", "250"))
+  expect least_water(sample_farm(), Tank { ..tank, fill_to_l: 450 }) == 100
+  expect least_water(sample_farm(), Tank { ..tank, fill_to_l: 600.499 }) == 200
+  expect least_water(sample_farm(), Tank { ..tank, fill_to_l: 600.5 }) == 200.5
+  expect least_water(sample_farm(), Tank { ..tank, volume_l: 900, fill_to_l: 950 }) == 100
+}

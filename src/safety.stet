@@ -11,6 +11,7 @@ pub fn is_safe(farm: Farm, tank: Tank, dose: Dose) -> Bool {
   claim if result { rules.water_keeps_ceilings(farm, tank) }
 
   fits(farm, tank, dose)
+    and dose.final_volume(farm, tank) >= tank.least_volume(farm.water)
     and is_water_weak(farm, tank)
     and (dose.steps.is_empty() or stays_under_ceilings(farm, tank, dose))
 }

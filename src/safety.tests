@@ -43,3 +43,10 @@ test "water that's past a ceiling is never safe" {
   farm.water.mg_per_l["Fe"] = 3.501
   expect not is_safe(farm, sample_tank(800, after_rain), Dose { water_l: 1 })
 }
+
+test "a dose has to end less than a step of water short of the level, stock included" {
+  tank = Tank { ..sample_tank(700, after_rain), fill_to_l: 800 }
+  expect not is_safe(sample_farm(), tank, Dose { water_l: 99.5 })
+  expect is_safe(sample_farm(), tank, Dose { water_l: 99.5, steps: [step("iron_chelate", 1)] })
+  expect is_safe(sample_farm(), tank, Dose { water_l: 300 })
+}

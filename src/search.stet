@@ -25,8 +25,9 @@ const room_shares = [0.0625, 0.125, 0.25, 0.5, 0.75, 0.9]
 // `pulses` has a count for each of the stocks that the search was offered.
 pub data Proposal { water_l: WaterVolume, pulses: List<Int> }
 
-// `portions` has a pulse of each stock, and then a step of water.
-type Search { capacity: Int, portions: List<Liquid>, aim: Aim }
+// `portions` has a pulse of each stock, and then a step of water. A mix has to end between
+// `least_volume` and `capacity`, in microliters, and have `least_steps` of water or more.
+type Search { least_volume: Int, capacity: Int, least_steps: Int, portions: List<Liquid>, aim: Aim }
 
 // A count for each of the search's portions, and the tank with those in it.
 type Mix { counts: List<Int>, liquid: Liquid }
@@ -39,12 +40,17 @@ pub fn propose(farm: Farm, tank: Tank, stocks: [Stock], aim: Aim) -> Proposal {
   claim rules.is_whole_steps(farm, result.water_l)
 
   portions = stocks.map(stock => blend.pulse(stock, tank)) + [blend.water_step(farm, tank)]
-  search = Search { capacity: microliters(tank.levels.capacity_l), portions, aim }
-  var mix = Mix { counts: List.filled(portions.size, 0), liquid: blend.solution(tank) }
+  search = Search {
+    least_volume: tank.least_volume(farm.water),
+    capacity: microliters(tank.levels.capacity_l),
+    least_steps: dilution.steps_before_stock(farm, tank),
+    portions,
+    aim,
+  }
 
-  least_steps = dilution.least_water(farm, tank).units / farm.water.step_l.units
-  search.add(edit mix, search.water(), least_steps)
-  if search.allows(mix.liquid) { mix = search.best_from(tank, mix) }
+  var mix = Mix { counts: List.filled(portions.size, 0), liquid: blend.solution(tank) }
+  search.add(edit mix, search.water(), search.least_steps)
+  if search.can_hold(mix.liquid) { mix = search.best_from(tank, mix) }
 
   Proposal {
     water_l: farm.water.step_l * mix.counts[search.water()],
@@ -54,7 +60,13 @@ pub fn propose(farm: Farm, tank: Tank, stocks: [Stock], aim: Aim) -> Proposal {
 
 fn Search.water(self) -> Int { @portions.size - 1 }
 
-fn Search.allows(self, liquid: Liquid) -> Bool {
+fn Search.allows(self, mix: Mix) -> Bool {
+  mix.liquid.volume >= @least_volume
+    and mix.counts[@water()] >= @least_steps
+    and @can_hold(mix.liquid)
+}
+
+fn Search.can_hold(self, liquid: Liquid) -> Bool {
   liquid.volume <= @capacity and liquid.excess.all(excess => excess <= 0)
 }
 
@@ -78,23 +90,32 @@ fn Search.add_up_to(self, edit mix: Mix, portion: Int, ideal: F64) {
   @add(edit mix, portion, ideal.floor().to_int_clamped(0, Int(most)))
 }
 
+// Adds the least water that reaches the level. That never passes the level, or a ceiling.
+fn Search.topped_up(self, take mix: Mix) -> Mix {
+  short = max(@least_volume - mix.liquid.volume, 0)
+  @add(edit mix, @water(), short.ceil_div(@portions[@water()].volume))
+  mix
+}
+
 // A step of water may be far larger than a pulse, so water is rounded first, both ways, and the
 // stocks are then blended again to suit it.
 fn Search.best_from(self, tank: Tank, start: Mix) -> Mix {
-  ideal = blend.ideal_counts(tank, start.liquid, @portions, @aim)
+  watered = @topped_up(copy start)
+  ideal = blend.ideal_counts(tank, start.liquid, @portions, @aim, @least_volume)
   if @aim is :within(_) and not blend.meets_tolerances(start.liquid, @portions, ideal) {
-    return start
+    return watered
   }
 
   ideal_water = ideal[@water()]
-  var best = copy start
+  var best = copy watered
   for water in [ideal_water, ideal_water + 1.0] { @try_water(tank, start, water, edit best) }
 
   // The ideal blend can use part of a pulse, so it doesn't know that a low tank needs more volume.
   // Trying these for each band too would make the slowest requests several times slower.
+  to_level = F64(watered.counts[@water()] - @least_steps)
   for share in room_shares {
     if @aim is :within(_) or not @needs_volume(best.liquid) { break }
-    @try_water(tank, start, share * F64(@room_for(start.liquid, @water())), edit best)
+    @try_water(tank, start, to_level + share * F64(@room_for(watered.liquid, @water())), edit best)
   }
 
   best
@@ -104,10 +125,10 @@ fn Search.best_from(self, tank: Tank, start: Mix) -> Mix {
 fn Search.try_water(self, tank: Tank, start: Mix, water: F64, edit best: Mix) {
   var mix = copy start
   @add_up_to(edit mix, @water(), water)
-  for stock, ideal in blend.ideal_counts(tank, mix.liquid, @portions[..@water()], @aim) {
-    @add_up_to(edit mix, stock, ideal)
-  }
+  ideal = blend.ideal_counts(tank, mix.liquid, @portions[..@water()], @aim, @least_volume)
+  for stock, pulses in ideal { @add_up_to(edit mix, stock, pulses) }
 
+  mix = @topped_up(mix)
   for _ in 0..max_changes { mix = @best_neighbor(mix) else break }
   if @prefers(mix.liquid, best.liquid) { best = mix }
 }
@@ -150,7 +171,7 @@ fn Search.best_neighbor(self, mix: Mix) -> Mix? {
       if score >= to_beat { continue }
 
       neighbor = @nudged(nudged, second)
-      if @allows(neighbor.liquid) and @keeps_band(mix.liquid, neighbor.liquid) {
+      if @allows(neighbor) and @keeps_band(mix.liquid, neighbor.liquid) {
         best = neighbor
         to_beat = score
       }

@@ -1,13 +1,20 @@
 // One tank as a controller found it, joined with what the tables say about it.
 import ./farm { Contents, Farm, Goal, Levels, Stock, Water, strength_in }
 import ./rules
-import ./units { Name, Strength, Volume }
+import ./units { Name, Strength, Volume, microliters }
 
 // What a controller reports.
 pub data Reading { tank: Name, stage: Name, volume_l: Volume, mg_per_l: Map<Name, Strength> }
 
 pub data Nutrient { measured: Strength, goal: Goal }
-pub data Tank { levels: Levels, volume_l: Volume, nutrients: Map<Name, Nutrient> }
+
+// `fill_to_l` is the level that the grower asked for, if any.
+pub data Tank {
+  levels: Levels,
+  volume_l: Volume,
+  nutrients: Map<Name, Nutrient>,
+  fill_to_l: Volume? = none,
+}
 
 pub type BadReading = unknown_tank | unknown_stage | unknown_nutrient(Name) | missing_nutrient(Name)
 
@@ -37,6 +44,16 @@ pub fn Tank.measurements(self) -> Contents {
   var contents = Map<Name, Strength>()
   for name, nutrient in @nutrients { contents[name] = nutrient.measured }
   contents
+}
+
+pub fn Tank.is_due_a_fill(self, water: Water) -> Bool {
+  @fill_to_l is some(level) and @volume_l + water.step_l <= level
+}
+
+// The fewest microliters that a dose may leave, which is just under a step short of the level.
+pub fn Tank.least_volume(self, water: Water) -> Int {
+  level = @fill_to_l else return 0
+  microliters(level) - microliters(water.step_l) + 1
 }
 
 // Inside the margin, a drain is still of use if it's the only way to fit a step of water.

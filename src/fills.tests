@@ -1,0 +1,79 @@
+// Tests of the advice for a tank that has a level.
+import ./advice { Plan, advise }
+import ./dose { Dose }
+import ./farm { Farm }
+import ./samples { after_heat, after_rain, on_target, sample_farm, sample_tank }
+import ./tank { Tank }
+import ./units { Liters, Volume, microliters }
+
+fn filling(volume_l: Volume, mg_per_l: Str, level: Volume) -> Tank {
+  Tank { ..sample_tank(volume_l, mg_per_l), fill_to_l: level }
+}
+
+fn plan_for(farm: Farm, tank: Tank) -> Plan {
+  :dose(plan) = advise(farm, tank) else panic("the tank was drained")
+  plan
+}
+
+fn outcome(farm: Farm, tank: Tank) -> Text {
+  if advise(farm, tank) is :drain(down_to_l) { return "drain to {down_to_l}" }
+
+  predicted = plan_for(farm, tank).predicted
+  short = microliters(tank.fill_to_l else panic("it has a level")) - predicted.volume_l.units
+  expect short < microliters(farm.water.step_l)
+  verdict = if tank.is_on_target(predicted.mg_per_l) { "on" } else { "off" }
+  place = if short < 0 { "above" } else { "at" }
+  "{verdict} target, {place} the level"
+}
+
+fn with_iron(mg_per_l: Int) -> Text { on_target.replace(`"Fe":2`, `"Fe":` + "{mg_per_l}") }
+
+fn farm_without_iron() -> Farm {
+  var farm = sample_farm()
+  farm.stocks.retain(stock => stock.name != "iron_chelate")
+  farm.incompatible.retain(pair => pair.0 != "iron_chelate")
+  farm
+}
+
+test "a tank that's on target is topped up, with stock to keep it close" {
+  tank = filling(50, on_target, 800)
+  expect outcome(sample_farm(), tank) == "on target, at the level"
+  expect tank.miss(plan_for(sample_farm(), tank).predicted.mg_per_l) < 100_000
+  expect plan_for(sample_farm(), sample_tank(50, on_target)).dose == Dose {}
+}
+
+test "a fill is due only if a whole step of water fits under the level" {
+  expect outcome(sample_farm(), filling(799.5, on_target, 800)) == "on target, at the level"
+  expect plan_for(sample_farm(), filling(799.501, on_target, 800)).dose == Dose {}
+  expect plan_for(sample_farm(), filling(950, on_target, 800)).dose == Dose {}
+}
+
+test "a tank that's due no fill gets the dose that it would with no level" {
+  mg_per_l = each(after_rain, after_heat)
+  tank = filling(640, mg_per_l, each(Liters(200.5), Liters(640.499)))
+  expect plan_for(sample_farm(), tank) == plan_for(sample_farm(), sample_tank(640, mg_per_l))
+}
+
+test "the nutrients come before the room for rain" {
+  strong = filling(700, `{"N":195,"P":52,"K":273,"Ca":169,"Mg":45.5,"Fe":2.6}`, 750)
+  expect outcome(sample_farm(), strong) == "on target, above the level"
+  expect plan_for(sample_farm(), filling(203, with_iron(20), 600)).dose == Dose { water_l: 797 }
+}
+
+test "a tank that has to be drained is then filled" {
+  expect outcome(sample_farm(), filling(900, with_iron(6), 950)) == "drain to 350.000"
+  expect outcome(sample_farm(), filling(350, with_iron(6), 950)).starts_with("on target")
+}
+
+test "a tank is filled even if the stocks can't keep up" {
+  tank = filling(300, on_target, 900)
+  expect outcome(farm_without_iron(), tank) == "off target, at the level"
+  expect plan_for(farm_without_iron(), tank).predicted.mg_per_l["Fe"] <= 0.667
+}
+
+// With no level, a drain makes room for stock. With one, the refill would wash out the iron.
+test "a drain is weighed by the fill that would follow it" {
+  weak = `{"N":120,"P":40,"K":170,"Ca":110,"Mg":35,"Fe":2}`
+  expect advise(farm_without_iron(), sample_tank(1000, weak)) == :drain(950)
+  expect plan_for(farm_without_iron(), filling(1000, weak, 1000)).dose == Dose {}
+}
