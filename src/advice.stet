@@ -2,7 +2,7 @@
 import ./blend { Aim }
 import ./dilution
 import ./dose { Dose, Prediction }
-import ./farm { Farm, miss_at_tolerance }
+import ./farm { Farm, Levels, miss_at_tolerance }
 import ./rules
 import ./safety
 import ./search { Proposal }
@@ -137,8 +137,32 @@ fn Plan.is_good_enough(self, farm: Farm, tank: Tank, deepest: Plan) -> Bool {
     or tank.miss(@predicted.mg_per_l) <= tank.miss(deepest.predicted.mg_per_l) + miss_at_tolerance
 }
 
-// The closest plan, unless that's off target and another one isn't.
+// The room above the level is kept for rain, so a fill only uses it if it's off target without.
 pub fn best_plan(farm: Farm, tank: Tank) -> Plan {
+  claim rules.strays_only_to_get_on_target(farm, tank, result)
+  claim rules.is_sound(farm, tank, result.dose, result.predicted)
+  claim rules.does_no_harm(farm, tank, result.dose, result.predicted)
+  claim rules.heads_under_ceilings(farm, tank, result.dose)
+  claim rules.pumps_only_to_feed(farm, tank, result.dose)
+  claim if rules.is_cured_by_water(farm, tank) {
+    rules.is_on_target(tank, result.predicted.mg_per_l)
+  }
+
+  if tank.is_due_a_fill(farm.water) and plan_at_level(farm, tank) is some(plan) { return plan }
+  plan_for_nutrients(farm, tank)
+}
+
+// An on-target fill that doesn't pass the level, if the search finds one.
+pub fn plan_at_level(farm: Farm, tank: Tank) -> Plan? {
+  capped = Tank { ..copy tank, levels: Levels { ..tank.levels, capacity_l: try tank.fill_to_l } }
+  if not dilution.is_possible(farm, capped) { return none }
+
+  plan = plan_for_nutrients(farm, capped)
+  if tank.is_on_target(plan.predicted.mg_per_l) { plan } else { none }
+}
+
+// The closest plan, unless that's off target and another one isn't.
+pub fn plan_for_nutrients(farm: Farm, tank: Tank) -> Plan {
   claim rules.strays_only_to_get_on_target(farm, tank, result)
   claim rules.is_sound(farm, tank, result.dose, result.predicted)
   claim rules.does_no_harm(farm, tank, result.dose, result.predicted)

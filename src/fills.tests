@@ -54,6 +54,12 @@ test "a tank that's due no fill gets the dose that it would with no level" {
   expect plan_for(sample_farm(), tank) == plan_for(sample_farm(), sample_tank(640, mg_per_l))
 }
 
+test "a fill that can be on target at the level doesn't pass it to end closer" {
+  strong = on_target.replace(`"K":210`, `"K":260`)
+  expect plan_for(sample_farm(), sample_tank(300, strong)).dose.water_l == 442
+  expect outcome(sample_farm(), filling(300, strong, 500)) == "on target, at the level"
+}
+
 test "the nutrients come before the room for rain" {
   strong = filling(700, `{"N":195,"P":52,"K":273,"Ca":169,"Mg":45.5,"Fe":2.6}`, 750)
   expect outcome(sample_farm(), strong) == "on target, above the level"
@@ -62,7 +68,7 @@ test "the nutrients come before the room for rain" {
 
 test "a tank that has to be drained is then filled" {
   expect outcome(sample_farm(), filling(900, with_iron(6), 950)) == "drain to 350.000"
-  expect outcome(sample_farm(), filling(350, with_iron(6), 950)).starts_with("on target")
+  expect outcome(sample_farm(), filling(350, with_iron(6), 950)) == "on target, at the level"
 }
 
 test "a tank is filled even if the stocks can't keep up" {
