@@ -11,7 +11,7 @@ import ./units { Liters, MgPerL, Milliliters, Name, Strength }
 const float_error = 1e-11
 
 // The tank roof-1, whose lettuces are heading.
-type Pool { liters: F64, mg_per_l: Map<Name, F64> }
+type Pool { liters: F64, mg_per_l: Map<Name, F64>, level: Liters? = none }
 
 // Sensors and predictions are rounded to a thousandth, so they may be off by this much.
 const rounding_error = 0.0005
@@ -73,12 +73,23 @@ fn Pool.steps_that_fit(self, farm: Farm) -> Int {
   max(levels(farm).capacity_l.units - thousandths(@liters), 0) / farm.water.step_l.units
 }
 
-// What the sensors would show after just enough water to get under the ceilings, or all that fits.
+// Whether the tank would still be a whole step short of its level after some steps of water.
+fn Pool.is_short(self, farm: Farm, steps: Int) -> Bool {
+  @level is some(level)
+    and thousandths(@liters) + (steps + 1) * farm.water.step_l.units <= level.units
+}
+
+// What the sensors would show after just enough water to get under the ceilings and reach the
+// level, or all that fits.
 fn Pool.diluted(self, farm: Farm) -> Pool {
   var steps = 0, most = @steps_that_fit(farm)
   while steps < most {
     middle = (steps + most) / 2
-    if @is_enough_water(farm, middle) { most = middle } else { steps = middle + 1 }
+    if @is_enough_water(farm, middle) and not @is_short(farm, middle) {
+      most = middle
+    } else {
+      steps = middle + 1
+    }
   }
 
   mg_per_l = Map.of(farm.nutrients, name => {
@@ -91,7 +102,8 @@ fn Pool.diluted(self, farm: Farm) -> Pool {
 
 fn Pool.request(self) -> Text {
   measured = @mg_per_l.map((name, strength) => "\"{name}\":{strength.to_fixed(3)}").join(",")
-  samples.request(@liters.to_fixed(3), "\{{measured}\}")
+  request = samples.request(@liters.to_fixed(3), "\{{measured}\}")
+  if @level is some(level) { samples.with_level(request, "{level}") } else { request }
 }
 
 // Makes the tank exactly what its sensors report.
@@ -191,12 +203,17 @@ fn Pool.follow_advice(edit self, farm: Farm, edit rng: random.Rng) -> Outcome {
     expect (predicted.mg_per_l[name] - strength).abs() <= rounding_error + float_error * strength
   }
 
-  expect predicted.is_no_further_than(before, farm)
+  if @level is some(level) {
+    expect thousandths(1000.0 * predicted.liters) > 1000 * (level - farm.water.step_l).units
+  }
+
+  is_fill = before.is_short(farm, 0)
+  expect (not is_fill and predicted.is_no_further_than(before, farm))
     or predicted.is_no_further_than(before.diluted(farm), farm)
   expect reply.at("on_target").bool() == predicted.is_on_target(farm)
   if water_l == 0.0 and steps.is_empty() { return :left_alone }
 
-  expect not before.is_on_target(farm)
+  expect is_fill or not before.is_on_target(farm)
   :dosed
 }
 
@@ -236,6 +253,18 @@ test "a year of rain and heat ends each day on target, after at most one drain a
   }
 
   expect drains > 0
+}
+
+test "a tank that loses 40 L a day stays on target and at its level" {
+  farm = sample_farm()
+  var rng = random.new(1)
+  mg_per_l = Map.of(farm.nutrients, name => (name, F64(goal(farm, name).target)))
+  var pool = Pool { liters: 900.0, mg_per_l, level: 900 }
+  for _ in 0..60 {
+    pool.liters -= 40.0
+    expect pool.follow_advice(farm, edit rng) is :dosed
+    expect pool.is_on_target(farm) and thousandths(pool.liters) <= 900_000
+  }
 }
 
 // Each turn leaves about a fifth of the surplus, so six of them take the most that can be reported
@@ -321,6 +350,29 @@ fn any_farm(edit rng: random.Rng) -> Farm {
   Farm { nutrients, tanks, stages, water, stocks, incompatible }
 }
 
+fn any_pool(edit rng: random.Rng, farm: Farm) -> Pool {
+  liters = (F64(levels(farm).capacity_l) * 1.2 * rng.float()).clamp(0.002, 1e6)
+  var pool = Pool { liters, mg_per_l: Map() }
+  for name in farm.nutrients {
+    pool.mg_per_l[name] = min(F64(goal(farm, name).ceiling) * 1.3 * rng.float(), 1e6)
+  }
+
+  pool
+}
+
+// It's often the lowest or the highest that's allowed.
+fn any_level(edit rng: random.Rng, farm: Farm) -> Liters {
+  lowest = levels(farm).minimum_l + farm.water.step_l
+  span = (levels(farm).capacity_l - lowest).units
+  lowest + Liters.units((F64(span) * (1.2 * rng.float() - 0.1)).to_int_clamped(0, span))
+}
+
+fn expect_dose_after_any_drain(farm: Farm, take pool: Pool, edit rng: random.Rng) {
+  if pool.follow_advice(farm, edit rng) is :drained {
+    expect pool.follow_advice(farm, edit rng) is not :drained
+  }
+}
+
 test "the rules hold on any tables, and a drain is never followed by another" {
   set_time_limit(120s)
   var rng = random.new(1)
@@ -328,19 +380,21 @@ test "the rules hold on any tables, and a drain is never followed by another" {
     farm = any_farm(edit rng)
     farm.check()
 
-    liters = (F64(levels(farm).capacity_l) * 1.2 * rng.float()).clamp(0.002, 1e6)
-    var pool = Pool { liters, mg_per_l: Map() }
-    for name in farm.nutrients {
-      pool.mg_per_l[name] = min(F64(goal(farm, name).ceiling) * 1.3 * rng.float(), 1e6)
-    }
-
-    if pool.follow_advice(farm, edit rng) is :drained {
-      expect pool.follow_advice(farm, edit rng) is not :drained
-    }
+    expect_dose_after_any_drain(farm, any_pool(edit rng, farm), edit rng)
   }
 }
 
-// The test above keeps each tank near its capacity and its ceilings, which a faulty sensor won't.
+test "the rules hold at any level, and a drain is never followed by another" {
+  set_time_limit(120s)
+  var rng = random.new(2)
+  for _ in 0..3000 {
+    farm = any_farm(edit rng)
+    pool = Pool { ..any_pool(edit rng, farm), level: any_level(edit rng, farm) }
+    expect_dose_after_any_drain(farm, pool, edit rng)
+  }
+}
+
+// The tests above keep each tank near its capacity and its ceilings, which a faulty sensor won't.
 test "the rules hold for any reading at all" (seed: u32) {
   var rng = random.new(seed)
   farm = any_farm(edit rng)
@@ -351,7 +405,7 @@ test "the rules hold for any reading at all" (seed: u32) {
     pool.mg_per_l[name] = F64(strength) / 1000.0
   }
 
-  if pool.follow_advice(farm, edit rng) is :drained {
-    expect pool.follow_advice(farm, edit rng) is not :drained
-  }
+  expect_dose_after_any_drain(farm, pool, edit rng)
+  pool.level = any_level(edit rng, farm)
+  expect_dose_after_any_drain(farm, pool, edit rng)
 }

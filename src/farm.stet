@@ -36,6 +36,10 @@ pub fn Levels.is_above_margin(self, level: Liters) -> Bool {
   100 * (level.units - @minimum_l.units) > @capacity_l.units - @minimum_l.units
 }
 
+pub fn Levels.can_fill_to(self, level: Volume, water: Water) -> Bool {
+  @minimum_l + water.step_l <= level <= @capacity_l
+}
+
 // What a liquid holds. It has none of a nutrient that isn't listed.
 pub type Contents = Map<Name, Strength>
 

@@ -13,13 +13,16 @@ type RequestId = Int where it >= 0
 // What has to be readable for a datagram to be answered at all. Only a reply has `advice`.
 data Envelope is Json { id: RequestId, advice: Text? }
 
-data Request is Json {
+data Request {
   id: RequestId,
   tank: Name,
   stage: Name,
   volume_l: Volume,
   mg_per_l: Map<Name, Strength>,
+  fill_to_l: Volume?,
 }
+
+Request is Json { null_is_none = false }
 
 type Reply = dose(DoseReply) | drain(DrainReply) | refused(Refusal)
 Reply is Json { tag = :member("advice") }
@@ -35,7 +38,13 @@ data DoseReply {
 data DrainReply { id: RequestId, drain_l: Volume, down_to_l: Volume }
 data Refusal { id: RequestId, error: ErrorCode, detail: Text? = none }
 
-type ErrorCode = bad_request | unknown_tank | unknown_stage | unknown_nutrient | missing_nutrient
+type ErrorCode =
+  | bad_request
+  | unknown_tank
+  | unknown_stage
+  | unknown_nutrient
+  | missing_nutrient
+  | bad_level
 
 // Returns none for a datagram that has no readable id, or is itself a reply.
 pub fn answer(farm: Farm, datagram: [u8]) -> Text? {
@@ -67,8 +76,8 @@ fn id_to_refuse(datagram: [u8]) -> RequestId? {
 fn reply_to(farm: Farm, request: Request) -> Reply {
   claim is_reply_to(result, farm, request)
 
-  Request { id, tank, stage, volume_l, mg_per_l } = request
-  found = Tank(farm, Reading { tank, stage, volume_l, mg_per_l }) catch e {
+  Request { id, tank, stage, volume_l, mg_per_l, fill_to_l } = request
+  found = Tank(farm, Reading { tank, stage, volume_l, mg_per_l, fill_to_l }) catch e {
     return :refused(refusal(id, e))
   }
 
@@ -93,6 +102,7 @@ fn refusal(id: RequestId, problem: BadReading) -> Refusal {
     :unknown_stage => Refusal { id, error: :unknown_stage }
     :unknown_nutrient(name) => Refusal { id, error: :unknown_nutrient, detail: name }
     :missing_nutrient(name) => Refusal { id, error: :missing_nutrient, detail: name }
+    :bad_level => Refusal { id, error: :bad_level }
   }
 }
 
@@ -129,6 +139,7 @@ spec fn is_reply_to(reply: Reply, farm: Farm, request: Request) -> Bool {
     stage: request.stage,
     volume_l: request.volume_l,
     mg_per_l: request.mg_per_l,
+    fill_to_l: request.fill_to_l,
   }
 
   if reply is :refused(refused) {
@@ -151,6 +162,7 @@ spec fn is_true_of(refused: Refusal, farm: Farm, reading: Reading) -> Bool {
     :missing_nutrient => any name: Name {
       refused.detail == name and rules.is_wrong_with(:missing_nutrient(name), farm, reading)
     }
+    :bad_level => rules.is_wrong_with(:bad_level, farm, reading)
   }
 }
 

@@ -1,4 +1,4 @@
-import ./samples { after_rain, on_target, request, sample_farm }
+import ./samples { after_rain, on_target, request, sample_farm, with_level }
 
 fn ask(datagram: Str) -> Text { answer(sample_farm(), datagram) else "no reply" }
 
@@ -74,4 +74,27 @@ test "a reply gets no reply" {
   expect ask(ask(request("800", after_rain))) == "no reply"
   expect ask(ask(request("1000", after_rain))) == "no reply"
   expect ask(ask(`{"id":7}`)) == "no reply"
+}
+
+test "a level is from a step of water above the minimum up to the capacity" {
+  low = request("100", on_target)
+  expect ask(with_level(low, "200.5")).contains(`"volume_l":200.`)
+  expect ask(with_level(low, "1000")).contains(`"volume_l":999.`)
+  expect ask(with_level(low, "200.499")) == refused(`"bad_level"`)
+  expect ask(with_level(low, "1000.001")) == refused(`"bad_level"`)
+}
+
+test "every other refusal comes before a bad level" {
+  high = with_level(request("100", on_target), "5000")
+  expect ask(high.replace("roof-1", "roof-9")) == refused(`"unknown_tank"`)
+  expect ask(high.replace("heading", "bolting")) == refused(`"unknown_stage"`)
+  expect ask(high.replace(`"Fe"`, `"Zn"`)) == refused(`"unknown_nutrient","detail":"Zn"`)
+  expect ask(high.replace(`,"Fe":2`, "")) == refused(`"missing_nutrient","detail":"Fe"`)
+}
+
+test "a level is written like a volume" {
+  for level in ["0", "-5", "1000001", "800.0001", "1e99", "null", `"full"`] {
+    expect ask(with_level(request("100", on_target), level))
+      .contains(`"error":"bad_request","detail":"fill_to_l: `)
+  }
 }

@@ -3,7 +3,7 @@
 // microliters, strengths in micrograms per liter, and an amount is a volume times a strength.
 import ./advice { Advice, Plan }
 import ./dose { Dose, Prediction, Step }
-import ./farm { Contents, Farm, Goal, Stock, Water }
+import ./farm { Contents, Farm, Goal, Levels, Stock, Water }
 import ./tank { BadReading, Reading, Tank }
 import ./units { Liters, Name, Strength, Volume }
 
@@ -43,6 +43,8 @@ pub spec fn is_consistent(farm: Farm) -> Bool {
 pub spec fn is_reported(tank: Tank, farm: Farm, reading: Reading) -> Bool {
   tank.volume_l == reading.volume_l
     and farm.tanks.get(reading.tank) == tank.levels
+    and tank.fill_to_l == reading.fill_to_l
+    and not is_bad_level(farm, tank.levels, tank.fill_to_l)
     and farm.stages.get(reading.stage) is some(goals)
     and every name, _ in goals { tank.nutrients.has(name) }
     and every name, _ in reading.mg_per_l { tank.nutrients.has(name) }
@@ -51,6 +53,13 @@ pub spec fn is_reported(tank: Tank, farm: Farm, reading: Reading) -> Bool {
     }
 }
 
+pub spec fn is_bad_level(farm: Farm, levels: Levels, fill_to_l: Volume?) -> Bool {
+  fill_to_l is some(level)
+    and (level.units - levels.minimum_l.units < farm.water.step_l.units
+      or level > levels.capacity_l)
+}
+
+// A level is only blamed if nothing else is wrong.
 pub spec fn is_wrong_with(problem: BadReading, farm: Farm, reading: Reading) -> Bool {
   match problem {
     :unknown_tank => not farm.tanks.has(reading.tank)
@@ -61,6 +70,11 @@ pub spec fn is_wrong_with(problem: BadReading, farm: Farm, reading: Reading) -> 
     :missing_nutrient(name) => farm.stages.get(reading.stage) is some(goals)
       and goals.has(name)
       and not reading.mg_per_l.has(name)
+    :bad_level => farm.tanks.get(reading.tank) is some(levels)
+      and is_bad_level(farm, levels, reading.fill_to_l)
+      and farm.stages.get(reading.stage) is some(goals)
+      and every name, _ in reading.mg_per_l { goals.has(name) }
+      and every name, _ in goals { reading.mg_per_l.has(name) }
   }
 }
 

@@ -33,6 +33,15 @@ pub fn request(volume_l: Str, mg_per_l: Str, id: Int = 7) -> Text {
     + "}"
 }
 
+// A request with more fields at its end.
+pub fn with_fields(datagram: Str, fields: Str) -> Text {
+  datagram.trim_suffix("}") + "," + fields + "}"
+}
+
+pub fn with_level(datagram: Str, level: Str) -> Text {
+  with_fields(datagram, `"fill_to_l":` + level)
+}
+
 // By default, the tank that `request` describes.
 pub fn sample_tank(
   volume_l: Volume,

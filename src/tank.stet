@@ -4,7 +4,13 @@ import ./rules
 import ./units { Name, Strength, Volume, microliters }
 
 // What a controller reports.
-pub data Reading { tank: Name, stage: Name, volume_l: Volume, mg_per_l: Map<Name, Strength> }
+pub data Reading {
+  tank: Name,
+  stage: Name,
+  volume_l: Volume,
+  mg_per_l: Map<Name, Strength>,
+  fill_to_l: Volume? = none,
+}
 
 pub data Nutrient { measured: Strength, goal: Goal }
 
@@ -16,7 +22,12 @@ pub data Tank {
   fill_to_l: Volume? = none,
 }
 
-pub type BadReading = unknown_tank | unknown_stage | unknown_nutrient(Name) | missing_nutrient(Name)
+pub type BadReading =
+  | unknown_tank
+  | unknown_stage
+  | unknown_nutrient(Name)
+  | missing_nutrient(Name)
+  | bad_level
 
 // Every nutrient has to be measured, since one that was guessed could be dosed past its ceiling.
 pub fn Tank.new(farm: Farm, reading: Reading) -> Tank fails BadReading {
@@ -35,7 +46,11 @@ pub fn Tank.new(farm: Farm, reading: Reading) -> Tank fails BadReading {
     nutrients[name] = Nutrient { measured, goal }
   }
 
-  Tank { levels, volume_l: reading.volume_l, nutrients }
+  if reading.fill_to_l is some(level) and not levels.can_fill_to(level, farm.water) {
+    fail :bad_level
+  }
+
+  Tank { levels, volume_l: reading.volume_l, nutrients, fill_to_l: reading.fill_to_l }
 }
 
 pub fn Tank.measurements(self) -> Contents {
