@@ -102,7 +102,12 @@ fn Pool.diluted(self, farm: Farm) -> Pool {
 
 fn Pool.request(self) -> Text {
   measured = @mg_per_l.map((name, strength) => "\"{name}\":{strength.to_fixed(3)}").join(",")
-  request = samples.request(@liters.to_fixed(3), "\{{measured}\}")
+  request: Text = if @liters == 0.0 {
+    samples.emptied
+  } else {
+    samples.request(@liters.to_fixed(3), "\{{measured}\}")
+  }
+
   if @level is some(level) { samples.with_level(request, "{level}") } else { request }
 }
 
@@ -193,6 +198,7 @@ fn Pool.follow_advice(edit self, farm: Farm, edit rng: random.Rng) -> Outcome {
   water_l = reply.at("water_l").float()
   steps = reply.at("steps").decode<List<Map<Name, Int>>>()
   expect steps.is_empty() or @is_enough_water(farm, thousandths(water_l) / farm.water.step_l.units)
+  expect @liters > 0.0 or thousandths(water_l) >= farm.water.step_l.units
   @open_valve(farm, water_l)
   for step in steps { @run_step(farm, step, edit rng) }
 
@@ -391,6 +397,9 @@ test "the rules hold at any level, and a drain is never followed by another" {
     farm = any_farm(edit rng)
     pool = Pool { ..any_pool(edit rng, farm), level: any_level(edit rng, farm) }
     expect_dose_after_any_drain(farm, pool, edit rng)
+
+    var fresh = Pool { ..pool, liters: 0.0, mg_per_l: Map.of(farm.nutrients, name => (name, 0.0)) }
+    expect fresh.follow_advice(farm, edit rng) is :dosed
   }
 }
 

@@ -32,6 +32,7 @@ pub fn least_water(farm: Farm, tank: Tank) -> WaterVolume {
 // The steps that have to go in before any stock, or else all that fit. They needn't reach the
 // level, since stock counts toward that too.
 pub fn steps_before_stock(farm: Farm, tank: Tank) -> Int {
+  if tank.volume_l == 0 { return 1 }
   min(steps_needed(farm, tank), steps_that_fit(farm, tank))
 }
 

@@ -1,12 +1,12 @@
 // Tests of the advice for a tank that has a level.
 import ./advice { Plan, advise }
 import ./dose { Dose }
-import ./farm { Farm }
+import ./farm { Farm, Stock }
 import ./samples { after_heat, after_rain, on_target, sample_farm, sample_tank }
 import ./tank { Tank }
-import ./units { Liters, Volume, microliters }
+import ./units { Liters, Volume, VolumeOrZero, microliters }
 
-fn filling(volume_l: Volume, mg_per_l: Str, level: Volume) -> Tank {
+fn filling(volume_l: VolumeOrZero, mg_per_l: Str, level: Volume) -> Tank {
   Tank { ..sample_tank(volume_l, mg_per_l), fill_to_l: level }
 }
 
@@ -82,4 +82,17 @@ test "a drain is weighed by the fill that would follow it" {
   weak = `{"N":120,"P":40,"K":170,"Ca":110,"Mg":35,"Fe":2}`
   expect advise(farm_without_iron(), sample_tank(1000, weak)) == :drain(950)
   expect plan_for(farm_without_iron(), filling(1000, weak, 1000)).dose == Dose {}
+}
+
+// This stock is ready to use, so any water only takes the tank further from its targets.
+test "an empty tank gets a step of water before any stock" {
+  ready = Stock { name: "ready", pulse_ml: 100, mg_per_l: sample_tank(1, on_target).measurements() }
+  farm = Farm { ..sample_farm(), stocks: [ready], incompatible: [] }
+  expect outcome(farm, filling(0, `{}`, 300)) == "on target, at the level"
+  expect plan_for(farm, filling(0, `{}`, 300)).dose.water_l == 0.5
+}
+
+test "with no stocks at all, an empty tank gets water up to its level" {
+  farm = Farm { ..sample_farm(), stocks: [], incompatible: [] }
+  expect plan_for(farm, filling(0, `{}`, 300.4)).dose == Dose { water_l: 300 }
 }

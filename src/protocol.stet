@@ -17,9 +17,10 @@ data Request {
   id: RequestId,
   tank: Name,
   stage: Name,
-  volume_l: Volume,
-  mg_per_l: Map<Name, Strength>,
+  volume_l: Volume?,
+  mg_per_l: Map<Name, Strength>?,
   fill_to_l: Volume?,
+  empty: Bool?,
 }
 
 Request is Json { null_is_none = false }
@@ -73,13 +74,36 @@ fn id_to_refuse(datagram: [u8]) -> RequestId? {
   if envelope.advice is none { envelope.id } else { none }
 }
 
+// A tank is either measured, or empty and given a level. This says why a request is neither.
+fn Request.flaw(self) -> Text? {
+  claim (result is none) == is_complete(self)
+
+  match @empty {
+    none if @volume_l is none => "volume_l: is needed"
+    none if @mg_per_l is none => "mg_per_l: is needed"
+    some(false) => "empty: can only be true"
+    some(true) if @volume_l is not none => "volume_l: isn't allowed for an empty tank"
+    some(true) if @mg_per_l is not none => "mg_per_l: isn't allowed for an empty tank"
+    some(true) if @fill_to_l is none => "fill_to_l: is needed for an empty tank"
+    else => none
+  }
+}
+
 fn reply_to(farm: Farm, request: Request) -> Reply {
   claim is_reply_to(result, farm, request)
 
-  Request { id, tank, stage, volume_l, mg_per_l, fill_to_l } = request
-  found = Tank(farm, Reading { tank, stage, volume_l, mg_per_l, fill_to_l }) catch e {
-    return :refused(refusal(id, e))
+  Request { id, tank, stage, volume_l, mg_per_l, fill_to_l, .. } = request
+  if request.flaw() is some(detail) { return :refused(Refusal { id, error: :bad_request, detail }) }
+
+  reading = Reading {
+    tank,
+    stage,
+    volume_l: volume_l else 0,
+    mg_per_l: mg_per_l else Map(),
+    fill_to_l,
   }
+
+  found = Tank(farm, reading) catch e { return :refused(refusal(id, e)) }
 
   advice_reply(farm, id, found)
 }
@@ -133,16 +157,29 @@ pub spec fn is_answer(text: [u8], farm: Farm, datagram: [u8]) -> Bool {
   }
 }
 
+spec fn is_complete(request: Request) -> Bool {
+  if request.empty is some(is_empty) {
+    is_empty
+      and request.fill_to_l is not none
+      and request.volume_l is none
+      and request.mg_per_l is none
+  } else {
+    request.volume_l is not none and request.mg_per_l is not none
+  }
+}
+
 spec fn is_reply_to(reply: Reply, farm: Farm, request: Request) -> Bool {
   reading = Reading {
     tank: request.tank,
     stage: request.stage,
-    volume_l: request.volume_l,
-    mg_per_l: request.mg_per_l,
+    volume_l: request.volume_l else 0,
+    mg_per_l: request.mg_per_l else Map(),
     fill_to_l: request.fill_to_l,
   }
 
-  if reply is :refused(refused) {
+  if not is_complete(request) {
+    reply is :refused(Refusal { id, error: :bad_request, .. }) and id == request.id
+  } else if reply is :refused(refused) {
     refused.id == request.id and is_true_of(refused, farm, reading)
   } else {
     any tank: Tank {

@@ -1,4 +1,4 @@
-import ./samples { after_rain, on_target, request, sample_farm, with_level }
+import ./samples { after_rain, emptied, on_target, request, sample_farm, with_fields, with_level }
 
 fn ask(datagram: Str) -> Text { answer(sample_farm(), datagram) else "no reply" }
 
@@ -97,4 +97,41 @@ test "a level is written like a volume" {
     expect ask(with_level(request("100", on_target), level))
       .contains(`"error":"bad_request","detail":"fill_to_l: `)
   }
+}
+
+test "an emptied tank needs no readings" {
+  reply =
+    json.parse(ask(`{"id":2,"tank":"roof-1","stage":"seedling","empty":true,"fill_to_l":900}`))
+  expect reply.at("on_target").bool()
+  expect 899.5 < reply.at("predicted").at("volume_l").float() <= 900.0
+  expect ask(with_level(emptied, "200")) == refused(`"bad_level"`)
+  expect ask(with_level(emptied.replace("roof-1", "roof-9"), "200")) == refused(`"unknown_tank"`)
+}
+
+test "any other use of empty is refused, and so is a volume of 0" {
+  fresh = with_level(emptied, "800")
+  datagram = each(
+    with_level(request("0", on_target), "800"),
+    Text(emptied),
+    with_fields(fresh, `"volume_l":100`),
+    with_fields(fresh, `"mg_per_l":` + on_target),
+    with_fields(fresh, `"mg_per_l":{}`),
+    with_fields(fresh, `"volume_l":null`),
+    fresh.replace("true", "false"),
+    fresh.replace("true", `"true"`),
+    fresh.replace(`"empty":true,`, ""),
+    with_fields(request("50", on_target), `"fill_to_l":800,"empty":true`),
+    with_fields(request("50", on_target), `"fill_to_l":800,"empty":false`),
+    with_fields(request("50", on_target), `"empty":null`),
+  )
+  expect ask(datagram).starts_with(`{"advice":"refused","id":7,"error":"bad_request"`)
+}
+
+test "a tank that isn't empty has to be measured" {
+  unmeasured = `{"id":7,"tank":"roof-1","stage":"heading"}`
+  expect ask(unmeasured) == refused(`"bad_request","detail":"volume_l: is needed"`)
+  expect ask(with_fields(unmeasured, `"volume_l":800`))
+    == refused(`"bad_request","detail":"mg_per_l: is needed"`)
+  expect ask(request("null", on_target)) == refused(`"bad_request","detail":"volume_l: is null"`)
+  expect ask(request("800", "null")) == refused(`"bad_request","detail":"mg_per_l: is null"`)
 }

@@ -49,7 +49,12 @@ pub spec fn is_reported(tank: Tank, farm: Farm, reading: Reading) -> Bool {
     and every name, _ in goals { tank.nutrients.has(name) }
     and every name, _ in reading.mg_per_l { tank.nutrients.has(name) }
     and every name, nutrient in tank.nutrients {
-      goals.get(name) == nutrient.goal and reading.mg_per_l.get(name) == nutrient.measured
+      goals.get(name) == nutrient.goal
+        and if reading.volume_l == 0 {
+          nutrient.measured == 0
+        } else {
+          reading.mg_per_l.get(name) == nutrient.measured
+        }
     }
 }
 
@@ -70,11 +75,12 @@ pub spec fn is_wrong_with(problem: BadReading, farm: Farm, reading: Reading) -> 
     :missing_nutrient(name) => farm.stages.get(reading.stage) is some(goals)
       and goals.has(name)
       and not reading.mg_per_l.has(name)
+      and reading.volume_l > 0
     :bad_level => farm.tanks.get(reading.tank) is some(levels)
       and is_bad_level(farm, levels, reading.fill_to_l)
       and farm.stages.get(reading.stage) is some(goals)
       and every name, _ in reading.mg_per_l { goals.has(name) }
-      and every name, _ in goals { reading.mg_per_l.has(name) }
+      and (reading.volume_l == 0 or every name, _ in goals { reading.mg_per_l.has(name) })
   }
 }
 

@@ -12,6 +12,7 @@ pub fn is_safe(farm: Farm, tank: Tank, dose: Dose) -> Bool {
 
   fits(farm, tank, dose)
     and dose.final_volume(farm, tank) >= tank.least_volume(farm.water)
+    and (tank.volume_l > 0 or dose.water_l >= farm.water.step_l)
     and is_water_weak(farm, tank)
     and (dose.steps.is_empty() or stays_under_ceilings(farm, tank, dose))
 }

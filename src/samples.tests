@@ -2,7 +2,7 @@
 import json
 import ./farm { Contents, Farm }
 import ./tank { Reading, Tank }
-import ./units { Name, Volume }
+import ./units { Name, VolumeOrZero }
 
 pub const tables: [u8] = embed "../tables.json"
 
@@ -33,6 +33,9 @@ pub fn request(volume_l: Str, mg_per_l: Str, id: Int = 7) -> Text {
     + "}"
 }
 
+// This still needs a level.
+pub const emptied = `{"id":7,"tank":"roof-1","stage":"heading","empty":true}`
+
 // A request with more fields at its end.
 pub fn with_fields(datagram: Str, fields: Str) -> Text {
   datagram.trim_suffix("}") + "," + fields + "}"
@@ -44,7 +47,7 @@ pub fn with_level(datagram: Str, level: Str) -> Text {
 
 // By default, the tank that `request` describes.
 pub fn sample_tank(
-  volume_l: Volume,
+  volume_l: VolumeOrZero,
   mg_per_l: Str,
   tank: Name = "roof-1",
   stage: Name = "heading",

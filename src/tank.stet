@@ -1,13 +1,13 @@
 // One tank as a controller found it, joined with what the tables say about it.
 import ./farm { Contents, Farm, Goal, Levels, Stock, Water, strength_in }
 import ./rules
-import ./units { Name, Strength, Volume, microliters }
+import ./units { Name, Strength, Volume, VolumeOrZero, microliters }
 
-// What a controller reports.
+// What a controller reports. A tank that the grower has emptied has a volume of 0, and no readings.
 pub data Reading {
   tank: Name,
   stage: Name,
-  volume_l: Volume,
+  volume_l: VolumeOrZero,
   mg_per_l: Map<Name, Strength>,
   fill_to_l: Volume? = none,
 }
@@ -17,7 +17,7 @@ pub data Nutrient { measured: Strength, goal: Goal }
 // `fill_to_l` is the level that the grower asked for, if any.
 pub data Tank {
   levels: Levels,
-  volume_l: Volume,
+  volume_l: VolumeOrZero,
   nutrients: Map<Name, Nutrient>,
   fill_to_l: Volume? = none,
 }
@@ -30,6 +30,7 @@ pub type BadReading =
   | bad_level
 
 // Every nutrient has to be measured, since one that was guessed could be dosed past its ceiling.
+// An empty tank has none of any.
 pub fn Tank.new(farm: Farm, reading: Reading) -> Tank fails BadReading {
   claim if succeeds { rules.is_reported(result, farm, reading) }
   claim if fails BadReading(problem) { rules.is_wrong_with(problem, farm, reading) }
@@ -42,7 +43,12 @@ pub fn Tank.new(farm: Farm, reading: Reading) -> Tank fails BadReading {
 
   var nutrients = Map<Name, Nutrient>()
   for name, goal in goals {
-    measured = reading.mg_per_l.get(name) else fail :missing_nutrient(name)
+    measured: Strength = if reading.volume_l == 0 {
+      0
+    } else {
+      reading.mg_per_l.get(name) else fail :missing_nutrient(name)
+    }
+
     nutrients[name] = Nutrient { measured, goal }
   }
 

@@ -6,6 +6,7 @@ pub type Milliliters = Decimal(3)
 pub type MgPerL = Decimal(3)
 
 pub type Volume = Liters where 0 < it <= 1_000_000
+pub type VolumeOrZero = Liters where 0 <= it <= 1_000_000
 
 // A liter of water weighs a million milligrams.
 pub type Strength = MgPerL where 0 <= it <= 1_000_000
