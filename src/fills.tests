@@ -1,10 +1,10 @@
 // Tests of the advice for a tank that has a level.
 import ./advice { Plan, advise }
 import ./dose { Dose }
-import ./farm { Farm, Stock }
+import ./farm { Contents, Farm, Goal, Levels, Stock, Water }
 import ./samples { after_heat, after_rain, on_target, sample_farm, sample_tank }
-import ./tank { Tank }
-import ./units { Liters, Volume, VolumeOrZero, microliters }
+import ./tank { Nutrient, Tank }
+import ./units { Liters, Name, Strength, Volume, VolumeOrZero, microliters }
 
 fn filling(volume_l: VolumeOrZero, mg_per_l: Str, level: Volume) -> Tank {
   Tank { ..sample_tank(volume_l, mg_per_l), fill_to_l: level }
@@ -95,4 +95,52 @@ test "an empty tank gets a step of water before any stock" {
 test "with no stocks at all, an empty tank gets water up to its level" {
   farm = Farm { ..sample_farm(), stocks: [], incompatible: [] }
   expect plan_for(farm, filling(0, `{}`, 300.4)).dose == Dose { water_l: 300 }
+}
+
+fn contents(strengths: [(Name, Strength)]) -> Contents { Map.of_pairs(strengths) }
+
+fn farm_with_fine_pumps(water: Water, strengths: [Contents]) -> Farm {
+  var stocks = List<Stock>()
+  for at, mg_per_l in strengths { stocks.push(Stock { name: "{at}", pulse_ml: 0.1, mg_per_l }) }
+  Farm { ..sample_farm(), water, stocks, incompatible: [] }
+}
+
+// Each row is a nutrient's name, reading, target, tolerance and ceiling.
+fn large_tank(
+  volume_l: Volume,
+  level: Volume,
+  rows: [(Name, Strength, Strength, Strength, Strength)],
+) -> Tank {
+  nutrients = Map.of(rows, ((name, measured, target, tolerance, ceiling)) => {
+    (name, Nutrient { measured, goal: Goal { target, tolerance, ceiling } })
+  })
+
+  levels = Levels { minimum_l: 2000, capacity_l: 10_000 }
+  Tank { levels, volume_l, nutrients, fill_to_l: level }
+}
+
+// In these two, the best dose only just reaches the level, and a step more would be off target.
+test "stock makes up the last drops where a step of water is too much" {
+  water = Water { step_l: 126.307, mg_per_l: contents([("N", 0.085), ("K", 0.306)]) }
+  farm = farm_with_fine_pumps(water, [contents([("N", 46)])])
+  tank = large_tank(3516.133, 4223.974, [("N", 0.259, 1, 0.1, 1.321), ("K", 0.996, 1, 0.12, 1.131)])
+  expect outcome(farm, tank) == "on target, at the level"
+}
+
+test "a fill that ends at a ceiling doesn't need a step of water for its last drops" {
+  supply = contents([("N", 0.07), ("P", 28.377), ("K", 0.84), ("Ca", 0.058), ("Mg", 0.005)])
+  farm = farm_with_fine_pumps(Water { step_l: 941.838, mg_per_l: supply }, [
+    contents([("P", 9606.421), ("K", 1396.084), ("Ca", 2798.625)]),
+    contents([("P", 50_109.169), ("Ca", 5559.935)]),
+  ])
+
+  tank = large_tank(5193.061, 8962.692, [
+    ("N", 458.101, 256.342, 53.831, 355.319),
+    ("P", 394.535, 259.633, 38.944, 312.448),
+    ("K", 14.199, 9.433, 0.565, 10.9),
+    ("Ca", 56.516, 37.315, 1.865, 37.703),
+    ("Mg", 1.502, 1.01, 0.04, 1.112),
+  ])
+
+  expect outcome(farm, tank) == "on target, at the level"
 }

@@ -90,17 +90,31 @@ fn Search.add_up_to(self, edit mix: Mix, portion: Int, ideal: F64) {
   @add(edit mix, portion, ideal.floor().to_int_clamped(0, Int(most)))
 }
 
-// Adds the least water that reaches the level. That never passes the level, or a ceiling.
-fn Search.topped_up(self, take mix: Mix) -> Mix {
+// Adds the fewest of a portion that reach the level. Water never passes the level, or a ceiling.
+fn Search.topped_up(self, take mix: Mix, portion: Int) -> Mix {
   short = max(@least_volume - mix.liquid.volume, 0)
-  @add(edit mix, @water(), short.ceil_div(@portions[@water()].volume))
+  @add(edit mix, portion, short.ceil_div(@portions[portion].volume))
   mix
+}
+
+// A blend's limits give a little, so it may end just short of the level, where a whole step of
+// water would dilute it too much. So each stock is tried as well.
+fn Search.best_top_up(self, take mix: Mix) -> Mix {
+  if mix.liquid.volume >= @least_volume { return mix }
+
+  var best = @topped_up(copy mix, @water())
+  for stock in 0..@water() {
+    other = @topped_up(copy mix, stock)
+    if @allows(other) and @prefers(other.liquid, best.liquid) { best = other }
+  }
+
+  best
 }
 
 // A step of water may be far larger than a pulse, so water is rounded first, both ways, and the
 // stocks are then blended again to suit it.
 fn Search.best_from(self, tank: Tank, start: Mix) -> Mix {
-  watered = @topped_up(copy start)
+  watered = @topped_up(copy start, @water())
   ideal = blend.ideal_counts(tank, start.liquid, @portions, @aim, @least_volume)
   if @aim is :within(_) and not blend.meets_tolerances(start.liquid, @portions, ideal) {
     return watered
@@ -125,12 +139,19 @@ fn Search.best_from(self, tank: Tank, start: Mix) -> Mix {
 fn Search.try_water(self, tank: Tank, start: Mix, water: F64, edit best: Mix) {
   var mix = copy start
   @add_up_to(edit mix, @water(), water)
-  ideal = blend.ideal_counts(tank, mix.liquid, @portions[..@water()], @aim, @least_volume)
+  ideal = blend.ideal_counts(tank, mix.liquid, @portions[..@water()], @aim, @least_to_blend(mix))
   for stock, pulses in ideal { @add_up_to(edit mix, stock, pulses) }
 
-  mix = @topped_up(mix)
+  mix = @best_top_up(mix)
   for _ in 0..max_changes { mix = @best_neighbor(mix) else break }
   if @prefers(mix.liquid, best.liquid) { best = mix }
+}
+
+// A blend that has to reach the level allows for each stock being rounded down. At a ceiling, no
+// pulse could make that up afterward.
+fn Search.least_to_blend(self, mix: Mix) -> Int {
+  if mix.liquid.volume >= @least_volume { return @least_volume }
+  min(@least_volume + @portions[..@water()].sum(pulse => pulse.volume), @capacity)
 }
 
 // A band is only of use if it ends on target.
