@@ -119,7 +119,7 @@ fn large_tank(
   Tank { levels, volume_l, nutrients, fill_to_l: level }
 }
 
-// In these two, the best dose only just reaches the level, and a step more would be off target.
+// In these three, the best dose only just reaches the level, and a step more would be off target.
 test "stock makes up the last drops where a step of water is too much" {
   water = Water { step_l: 126.307, mg_per_l: contents([("N", 0.085), ("K", 0.306)]) }
   farm = farm_with_fine_pumps(water, [contents([("N", 46)])])
@@ -140,6 +140,27 @@ test "a fill that ends at a ceiling doesn't need a step of water for its last dr
     ("K", 14.199, 9.433, 0.565, 10.9),
     ("Ca", 56.516, 37.315, 1.865, 37.703),
     ("Mg", 1.502, 1.01, 0.04, 1.112),
+  ])
+
+  expect outcome(farm, tank) == "on target, at the level"
+}
+
+// Iron is at its ceiling, so sparing one of its large pulses would take too much of the other
+// stock.
+test "a fill's last drops are no more than it needs" {
+  supply = contents([("N", 1.115), ("P", 1.086), ("Fe", 0.491)])
+  var farm = farm_with_fine_pumps(Water { step_l: 1113.191, mg_per_l: supply }, [
+    contents([("Fe", 114)]),
+    contents([("N", 22_294.684), ("K", 9171.544)]),
+  ])
+
+  farm.stocks[0].pulse_ml = 179.077
+  farm.stocks[1].pulse_ml = 0.106
+  tank = large_tank(2009.665, 3130.025, [
+    ("N", 41.001, 94.469, 10.391, 114.209),
+    ("P", 53.867, 55.461, 2.218, 56.666),
+    ("K", 22.847, 43.262, 2.595, 48.393),
+    ("Fe", 0.954, 1, 0.2, 1.076),
   ])
 
   expect outcome(farm, tank) == "on target, at the level"

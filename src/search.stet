@@ -97,8 +97,8 @@ fn Search.topped_up(self, take mix: Mix, portion: Int) -> Mix {
   mix
 }
 
-// A blend's limits give a little, so it may end just short of the level, where a whole step of
-// water would dilute it too much. So each stock is tried as well.
+// Rounding down may leave a mix just short of the level, where a whole step of water would dilute
+// it too much. So each stock is tried as well.
 fn Search.best_top_up(self, take mix: Mix) -> Mix {
   if mix.liquid.volume >= @least_volume { return mix }
 
@@ -139,19 +139,28 @@ fn Search.best_from(self, tank: Tank, start: Mix) -> Mix {
 fn Search.try_water(self, tank: Tank, start: Mix, water: F64, edit best: Mix) {
   var mix = copy start
   @add_up_to(edit mix, @water(), water)
-  ideal = blend.ideal_counts(tank, mix.liquid, @portions[..@water()], @aim, @least_to_blend(mix))
-  for stock, pulses in ideal { @add_up_to(edit mix, stock, pulses) }
-
-  mix = @best_top_up(mix)
+  mix = @stocked_to_level(tank, mix)
   for _ in 0..max_changes { mix = @best_neighbor(mix) else break }
   if @prefers(mix.liquid, best.liquid) { best = mix }
 }
 
-// A blend that has to reach the level allows for each stock being rounded down. At a ceiling, no
-// pulse could make that up afterward.
-fn Search.least_to_blend(self, mix: Mix) -> Int {
-  if mix.liquid.volume >= @least_volume { return @least_volume }
-  min(@least_volume + @portions[..@water()].sum(pulse => pulse.volume), @capacity)
+// At a ceiling, no pulse can make up for rounding down. So if topping up takes a mix off target,
+// it's blended again with a pulse of every stock to spare.
+fn Search.stocked_to_level(self, tank: Tank, watered: Mix) -> Mix {
+  rounded = @stocked(tank, copy watered, @least_volume)
+  mix = @best_top_up(rounded)
+  if rounded.liquid.is_off_target() or not mix.liquid.is_off_target() { return mix }
+
+  spare = @portions[..@water()].sum(pulse => pulse.volume)
+  other = @best_top_up(@stocked(tank, copy watered, min(@least_volume + spare, @capacity)))
+  if @prefers(other.liquid, mix.liquid) { other } else { mix }
+}
+
+// Adds the ideal blend of stocks, rounded down.
+fn Search.stocked(self, tank: Tank, take mix: Mix, least_volume: Int) -> Mix {
+  ideal = blend.ideal_counts(tank, mix.liquid, @portions[..@water()], @aim, least_volume)
+  for stock, pulses in ideal { @add_up_to(edit mix, stock, pulses) }
+  mix
 }
 
 // A band is only of use if it ends on target.

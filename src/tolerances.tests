@@ -1,6 +1,6 @@
 // Tests that a tank is put on target whenever a dose can leave it within nine tenths of every
-// tolerance. Each tank is worked out backward from such a dose, so no search is needed to know that
-// there is one.
+// tolerance, and kept to its level if that dose is. Each tank is worked out backward from such a
+// dose, so no search is needed to know that there is one.
 import random
 import ./advice
 import ./dilution
@@ -38,9 +38,9 @@ fn any_dose(edit rng: random.Rng, farm: Farm, tank: Tank, volume: Int) -> Dose {
   Dose { water_l: farm.water.step_l * water_steps, steps }
 }
 
-// A tank like `model`, which some dose leaves within nine tenths of every tolerance. The hardest
+// A tank like `model`, and a dose that leaves it within nine tenths of every tolerance. The hardest
 // end full, with nutrients right at that limit, so many of these do.
-fn any_curable_tank(edit rng: random.Rng, farm: Farm, model: Tank) -> Tank? {
+fn any_cure(edit rng: random.Rng, farm: Farm, model: Tank) -> (Tank, Dose)? {
   capacity = microliters(model.levels.capacity_l)
   volume = capacity - any_up_to(edit rng, capacity)
   dose = any_dose(edit rng, farm, model, volume)
@@ -59,10 +59,75 @@ fn any_curable_tank(edit rng: random.Rng, farm: Farm, model: Tank) -> Tank? {
     tank.nutrients[name].measured = MgPerL.units(try measured.to_int(0, 1_000_000_000))
   }
 
+  (tank, dose)
+}
+
+fn any_curable_tank(edit rng: random.Rng, farm: Farm, model: Tank) -> Tank? {
+  (tank, dose) = try any_cure(edit rng, farm, model)
   if keeps_the_rules(farm, tank, dose) { tank } else { none }
 }
 
-// Rules 1, 2, 5 and 7.
+// The same for an empty tank. It has no readings to work out, so its targets are moved instead.
+fn any_fresh_cure(edit rng: random.Rng, farm: Farm, model: Tank) -> (Tank, Dose)? {
+  capacity = microliters(model.levels.capacity_l)
+  volume = capacity - any_up_to(edit rng, capacity)
+  var dose = any_dose(edit rng, farm, model, volume)
+  room = volume - farm.stocks.sum(stock => dose.volume_of(stock))
+  dose.water_l = farm.water.step_l * max(room / microliters(farm.water.step_l), 1)
+
+  var tank = Tank { ..model, volume_l: 0, fill_to_l: model.levels.capacity_l }
+  spread = 1.0 + 3.0 * rng.float()
+  for name, strength in dose.predict(farm, tank).mg_per_l {
+    goal = model.nutrients[name].goal
+    off = (spread * (2.0 * rng.float() - 1.0)).clamp(-0.9, 0.9)
+    target = strength - MgPerL.units(try (off * F64(goal.tolerance.units - 1)).to_int())
+    if target <= strength_in(farm.water.mg_per_l, name) { return none }
+
+    moved = Goal { ..goal, target, ceiling: target + goal.ceiling - goal.target }
+    tank.nutrients[name] = Nutrient { measured: 0, goal: moved }
+  }
+
+  (tank, dose)
+}
+
+// Where the dose that a tank was worked out from ends.
+type Ending = at_level | above_level
+
+// A level that a dose of `volume` microliters reaches. It's often the highest or the lowest.
+fn any_level(edit rng: random.Rng, water: Water, volume: Int, ending: Ending) -> Volume? {
+  exact = volume.ceil_div(1000)
+  (lowest, highest) = match ending {
+    :at_level => (exact, exact + water.step_l.units - 1)
+    :above_level => (0, exact - 1)
+  }
+
+  gap = any_up_to(edit rng, highest - lowest)
+  Volume.of(Liters.units(if rng.below(2) == 0 { lowest + gap } else { highest - gap }))
+}
+
+// A tank that's due a fill, and that some dose for its level leaves within nine tenths.
+fn any_fill(
+  edit rng: random.Rng,
+  farm: Farm,
+  model: Tank,
+  is_empty: Bool,
+  ending: Ending,
+) -> Tank? {
+  cure = if is_empty {
+    any_fresh_cure(edit rng, farm, model)
+  } else {
+    any_cure(edit rng, farm, model)
+  }
+
+  (low, dose) = try cure
+  level = try any_level(edit rng, farm.water, dose.final_volume(farm, low), ending)
+  if not low.levels.can_fill_to(level, farm.water) { return none }
+
+  tank = Tank { ..low, fill_to_l: level }
+  if tank.is_due_a_fill(farm.water) and keeps_the_rules(farm, tank, dose) { tank } else { none }
+}
+
+// Rules 1, 2, 5, 7, 11 and 13.
 fn keeps_the_rules(farm: Farm, tank: Tank, dose: Dose) -> Bool {
   diluted = Dose { water_l: dilution.least_water(farm, tank) }.predict(farm, tank)
   safety.is_safe(farm, tank, dose)
@@ -126,12 +191,12 @@ fn any_world(edit rng: random.Rng) -> (Farm, Tank) {
 }
 
 // README.md's limit: one pulse of every stock, together, brings no more of any nutrient than a
-// twentieth of its tolerance in the tank as it was measured.
+// twentieth of its tolerance in the tank at its level, or else as it was measured.
 fn has_fine_pulses(farm: Farm, tank: Tank) -> Bool {
   tank.nutrients.all((name, nutrient) => {
     brought =
       farm.stocks.sum(stock => stock.pulse_ml.units * strength_in(stock.mg_per_l, name).units)
-    20 * brought <= microliters(tank.volume_l) * nutrient.goal.tolerance.units
+    20 * brought <= microliters(tank.fill_to_l else tank.volume_l) * nutrient.goal.tolerance.units
   })
 }
 
@@ -146,6 +211,43 @@ test "any tank with fine pulses is put on target whenever a dose can end within 
     if not has_fine_pulses(farm, tank) { continue }
 
     expect is_put_on_target(farm, tank)
+    tanks += 1
+  }
+}
+
+// Rule 12, or for a dose that passes the level, rule 10.
+fn is_filled_on_target(farm: Farm, tank: Tank, ending: Ending) -> Bool {
+  advice.advise(farm, tank) is :dose(plan)
+    and tank.is_on_target(plan.predicted.mg_per_l)
+    and tank.fill_to_l is some(level)
+    and (ending is :above_level or plan.predicted.volume_l.units <= microliters(level))
+}
+
+test "roof-1 is filled on target, and kept to its level, whenever a dose can do that" (seed: u32) {
+  set_time_limit(120s)
+  farm = sample_farm()
+  var rng = random.new(seed), tanks = 0
+  models = farm.stages.keys().map(stage => sample_tank(1000, on_target, stage: stage))
+  while tanks < 16 {
+    ending = Ending.all[tanks % 2]
+    tank = any_fill(edit rng, farm, models[rng.below(2)], tanks < 4, ending) else continue
+    expect is_filled_on_target(farm, tank, ending)
+    tanks += 1
+  }
+}
+
+test "any tank with fine pulses is filled on target, and kept to its level, whenever a dose can" (
+  seed: u32,
+) {
+  set_time_limit(120s)
+  var rng = random.new(seed), tanks = 0
+  while tanks < 16 {
+    (farm, model) = any_world(edit rng)
+    ending = Ending.all[tanks % 2]
+    tank = any_fill(edit rng, farm, model, tanks < 4, ending) else continue
+    if not has_fine_pulses(farm, tank) { continue }
+
+    expect is_filled_on_target(farm, tank, ending)
     tanks += 1
   }
 }
