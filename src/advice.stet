@@ -81,6 +81,7 @@ pub proof fn a_low_tank_gets_its_water(farm: Farm, tank: Tank) {
 
 proof fn water_comes_first(farm: Farm, tank: Tank, dose: Dose) {
   require rules.stocks_keep_ceilings(farm, tank, dose)
+  require rules.waters_an_empty_tank(farm, tank, dose)
   require rules.heads_under_ceilings(farm, tank, dose)
   claim if rules.is_past_a_ceiling(tank) and rules.has_room_for_water(farm, tank) {
     dose.water_l > 0
@@ -88,7 +89,9 @@ proof fn water_comes_first(farm: Farm, tank: Tank, dose: Dose) {
 
   // With no water, the moment before the first pulse is the tank as it was measured.
   prove if dose.water_l == 0 { rules.is_partway(Dose {}, dose, farm) }
-  prove if rules.is_past_a_ceiling(tank) { not rules.is_under_ceilings(farm, tank, Dose {}) }
+  prove if rules.is_past_a_ceiling(tank) and tank.volume_l > 0 {
+    not rules.is_under_ceilings(farm, tank, Dose {})
+  }
 }
 
 spec fn is_gain(farm: Farm, tank: Tank, plan: Plan) -> Bool {
@@ -139,11 +142,8 @@ fn Plan.is_good_enough(self, farm: Farm, tank: Tank, deepest: Plan) -> Bool {
 
 // The room above the level is kept for rain, so a fill only uses it if it's off target without.
 pub fn best_plan(farm: Farm, tank: Tank) -> Plan {
-  claim rules.strays_only_to_get_on_target(farm, tank, result)
-  claim rules.is_sound(farm, tank, result.dose, result.predicted)
-  claim rules.does_no_harm(farm, tank, result.dose, result.predicted)
-  claim rules.heads_under_ceilings(farm, tank, result.dose)
-  claim rules.pumps_only_to_feed(farm, tank, result.dose)
+  claim rules.is_first_choice(farm, tank, result)
+  claim rules.is_allowed(farm, tank, result)
   claim if rules.is_cured_by_water(farm, tank) {
     rules.is_on_target(tank, result.predicted.mg_per_l)
   }
@@ -153,21 +153,25 @@ pub fn best_plan(farm: Farm, tank: Tank) -> Plan {
 }
 
 // An on-target fill that doesn't pass the level, if the search finds one.
-pub fn plan_at_level(farm: Farm, tank: Tank) -> Plan? {
+fn plan_at_level(farm: Farm, tank: Tank) -> Plan? {
+  proved require rules.is_due_a_fill(farm, tank)
+  claim (result is not none) == rules.can_spare_room(farm, tank)
+  claim if result is some(plan) {
+    rules.is_allowed(farm, tank, plan) and rules.is_first_choice(farm, tank, plan)
+  }
+
   capped = Tank { ..copy tank, levels: Levels { ..tank.levels, capacity_l: try tank.fill_to_l } }
   if not dilution.is_possible(farm, capped) { return none }
 
   plan = plan_for_nutrients(farm, capped)
+  proof room_breaks_no_rule(farm, tank, capped, plan)
   if tank.is_on_target(plan.predicted.mg_per_l) { plan } else { none }
 }
 
 // The closest plan, unless that's off target and another one isn't.
 pub fn plan_for_nutrients(farm: Farm, tank: Tank) -> Plan {
   claim rules.strays_only_to_get_on_target(farm, tank, result)
-  claim rules.is_sound(farm, tank, result.dose, result.predicted)
-  claim rules.does_no_harm(farm, tank, result.dose, result.predicted)
-  claim rules.heads_under_ceilings(farm, tank, result.dose)
-  claim rules.pumps_only_to_feed(farm, tank, result.dose)
+  claim rules.is_allowed(farm, tank, result)
   claim if rules.is_cured_by_water(farm, tank) {
     rules.is_on_target(tank, result.predicted.mg_per_l)
   }
@@ -191,10 +195,7 @@ pub fn plan_for_nutrients(farm: Farm, tank: Tank) -> Plan {
 }
 
 pub fn closest_plan(farm: Farm, tank: Tank) -> Plan {
-  claim rules.is_sound(farm, tank, result.dose, result.predicted)
-  claim rules.does_no_harm(farm, tank, result.dose, result.predicted)
-  claim rules.heads_under_ceilings(farm, tank, result.dose)
-  claim rules.pumps_only_to_feed(farm, tank, result.dose)
+  claim rules.is_allowed(farm, tank, result)
   claim if rules.is_cured_by_water(farm, tank) {
     rules.is_on_target(tank, result.predicted.mg_per_l)
   }
@@ -241,8 +242,30 @@ fn checked_plan(farm: Farm, tank: Tank, dose: Dose) -> Plan {
   Plan { dose, predicted: dose.predict(farm, tank) }
 }
 
+// If the least water fits under the level, it's the same water whatever room there is above.
+proof fn room_breaks_no_rule(farm: Farm, tank: Tank, capped: Tank, plan: Plan) {
+  require identical(capped, rules.without_room(tank))
+  require dilution.does_water_dilute(farm, capped) and rules.can_dilute(farm, capped)
+  require rules.is_allowed(farm, capped, plan)
+  claim rules.is_allowed(farm, tank, plan)
+
+  prove rules.most_water(farm, capped) <= rules.most_water(farm, tank)
+  prove rules.can_dilute(farm, tank)
+  prove every diluted: Plan {
+    if rules.is_least_water_alone(farm, capped, diluted) {
+      rules.is_least_water_alone(farm, tank, diluted)
+    }
+  }
+
+  prove rules.water_keeps_ceilings(farm, tank)
+  prove rules.is_sound(farm, tank, plan.dose, plan.predicted)
+  prove rules.does_no_harm(farm, tank, plan.dose, plan.predicted)
+  prove rules.heads_under_ceilings(farm, tank, plan.dose)
+}
+
 proof fn water_alone(farm: Farm, tank: Tank, plan: Plan) {
   require plan.dose.steps.is_empty() and rules.is_prediction(plan.predicted, farm, tank, plan.dose)
+  require rules.waters_an_empty_tank(farm, tank, plan.dose)
   claim rules.is_under_ceilings(farm, tank, plan.dose)
     == rules.is_enough_water(farm, tank, plan.dose.water_l.units)
   claim if plan.dose.water_l == 0 {

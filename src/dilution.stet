@@ -10,6 +10,7 @@ import ./units { Liters, Name }
 pub fn is_possible(farm: Farm, tank: Tank) -> Bool {
   claim result == rules.can_dilute(farm, tank)
   claim result or rules.is_past_a_ceiling(tank)
+  claim does_water_dilute(farm, tank)
 
   steps_needed(farm, tank) <= steps_that_fit(farm, tank)
 }
@@ -18,7 +19,7 @@ pub fn is_possible(farm: Farm, tank: Tank) -> Bool {
 // that fits.
 pub fn least_water(farm: Farm, tank: Tank) -> WaterVolume {
   claim rules.is_least_water(farm, tank, result)
-  claim result == 0 or rules.is_past_a_ceiling(tank)
+  claim result == 0 or rules.is_past_a_ceiling(tank) or rules.is_due_a_fill(farm, tank)
 
   steps = if is_possible(farm, tank) {
     max(steps_needed(farm, tank), steps_up_to(farm, tank, tank.fill_to_l else tank.volume_l))
@@ -78,7 +79,7 @@ fn relief(farm: Farm, name: Name, nutrient: Nutrient) -> Int {
     * (nutrient.goal.ceiling.units - strength_in(farm.water.mg_per_l, name).units)
 }
 
-spec fn does_water_dilute(farm: Farm, tank: Tank) -> Bool {
+pub spec fn does_water_dilute(farm: Farm, tank: Tank) -> Bool {
   every name, nutrient in tank.nutrients {
     rules.listed(farm.water.mg_per_l, name) < nutrient.goal.ceiling.units
   }

@@ -26,7 +26,7 @@ pub fn Dose.volume_of(self, stock: Stock) -> Int {
 
 // In microliters.
 pub fn Dose.final_volume(self, farm: Farm, tank: Tank) -> Int {
-  claim result == rules.volume_after(farm, tank, self) and result > 0
+  claim result == rules.volume_after(farm, tank, self) and result >= 1000 * tank.volume_l.units
 
   microliters(tank.volume_l + @water_l) + farm.stocks.sum(stock => @volume_of(stock))
 }

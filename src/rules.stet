@@ -160,6 +160,18 @@ pub spec fn never_overfills(farm: Farm, tank: Tank, dose: Dose) -> Bool {
   volume_after(farm, tank, dose) <= 1000 * max(tank.levels.capacity_l.units, tank.volume_l.units)
 }
 
+// Rule 11.
+pub spec fn reaches_level(farm: Farm, tank: Tank, dose: Dose) -> Bool {
+  if tank.fill_to_l is some(level) {
+    1000 * level.units - volume_after(farm, tank, dose) < 1000 * farm.water.step_l.units
+  }
+}
+
+// Rule 13.
+pub spec fn waters_an_empty_tank(farm: Farm, tank: Tank, dose: Dose) -> Bool {
+  if tank.volume_l == 0 { dose.water_l >= farm.water.step_l }
+}
+
 // Whether `part` could be what has gone in at some moment of `whole`, once the water is in.
 pub spec fn is_partway(part: Dose, whole: Dose, farm: Farm) -> Bool {
   part.water_l == whole.water_l
@@ -193,9 +205,11 @@ pub spec fn water_keeps_ceilings(farm: Farm, tank: Tank) -> Bool {
   }
 }
 
-// Rules 1 to 4 of NOTES.md.
+// Rules 1 to 4, 11 and 13 of NOTES.md.
 pub spec fn is_sound(farm: Farm, tank: Tank, dose: Dose, predicted: Prediction) -> Bool {
   never_overfills(farm, tank, dose)
+    and reaches_level(farm, tank, dose)
+    and waters_an_empty_tank(farm, tank, dose)
     and stocks_keep_ceilings(farm, tank, dose)
     and water_keeps_ceilings(farm, tank)
     and has_sound_steps(dose.steps, farm)
@@ -256,13 +270,25 @@ pub spec fn can_dilute(farm: Farm, tank: Tank) -> Bool {
   is_enough_water(farm, tank, most_water(farm, tank))
 }
 
-// The least water that the valve can deliver to get under the ceilings, or else all that fits.
+// Whether this many milliliters of water would leave the tank a whole step short of its level.
+pub spec fn leaves_short(farm: Farm, tank: Tank, water_ml: Int) -> Bool {
+  tank.fill_to_l is some(level)
+    and tank.volume_l.units + water_ml + farm.water.step_l.units <= level.units
+}
+
+pub spec fn is_due_a_fill(farm: Farm, tank: Tank) -> Bool { leaves_short(farm, tank, 0) }
+
+// The least water that the valve can deliver to get under the ceilings and reach any level, or else
+// all that fits.
 pub spec fn is_least_water(farm: Farm, tank: Tank, water_l: Liters) -> Bool {
   is_whole_steps(farm, water_l)
     and if can_dilute(farm, tank) {
+      less = water_l.units - farm.water.step_l.units
       is_enough_water(farm, tank, water_l.units)
+        and not leaves_short(farm, tank, water_l.units)
         and (water_l == 0
-          or not is_enough_water(farm, tank, water_l.units - farm.water.step_l.units))
+          or not is_enough_water(farm, tank, less)
+          or leaves_short(farm, tank, less))
     } else {
       water_l.units == most_water(farm, tank)
     }
@@ -274,15 +300,15 @@ pub spec fn is_least_water_alone(farm: Farm, tank: Tank, plan: Plan) -> Bool {
     and is_prediction(plan.predicted, farm, tank, plan.dose)
 }
 
-// Whether the water that gets the tank under its ceilings also puts it on target, whichever way a
-// tie is rounded.
+// Whether the water that gets the tank under its ceilings, and to any level, also puts it on
+// target, whichever way a tie is rounded.
 pub spec fn is_cured_by_water(farm: Farm, tank: Tank) -> Bool {
   can_dilute(farm, tank) and every diluted: Plan {
     if is_least_water_alone(farm, tank, diluted) { is_on_target(tank, diluted.predicted.mg_per_l) }
   }
 }
 
-// The price of getting under a ceiling is what the least water would do to the tank by itself.
+// The price of getting under a ceiling, or of a fill, is what the least water would do by itself.
 pub spec fn is_within_price(farm: Farm, tank: Tank, predicted: Prediction) -> Bool {
   any diluted: Plan {
     is_least_water_alone(farm, tank, diluted)
@@ -292,7 +318,7 @@ pub spec fn is_within_price(farm: Farm, tank: Tank, predicted: Prediction) -> Bo
 
 // Rule 5.
 pub spec fn does_no_harm(farm: Farm, tank: Tank, dose: Dose, predicted: Prediction) -> Bool {
-  if is_past_a_ceiling(tank) {
+  if is_past_a_ceiling(tank) or is_due_a_fill(farm, tank) {
     is_within_price(farm, tank, predicted)
   } else {
     is_empty(dose) or miss(tank, predicted.mg_per_l) < measured_miss(tank)
@@ -330,6 +356,14 @@ pub spec fn pumps_only_to_feed(farm: Farm, tank: Tank, dose: Dose) -> Bool {
   }
 }
 
+// Rules 1 to 5, 7, 11 and 13.
+pub spec fn is_allowed(farm: Farm, tank: Tank, plan: Plan) -> Bool {
+  is_sound(farm, tank, plan.dose, plan.predicted)
+    and does_no_harm(farm, tank, plan.dose, plan.predicted)
+    and heads_under_ceilings(farm, tank, plan.dose)
+    and pumps_only_to_feed(farm, tank, plan.dose)
+}
+
 // The same tank after a drain, which changes no strength.
 pub spec fn drained_to(tank: Tank, level: Volume) -> Tank { Tank { ..tank, volume_l: level } }
 
@@ -339,6 +373,35 @@ pub spec fn strays_only_to_get_on_target(farm: Farm, tank: Tank, plan: Plan) -> 
   identical(plan, closest)
     or (is_on_target(tank, plan.predicted.mg_per_l)
       and not is_on_target(tank, closest.predicted.mg_per_l))
+}
+
+// The same tank, if it had no room above its level.
+pub spec fn without_room(tank: Tank) -> Tank {
+  capacity_l = tank.fill_to_l else tank.levels.capacity_l
+  Tank { ..tank, levels: Levels { ..tank.levels, capacity_l } }
+}
+
+// Whether a fill is due, and the search puts the tank on target without the room above its level.
+pub spec fn can_spare_room(farm: Farm, tank: Tank) -> Bool {
+  is_due_a_fill(farm, tank)
+    and can_dilute(farm, without_room(tank))
+    and is_on_target(tank, advice.plan_for_nutrients(farm, without_room(tank)).predicted.mg_per_l)
+}
+
+pub spec fn is_on_target_at_level(tank: Tank, predicted: Prediction) -> Bool {
+  is_on_target(tank, predicted.mg_per_l)
+    and tank.fill_to_l is some(level)
+    and predicted.volume_l.units <= 1000 * level.units
+}
+
+// Rule 12, as far as the search can tell. Otherwise the nutrients come first.
+pub spec fn is_first_choice(farm: Farm, tank: Tank, plan: Plan) -> Bool {
+  if can_spare_room(farm, tank) {
+    is_on_target_at_level(tank, plan.predicted)
+      and strays_only_to_get_on_target(farm, without_room(tank), plan)
+  } else {
+    strays_only_to_get_on_target(farm, tank, plan)
+  }
 }
 
 // What the best dose that the search finds would make of the tank.
@@ -395,15 +458,12 @@ pub spec fn is_least_drain(farm: Farm, tank: Tank, level: Volume) -> Bool {
     }
 }
 
-// Rules 1 to 5, and 7. Also, a nutrient is only left past its ceiling if the tank is too low to
-// drain. A tank that's on target is left alone, and any other gets the dose that the search found.
+// A nutrient is only left past its ceiling if the tank is too low to drain. A tank that's on
+// target and due no fill is left alone, and any other gets the dose that the search found.
 pub spec fn is_good_plan(farm: Farm, tank: Tank, plan: Plan) -> Bool {
-  is_sound(farm, tank, plan.dose, plan.predicted)
-    and does_no_harm(farm, tank, plan.dose, plan.predicted)
-    and heads_under_ceilings(farm, tank, plan.dose)
-    and pumps_only_to_feed(farm, tank, plan.dose)
+  is_allowed(farm, tank, plan)
     and (is_under_ceilings(farm, tank, plan.dose) or is_too_low_to_drain(farm, tank))
-    and if is_measured_on_target(tank) {
+    and if is_measured_on_target(tank) and not is_due_a_fill(farm, tank) {
       is_empty(plan.dose)
     } else {
       identical(plan, advice.best_plan(farm, tank))

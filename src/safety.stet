@@ -9,6 +9,8 @@ pub fn is_safe(farm: Farm, tank: Tank, dose: Dose) -> Bool {
   claim if result { rules.never_overfills(farm, tank, dose) }
   claim if result { rules.stocks_keep_ceilings(farm, tank, dose) }
   claim if result { rules.water_keeps_ceilings(farm, tank) }
+  claim if result { rules.reaches_level(farm, tank, dose) }
+  claim if result { rules.waters_an_empty_tank(farm, tank, dose) }
 
   fits(farm, tank, dose)
     and dose.final_volume(farm, tank) >= tank.least_volume(farm.water)

@@ -20,7 +20,7 @@ pub data Tank {
   volume_l: VolumeOrZero,
   nutrients: Map<Name, Nutrient>,
   fill_to_l: Volume? = none,
-}
+} where if fill_to_l is some(level) { levels.minimum_l < level <= levels.capacity_l }
 
 pub type BadReading =
   | unknown_tank
