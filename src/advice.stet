@@ -94,6 +94,33 @@ proof fn water_comes_first(farm: Farm, tank: Tank, dose: Dose) {
   }
 }
 
+// Rule 8, for the other tanks that a drain could do no good.
+pub proof fn a_good_or_empty_tank_is_not_drained(farm: Farm, tank: Tank) {
+  claim if rules.is_measured_on_target(tank) or tank.volume_l == 0 {
+    if advise(farm, tank) returns advised { advised is :dose(_) }
+  }
+}
+
+// A fill adds something, and isn't the cause of a flood or of a nutrient that's past its ceiling.
+pub proof fn a_fill_is_harmless(farm: Farm, tank: Tank) {
+  claim if rules.is_due_a_fill(farm, tank) and advise(farm, tank) returns :dose(plan) {
+    1000 * tank.volume_l.units
+        < plan.predicted.volume_l.units
+        <= 1000 * tank.levels.capacity_l.units
+      and (rules.is_past_a_ceiling(tank) or rules.is_under_ceilings(farm, tank, plan.dose))
+  }
+}
+
+// Unlike `is_first_choice`, this doesn't take the search's word that the room for rain is needed.
+pub proof fn water_is_tried_before_the_room(farm: Farm, tank: Tank) {
+  claim if rules.is_due_a_fill(farm, tank)
+      and rules.is_cured_by_water(farm, rules.without_room(tank)) {
+    if advise(farm, tank) returns advised {
+      advised is :dose(plan) and rules.is_on_target_at_level(tank, plan.predicted)
+    }
+  }
+}
+
 spec fn is_gain(farm: Farm, tank: Tank, plan: Plan) -> Bool {
   rules.is_on_target(tank, plan.predicted.mg_per_l)
     or rules.miss(tank, plan.predicted.mg_per_l) < rules.miss(tank, rules.found(farm, tank))

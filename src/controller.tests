@@ -403,6 +403,25 @@ test "the rules hold at any level, and a drain is never followed by another" {
   }
 }
 
+// The level may still decide whether a tank that misses its targets is worth draining.
+test "a level that makes no fill due changes no dose" {
+  var rng = random.new(3), doses = 0
+  while doses < 300 {
+    farm = any_farm(edit rng)
+    plain = any_pool(edit rng, farm)
+    pool = Pool { ..plain, level: any_level(edit rng, farm) }
+    if pool.is_short(farm, 0) { continue }
+
+    expected = plain.ask(farm)
+    reply = pool.ask(farm)
+    if expected.at("advice").text() == "drain" { continue }
+    if reply.at("advice").text() == "drain" and not expected.at("on_target").bool() { continue }
+
+    expect reply.root().json() == expected.root().json()
+    doses += 1
+  }
+}
+
 // The tests above keep each tank near its capacity and its ceilings, which a faulty sensor won't.
 test "the rules hold for any reading at all" (seed: u32) {
   var rng = random.new(seed)
