@@ -47,6 +47,10 @@ fn request(id: Int, volume_l: Int, mg_per_l: Str) -> Text {
   "\{\"id\":{id},\"tank\":\"big\",\"stage\":\"heading\",\"volume_l\":{volume_l},\"mg_per_l\":{mg_per_l}\}"
 }
 
+fn with_level(datagram: Str, level: Int) -> Text {
+  "{datagram.trim_suffix("}")},\"fill_to_l\":{level}\}"
+}
+
 fn send(port: net.Port, datagram: Str) -> net.Socket {
   :ok(socket) = Udp.connect("127.0.0.1", port) else panic("there's no socket to spare")
   if Udp.write(socket, datagram) is not :sent { panic("the request wasn't sent") }
@@ -83,10 +87,21 @@ fn main() {
     if reply.at("steps").items().count() != count { panic("each stock needs a step of its own") }
   }
 
-  // This is the slowest kind of request, since a dose is tried at every mark before the last.
+  // This is the slowest kind of request, since a dose is tried at every mark before the last. With
+  // a level, each mark is tried both with the room above it and without.
   overdosed = per_nutrient(i => if i == 0 { "1900" } else { "50" })
   reply = receive(send(port, request(50, 1_000_000, overdosed)))
   if reply.at("down_to_l").float() > 50_000.0 { panic("the drain is too small") }
+
+  refilled = receive(send(port, with_level(request(51, 1_000_000, overdosed), 999_999)))
+  if refilled.at("down_to_l").float() > 50_000.0 { panic("the drain is too small") }
+
+  emptied = `{"id":52,"tank":"big","stage":"heading","empty":true}`
+  fresh = receive(send(port, with_level(emptied, 999_999)))
+  if not fresh.at("on_target").bool() { panic("the fresh tank misses the targets") }
+  if not 999_998.0 < fresh.at("predicted").at("volume_l").float() <= 999_999.0 {
+    panic("the fresh tank isn't at its level")
+  }
 
   if exec.stop(server, :term, 10s) is not :exited(0) { panic("the server didn't stop cleanly") }
 }
