@@ -16,11 +16,12 @@
 9. Asking again where a drain stops, with the same nutrients and level, gets a dose.
 10. If a dose that keeps these rules can leave every nutrient within nine tenths of its tolerance, I get an on-target dose and no drain, short of README.md's limit on coarse pulses. The same goes for each mark that a drain could stop at.
 11. When I give a level, every dose reaches it: it never leaves my tank, stock included, a whole step of water or more short.
-12. If a fill is due, and a dose that keeps these rules can reach the level without passing it and leave every nutrient within nine tenths of its tolerance, I get an on-target dose that doesn't pass it, short of README.md's limits.
+12. If a fill is due, and a dose that keeps these rules can reach the level without passing it and leave every nutrient within nine tenths of its tolerance, I get an on-target dose that doesn't pass it, short of README.md's limit on coarse pulses, taken at the level.
 13. An empty tank gets at least one step of water before any stock.
 
 ## Other rules
 - A fill is due when a step of water fits between the tank's volume and its level. If none is due, any dose is the one that the search finds with no level, and being above the level is no reason to drain.
+- Stock counts toward the level, so a small top-up may be a pulse or two and no water.
 - A fill that can't be on target at its level is chosen like any other dose, among those that reach the level, so it may go up to the capacity. If the stocks can't keep up, the tank is filled anyway.
 - "Closer" means a smaller sum, over the nutrients, of the square of how many tolerances each is off target. So one nutrient may be moved away from its target to help the others.
 - A tank that's past a ceiling gets no stock at all until water, or a drain and then water, has brought every nutrient back to its ceiling.

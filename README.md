@@ -1,6 +1,6 @@
 # Nutrient tank dose advice
 
-A UDP server for a lettuce farm's dosing controllers. A controller sends its tank's volume, crop stage and measured nutrients. The server replies with the water and whole pump pulses that bring all the nutrients closer to their targets, and the predicted result, or it advises a partial drain.
+A UDP server for a lettuce farm's dosing controllers. A controller sends its tank's volume, crop stage and measured nutrients. The server replies with the water and whole pump pulses that bring all the nutrients closer to their targets, and the predicted result, or it advises a partial drain. It can also fill a tank to a level that the controller asks for.
 
     stet build
     tmp/main --listen 127.0.0.1:9000 --tables tables.json
@@ -31,18 +31,48 @@ The reply is one of three kinds.
 
 An outlet may stop a little short, so each tank has a margin above its minimum, of a hundredth of the way to its capacity. For roof-1 that's up to and including 208 L. A tank is **too low to drain** if it's at or below its minimum, or if it's inside the margin and a step of water fits.
 
-**A refusal,** as for a reading with no iron. The other errors are `bad_request`, `unknown_tank`, `unknown_stage` and `unknown_nutrient`.
+**A refusal,** as for a reading with no iron. The other errors are `bad_request`, `unknown_tank`, `unknown_stage`, `unknown_nutrient` and `bad_level`.
 
     {"advice":"refused","id":7,"error":"missing_nutrient","detail":"Fe"}
 
 Datagrams get lost and repeated. Give each reading a new `id`, a whole number from 0 up, and send it again if no reply comes. The same request always gets the same reply, so **act only on the first reply with your latest id.**
 
+## Filling to a level
+A request may have `fill_to_l`, its **level,** from one step of water above the tank's minimum up to its capacity. A fill is **due** when a step of water fits between the tank's volume and the level. The dose then **reaches** the level: with its stock, it ends less than a step short, or higher.
+
+**A top-up,** for a tank that's on target but has lost 40 L:
+
+    {"id":7,"tank":"roof-1","stage":"heading","volume_l":860,"fill_to_l":900,
+     "mg_per_l":{"N":150,"P":40,"K":210,"Ca":130,"Mg":35,"Fe":2}}
+
+    {"advice":"dose","id":7,"water_l":39.000,
+     "steps":[{"calcium_nitrate":32,"potassium_nitrate":33,"iron_chelate":29},
+              {"potassium_phosphate":14,"magnesium_sulfate":13}],
+     "predicted":{"volume_l":899.532500,
+                  "mg_per_l":{"N":150.056,"P":40.009,"K":210.085,"Ca":130.006,"Mg":34.972,"Fe":2.001}},
+     "on_target":true}
+
+**A fresh fill,** for a tank that you've emptied. It has `"empty":true` in place of `volume_l` and `mg_per_l`. The server takes your word for that, so **never send it for a tank that holds anything.** A `volume_l` of 0 is refused, since it may be a failed sensor.
+
+    {"id":7,"tank":"roof-1","stage":"seedling","empty":true,"fill_to_l":900}
+
+    {"advice":"dose","id":7,"water_l":892.500,
+     "steps":[{"calcium_nitrate":447,"potassium_nitrate":414,"iron_chelate":393},
+              {"potassium_phosphate":198,"magnesium_sulfate":165}],
+     "predicted":{"volume_l":899.602500,
+                  "mg_per_l":{"N":89.287,"P":24.981,"K":120.403,"Ca":85.688,"Mg":20.051,"Fe":1.201}},
+     "on_target":true}
+
+The room above the level is kept for rain, but the nutrients come first: a fill that can't be on target at the level may go higher, up to the capacity. If the stocks can't keep up, the tank is filled anyway, and `on_target` is false. A tank that's off target may be told to drain first, so ask again with the same level.
+
 ## When a dose may be missed
 If a dose that keeps the rules in NOTES.md can leave every nutrient within nine tenths of its tolerance, the reply is an on-target dose, and a drain goes no lower than the first mark where that's so. Where the only on-target doses are nearer the edge, the reply may be either.
 
-**The limit is coarse pulses.** A dose may be missed if one pulse of every stock, together, would add or dilute away more than a twentieth of some nutrient's tolerance in the tank at that level. A large step of water is no obstacle by itself, since the whole steps on both sides of the ideal amount are tried.
+With a level, that's among the doses that reach it. If a fill is due, and one of those doesn't pass the level, neither does the reply.
 
-On the sample tables, roof-1 is covered at either stage and at any level, since a low tank has room for the water that makes its pulses fine. The nursery isn't: even when it's full, a pulse of magnesium sulfate is a third of a seedling's tolerance.
+**The limit is coarse pulses.** A dose may be missed if one pulse of every stock, together, would add or dilute away more than a twentieth of some nutrient's tolerance in the tank at that volume, or for a fill, at its level. A large step of water is no obstacle by itself, since the whole steps on both sides of the ideal amount are tried, and stock can make up the last of a fill.
+
+On the sample tables, roof-1 is covered at either stage and at any volume, since a low tank has room for the water that makes its pulses fine. For keeping to a level, it's covered from 394 L when heading and from 657 L for seedlings, though the tests have found no miss at lower levels either. The nursery isn't covered: even when it's full, a pulse of magnesium sulfate is a third of a seedling's tolerance.
 
 ## The grower's tables
 [tables.json](tables.json) is a sample, whose numbers are only for illustration.
@@ -65,30 +95,34 @@ src/rules.stet states the rules. The proofs run from the bytes of a datagram to 
 
 **Proved of each reply**
 - Handling a datagram sends at most one reply, which goes to its sender and has its `id`. The server sends no other datagram.
-- Advice is for the request's own tank, stage, volume and readings. A well-formed request is only refused if its names don't match the tables, and the reason that's given is true.
+- Advice is for the request's own tank, stage, volume, readings and level. A well-formed request is only refused if its names don't match the tables or its level is out of range, and the reason that's given is true.
+- A level that's out of range is always refused, and `bad_level` is only given if nothing else is wrong. `empty` is a `bad_request` unless it's true, with a level and no volume or readings.
 
 **Proved of a dose**
 - Stocks that are marked incompatible never share a step, and a step names only the farm's stocks.
 - Its water is a whole number of the valve's steps.
 - The predicted volume is exactly what the reply's water and pulses make, and each predicted nutrient is the exact value rounded to 0.001 mg/L. `on_target` is true of those rounded values.
-- A tank that's on target gets an empty dose, and any other dose is the one that the search settled on.
-- If the closest dose that the search finds is on target, that's the one. Another only takes its place by being on target.
+- A tank that's on target and due no fill gets an empty dose, and any other dose is the one that the search settled on.
+- A fill doesn't pass its level if the search finds an on-target one that doesn't, or if the least water that reaches the level and gets under the ceilings is such a fill, however a tie is rounded.
+- If the closest dose that the search finds is on target, that's the one. For a fill, it looks at the level first, and then up to the capacity. Another only takes its place by being on target.
 - It has no stock that could only dilute the tank, such as an acid with no nutrients.
-- If the tank is under its ceilings, a dose that adds anything is predicted to end closer to the targets.
-- If it's past a ceiling, the dose gets it under whenever the water that fits can, and is predicted to end no further from the targets than the least such water would by itself. If water can't, the tank only gets a dose when it's too low to drain, and that's all the water that fits and no stock.
+- If the tank is under its ceilings and due no fill, a dose that adds anything is predicted to end closer to the targets.
+- If it's past a ceiling or due a fill, the dose is predicted to end no further from the targets than water alone would. That's the least water that gets under the ceilings and reaches any level, or else all that fits.
+- The dose ends under the ceilings whenever the water that fits can. If water can't, the tank only gets a dose when it's too low to drain, and that's all the water that fits and no stock.
 
 **Proved of a drain**
 - It lowers the tank, and never below its minimum.
-- A tank that's too low to drain is never told to. If it's past a ceiling, it gets water whenever a step fits.
-- If the least water that gets a tank under its ceilings would put it on target, however a tie is rounded, it gets an on-target dose and no drain.
-- It's advised exactly when a tank is off target and not too low to drain, and either water can't get it under its ceilings, or the dose that was found misses the targets and the closest one after a drain to the minimum would gain more than NOTES.md's threshold.
+- A tank that's on target, empty or too low to drain is never told to. If it's too low to drain and past a ceiling, it gets water whenever a step fits.
+- If the least water that gets a tank under its ceilings, and reaches any level, would put it on target, however a tie is rounded, it gets an on-target dose and no drain.
+- It's advised exactly when a tank is off target and not too low to drain, and either water can't get it under its ceilings, or the dose that was found misses the targets and the closest one after a drain to the minimum would gain more than NOTES.md's threshold. Both doses are for the request's level.
 - It stops at the highest twentieth of the capacity, above the margin, where that's no longer so, or else at the minimum.
-- Asking again at that level, with the same nutrients, gets a dose. Unless the drain was needed to get under a ceiling, that dose is on target, or closer than the one that was found without a drain.
+- Asking again where it stops, with the same nutrients and level, gets a dose. Unless the drain was needed to get under a ceiling, that dose is on target, or closer than the one that was found without a drain.
 
 **Proved of the tables:** the server doesn't serve any in which two stocks share a name, an incompatible pair doesn't name two different stocks, or a stock or the water holds a nutrient that some stage has no ceiling for.
 
 **Checked on every call.** It's proved that the check guarantees these, and that no dose is advised without it. If the search ever proposed a dose that failed, the server would log that and send nothing.
 - A dose that adds anything leaves the tank at or under its capacity.
+- With a level, a dose never leaves the tank a whole step of water or more short of it. An empty tank gets at least a step of water before any stock.
 - Water never takes a nutrient past its ceiling. A dose with any pulses has every nutrient at or under its ceiling from the first pulse to the last, in whatever order the pumps run.
 
 **Where the proofs stop**
@@ -96,4 +130,4 @@ src/rules.stet states the rules. The proofs run from the bytes of a datagram to 
 - They take the search's word for what the best dose is. It isn't certain to find the best one, so a tank may be drained, or left off target, though a better dose exists. A search that never proposed any stock would pass them.
 - They rely on what Stet's JSON library says a text means, and on the tank, valve and pumps being as the tables and the sensors say.
 
-**Only tested:** that the search finds a good dose and wastes no room, that it finds an on-target one whenever nine tenths of every tolerance can be reached, the names of the JSON fields, which malformed datagrams are refused and which are ignored, reading the tables' file and their other checks, which step a stock goes in, receiving datagrams and handling each just once, and the limits on an address. A test compares the search with trying every mix in small tanks. Two others work tanks out backward from a dose that ends within nine tenths, for roof-1 and for random farms with fine pulses. A model controller follows the advice through a year of weather, on 3,000 random farms and on generated readings, and checks the rules and its own tank for itself.
+**Only tested:** that the search finds a good dose and wastes no room, that it finds an on-target one whenever nine tenths of every tolerance can be reached, and one at the level whenever that can be done there, that a level which makes no fill due changes no dose, the names of the JSON fields, which malformed datagrams are refused and which are ignored, reading the tables' file and their other checks, which step a stock goes in, receiving datagrams and handling each just once, and the limits on an address. A test compares the search with trying every mix in small tanks. Others work tanks out backward from a dose that ends within nine tenths, with and without a level, for roof-1 and for random farms with fine pulses. A model controller follows the advice through a year of weather, through two months of top-ups, on 3,000 random farms with no level and 3,000 with one, and on generated readings, and checks the rules and its own tank for itself.

@@ -76,6 +76,21 @@ test "a reply gets no reply" {
   expect ask(ask(`{"id":7}`)) == "no reply"
 }
 
+test "README.md's top-up and fresh fill get the replies that it shows" {
+  expect ask(with_level(request("860", on_target), "900"))
+    == `{"advice":"dose","id":7,"water_l":39.000,"steps":[`
+      + `{"calcium_nitrate":32,"potassium_nitrate":33,"iron_chelate":29},`
+      + `{"potassium_phosphate":14,"magnesium_sulfate":13}],"predicted":{"volume_l":899.532500,`
+      + `"mg_per_l":{"N":150.056,"P":40.009,"K":210.085,"Ca":130.006,"Mg":34.972,"Fe":2.001}},`
+      + `"on_target":true}`
+  expect ask(with_level(emptied.replace("heading", "seedling"), "900"))
+    == `{"advice":"dose","id":7,"water_l":892.500,"steps":[`
+      + `{"calcium_nitrate":447,"potassium_nitrate":414,"iron_chelate":393},`
+      + `{"potassium_phosphate":198,"magnesium_sulfate":165}],"predicted":{"volume_l":899.602500,`
+      + `"mg_per_l":{"N":89.287,"P":24.981,"K":120.403,"Ca":85.688,"Mg":20.051,"Fe":1.201}},`
+      + `"on_target":true}`
+}
+
 test "a level is from a step of water above the minimum up to the capacity" {
   low = request("100", on_target)
   expect ask(with_level(low, "200.5")).contains(`"volume_l":200.`)
