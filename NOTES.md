@@ -1,8 +1,8 @@
 # Notes
 
 ## Open questions
-- Should a fill stay at its level if it can be on target there, but only nearer the edge than nine tenths? For now it stays whenever the search finds such a dose, though passing the level might end closer.
-- With a level, which dose at the minimum does a drain have to gain on? For now it's the closest that reaches the level, even if that passes it and an on-target one at the level would be advised instead.
+- What if a tank's least drain would take it below its minimum? Rule 6 outranks the ticket, so for now the drain stops at the minimum, and is less than the least drain.
+- What if a tank's least drain would stop where it's told to drain again? That can happen with coarse pulses or large steps of water. Rule 9 outranks the ticket, so for now the drain stays as small as it would be with no least drain. Going on to a lower mark would keep the rule too, but would throw away more than you asked for.
 
 ## Rules that must always hold
 1. Advice never overfills my tank.
@@ -14,14 +14,17 @@
 7. A stock that could only dilute my tank, such as an acid with no nutrients, is never pumped.
 8. A tank that's on target, empty or too low to drain is never told to drain. If it's too low to drain and past a ceiling, it gets water whenever a step fits.
 9. Asking again where a drain stops, with the same nutrients and level, gets a dose.
-10. If a dose that keeps these rules can leave every nutrient within nine tenths of its tolerance, I get an on-target dose and no drain, short of README.md's limit on coarse pulses. The same goes for each mark that a drain could stop at.
+10. If a dose that keeps these rules can leave every nutrient within nine tenths of its tolerance, I get an on-target dose and no drain, short of README.md's limit on coarse pulses. The same goes for each mark that a drain could stop at, though my least drain may take it past one.
 11. When I give a level, every dose reaches it: it never leaves my tank, stock included, a whole step of water or more short.
 12. If a fill is due, and a dose that keeps these rules can reach the level without passing it and leave every nutrient within nine tenths of its tolerance, I get an on-target dose that doesn't pass it, short of README.md's limit on coarse pulses, taken at the level.
 13. An empty tank gets at least one step of water before any stock.
+14. A least drain never changes a dose, or whether to drain, and never makes a drain smaller.
+15. A drain's `drain_l` and `down_to_l` add up to the volume that I reported.
 
 ## Other rules
 - A fill is due when a step of water fits between the tank's volume and its level. If none is due, any dose is the one that the search finds with no level, and being above the level is no reason to drain.
 - Stock counts toward the level, so a small top-up may be a pulse or two and no water.
+- A fill stays at its level whenever the search finds an on-target dose there, even near the edge of a tolerance.
 - A fill that can't be on target at its level is chosen like any other dose, among those that reach the level, so it may go up to the capacity. If the stocks can't keep up, the tank is filled anyway.
 - "Closer" means a smaller sum, over the nutrients, of the square of how many tolerances each is off target. So one nutrient may be moved away from its target to help the others.
 - A tank that's past a ceiling gets no stock at all until water, or a drain and then water, has brought every nutrient back to its ceiling.
@@ -30,9 +33,10 @@
 - The closest dose is advised if it's on target. If it isn't, the next choice is the closest that keeps every nutrient within about nine tenths of its tolerance, or as near to that as it can while on target. That too has to end closer than the tank was, or than rule 5's price.
 - Of two doses that are about as close, the one with less water and stock wins, to leave room for rain.
 - A stock is only pumped if it has more of some nutrient than the water has, and more than the tank has or than its target.
-- A tank that's off target is drained only if no dose gets it under its ceilings, or if the dose that was found misses the targets and the closest dose after a drain to the minimum would lower that sum by more than 1. The doses that are weighed at each volume, including the marks and the minimum, are those for the request's level.
+- A tank that's off target is drained only if no dose gets it under its ceilings, or if the dose that was found misses the targets and the closest dose after a drain to the minimum would lower that sum by more than 1. The doses that are weighed at each volume, including the marks and the minimum, are those for the request's level. At the minimum, that's the closest dose that reaches the level, even if it passes it.
 - A tank's margin runs from its minimum up to and including a hundredth of the way to its capacity. A tank is too low to drain if it's at or below its minimum, or if it's inside the margin and a step of water fits.
 - A drain stops at the highest twentieth of the capacity that's above the margin and from which no more draining is needed, or else at the minimum. It passes a mark inside the margin even if no step of water fits there.
+- If that would let out less than the tank's least drain, it lets out exactly the least drain, with or without a level, and may stop between marks or inside the margin. Rules 6 and 9 come first, as the open questions say.
 - A tank that's too low to drain, and that water can't bring under a ceiling, gets all the water that fits and no stock. It's then drained and watered in turns.
 - Each stock's pulses go in one step: the first, in the tables' order, that has nothing incompatible with it. That isn't always the fewest steps.
 - A volume of 0 is refused. It's more likely a failed sensor than an empty tank, and filling a full tank would flood it. An emptied tank is reported by `"empty":true` with a level, and neither `volume_l` nor `mg_per_l`. Any other use of `empty` is a `bad_request`.
@@ -40,4 +44,4 @@
 - A request with an unknown or repeated field, a null, a negative number, or a number over 1,000,000 for its volume, its level or a nutrient is refused.
 - A datagram gets no reply if it's over 8,192 bytes, isn't a JSON object with one readable `id`, or is itself a reply. A leading byte-order mark is skipped.
 - One address gets 200 datagrams answered at once, and then 100 a second. It also gets two seconds of the server's time at once, and then a quarter of it. The rest are dropped.
-- Tables are refused if a name is unknown or repeated, a stage lacks a nutrient, a target is above its ceiling, the water isn't below every ceiling, a tank has no room for a step of water above its minimum, or a pulse is over 100 L.
+- Tables are refused if a name is unknown or repeated, a stage lacks a nutrient, a target is above its ceiling, the water isn't below every ceiling, a tank has no room for a step of water above its minimum, a least drain isn't above 0 and at most its tank's capacity, or a pulse is over 100 L.
