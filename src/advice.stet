@@ -43,7 +43,7 @@ pub fn advise(farm: Farm, tank: Tank) -> Advice {
   deepest = closest_plan(farm, Tank { ..tank, volume_l: tank.levels.minimum_l })
   if plan.is_good_enough(farm, tank, deepest) { return :dose(plan) }
 
-  :drain(least_drain(farm, tank, deepest))
+  :drain(highest_stop(farm, tank, deepest))
 }
 
 // No solution is thrown away for nothing. Asking again after a drain gets a dose, and unless the
@@ -127,13 +127,13 @@ spec fn is_gain(farm: Farm, tank: Tank, plan: Plan) -> Bool {
 }
 
 // `deepest` is the closest plan for the tank at its minimum.
-fn least_drain(farm: Farm, tank: Tank, deepest: Plan) -> Volume {
+fn highest_stop(farm: Farm, tank: Tank, deepest: Plan) -> Volume {
   proved require tank.volume_l > tank.levels.minimum_l and not rules.is_measured_on_target(tank)
   proved require identical(
     deepest,
     closest_plan(farm, rules.drained_to(tank, tank.levels.minimum_l)),
   )
-  claim rules.is_least_drain(farm, tank, result)
+  claim rules.is_highest_stop(farm, tank, result)
 
   for mark in reverse 1..drain_marks {
     invariant every higher in mark..drain_marks {

@@ -445,7 +445,7 @@ pub spec fn mark_level(tank: Tank, mark: Int) -> Liters {
 
 // Rule 6. Also, the drain goes far enough, and one that stopped at a higher mark wouldn't. Only the
 // marks above the margin count.
-pub spec fn is_least_drain(farm: Farm, tank: Tank, level: Volume) -> Bool {
+pub spec fn is_highest_stop(farm: Farm, tank: Tank, level: Volume) -> Bool {
   tank.levels.minimum_l <= level < tank.volume_l
     and (level == tank.levels.minimum_l or any mark in 1..20 { level == mark_level(tank, mark) })
     and (level == tank.levels.minimum_l or is_above_margin(tank, level))
@@ -473,6 +473,6 @@ pub spec fn is_good_plan(farm: Farm, tank: Tank, plan: Plan) -> Bool {
 pub spec fn is_good_advice(farm: Farm, tank: Tank, advised: Advice) -> Bool {
   match advised {
     :dose(plan) => not needs_drain(farm, tank) and is_good_plan(farm, tank, plan)
-    :drain(level) => needs_drain(farm, tank) and is_least_drain(farm, tank, level)
+    :drain(level) => needs_drain(farm, tank) and is_highest_stop(farm, tank, level)
   }
 }
