@@ -155,13 +155,13 @@ fn Pool.ask(self, farm: Farm) -> json.Doc {
 fn Pool.ask_at(self, farm: Farm, liters: F64) -> json.Doc { Pool { ..self, liters }.ask(farm) }
 
 fn is_above_margin(farm: Farm, liters: F64) -> Bool {
-  Levels { minimum_l, capacity_l } = levels(farm)
+  Levels { minimum_l, capacity_l, .. } = levels(farm)
   thousandths(liters) > minimum_l.units + (capacity_l.units - minimum_l.units) / 100
 }
 
 // A drain has to gain something that water can't, and no higher mark may be enough.
 fn Pool.expect_drain_is_due(self, farm: Farm, down_to_l: F64) {
-  Levels { minimum_l, capacity_l } = levels(farm)
+  Levels { minimum_l, capacity_l, .. } = levels(farm)
   expect not @is_on_target(farm)
   expect is_above_margin(farm, @liters) or @steps_that_fit(farm) == 0
   if @is_enough_water(farm, @steps_that_fit(farm)) {

@@ -26,9 +26,12 @@ pub fn Goal.miss(self, strength: Strength) -> i128 {
   miss_at_tolerance * off * off / (@tolerance.units * @tolerance.units)
 }
 
-// A tank may be filled up to `capacity_l`, and drained down to `minimum_l`.
-pub data Levels { minimum_l: Volume, capacity_l: Volume }
+// A tank may be filled up to `capacity_l`, and drained down to `minimum_l`. A drain of less than
+// `least_drain_l` isn't worth opening its outlet for.
+pub data Levels { minimum_l: Volume, capacity_l: Volume, least_drain_l: Volume? = none }
   where minimum_l < capacity_l, "needs a minimum below its capacity"
+
+pub Levels is Json { null_is_none = false }
 
 // An outlet may stop a little short of the minimum, so there's a margin above it, which is a
 // hundredth of the way to the capacity.
@@ -81,6 +84,7 @@ pub fn Farm.check(self) fails BadTables {
 
   @check_water()
   @check_stocks()
+  @check_least_drains()
 }
 
 // Draining and refilling has to be able to bring any tank under its ceilings.
@@ -128,6 +132,15 @@ fn Farm.check_stocks(self) fails BadTables {
 
     for name in [first, second] {
       if not names.has(name) { refuse("{name} is marked incompatible, but isn't a stock") }
+    }
+  }
+}
+
+// This isn't a rule of Levels, since a fill is also tried with its level as the capacity.
+fn Farm.check_least_drains(self) fails BadTables {
+  for tank, levels in @tanks {
+    if levels.least_drain_l is some(least) and least > levels.capacity_l {
+      refuse("the tank {tank} has a least drain above its capacity")
     }
   }
 }

@@ -30,6 +30,12 @@ test "water has to be able to dilute every tank" {
   expect complaint(`"step_l": 0.5`, `"step_l": 80`) == "accepted"
 }
 
+test "a least drain is at most its own tank's capacity" {
+  expect complaint(`"minimum_l": 20,`, `"minimum_l": 20, "least_drain_l": 100,`) == "accepted"
+  expect complaint(`"minimum_l": 20,`, `"minimum_l": 20, "least_drain_l": 100.001,`)
+    == "the tank nursery has a least drain above its capacity"
+}
+
 test "a liquid holds only listed nutrients, and each stock has its own name" {
   expect complaint(`"Ca": 15`, `"CA": 15`) == "the water names CA, which isn't a listed nutrient"
   expect complaint(`"Fe": 1100`, `"fe": 1100`)

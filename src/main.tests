@@ -1,16 +1,18 @@
 // These tests run the real main on a simulated network and clock.
 import server/scenarios { checkpoint, send_sigterm, udp_connect_to, write_bytes }
-import ./samples { after_rain, request, sample_farm, tables_with }
+import ./samples { after_rain, request, sample_farm, tables_with, tables_with_least_drain }
 
 with scenarios
 
 const arguments = "--listen 127.0.0.1:8090 --tables tables.json"
 
-fn with_server(scenario: fn()) {
+fn with_server(scenario: fn()) { with_server_on(samples.tables, scenario) }
+
+fn with_server_on(tables: [u8], scenario: fn()) {
   scenarios.run(
     main,
     settings: arguments.words().list(),
-    files: [("tables.json", samples.tables)],
+    files: [("tables.json", tables)],
     scenario,
   )
 }
@@ -74,6 +76,20 @@ test "the server doesn't start on bad tables" {
   tables = each(tables_with(`"Fe"]`, `"Fe", "S"]`), tables_with("ceiling", "cieling"))
   scenarios.run(main, autostart: false, files: [("tables.json", tables)], () => {
     expect scenarios.run_command(arguments).exit_code == 2
+  })
+}
+
+test "the server doesn't start on a bad least drain" {
+  tables = tables_with_least_drain(each("0", "-5", "20.0001", "1000.001", "null", `"full"`))
+  scenarios.run(main, autostart: false, files: [("tables.json", tables)], () => {
+    expect scenarios.run_command(arguments).exit_code == 2
+  })
+}
+
+test "the server starts on a least drain from a milliliter up to the capacity" {
+  with_server_on(tables_with_least_drain(each("0.001", "1000")), () => {
+    datagram = request("800", after_rain)
+    expect send("a", datagram) == reply_for(datagram)
   })
 }
 

@@ -46,6 +46,11 @@ test "an unknown or repeated field is refused" {
   expect ask(datagram).starts_with(`{"advice":"refused","id":7,"error":"bad_request"`)
 }
 
+test "a request can't give a least drain" {
+  expect ask(with_fields(request("800", on_target), `"least_drain_l":20`))
+    .starts_with(`{"advice":"refused","id":7,"error":"bad_request"`)
+}
+
 test "a reading has to match the tables" {
   good = request("800", on_target)
   expect ask(good.replace("roof-1", "roof-9")) == refused(`"unknown_tank"`)

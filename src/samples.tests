@@ -16,6 +16,11 @@ pub fn tables_with(original: Str, replacement: Str) -> Text {
   tables.utf8_lossy().replace(original, replacement)
 }
 
+// The sample tables, in which roof-1 has a least drain.
+pub fn tables_with_least_drain(liters: Str) -> Text {
+  tables_with(`"capacity_l": 1000`, `"capacity_l": 1000, "least_drain_l": ` + liters)
+}
+
 pub const on_target = `{"N":150,"P":40,"K":210,"Ca":130,"Mg":35,"Fe":2}`
 pub const after_rain = `{"N":105,"P":28,"K":140,"Ca":95,"Mg":25,"Fe":1.4}`
 
