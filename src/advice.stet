@@ -10,8 +10,8 @@ import ./steps
 import ./tank { Tank }
 import ./units { Liters, Volume }
 
-// A drain stops at one of this many evenly spaced marks, or at the tank's minimum. One that stopped
-// at the last possible drop would be undone by the next reading's noise.
+// A drain aims for one of this many evenly spaced marks, or the tank's minimum. One that stopped at
+// the last possible drop would be undone by the next reading's noise.
 const drain_marks = 20
 
 // The shares of each tolerance that a dose aims to stay within, if the closest one is off target.
@@ -26,6 +26,7 @@ pub data Plan { dose: Dose, predicted: Prediction }
 pub type Advice = dose(Plan) | drain(down_to_l: Volume)
 
 // Advises a dose if that's good enough, and otherwise the smallest drain after which one would be.
+// The tank's least drain may then make that larger.
 pub fn advise(farm: Farm, tank: Tank) -> Advice {
   claim rules.is_good_advice(farm, tank, result)
 
@@ -43,7 +44,7 @@ pub fn advise(farm: Farm, tank: Tank) -> Advice {
   deepest = closest_plan(farm, Tank { ..tank, volume_l: tank.levels.minimum_l })
   if plan.is_good_enough(farm, tank, deepest) { return :dose(plan) }
 
-  :drain(highest_stop(farm, tank, deepest))
+  :drain(worthwhile_stop(farm, tank, highest_stop(farm, tank, deepest), deepest))
 }
 
 // No solution is thrown away for nothing. Asking again after a drain gets a dose, and unless the
@@ -152,6 +153,19 @@ fn highest_stop(farm: Farm, tank: Tank, deepest: Plan) -> Volume {
   }
 
   tank.levels.minimum_l
+}
+
+// Lowers `stop` to let out the tank's least drain, or as much of it as is above the minimum. Where
+// pulses are coarse, a lower tank can be harder to dose, and rule 9 then keeps the stop as it is.
+fn worthwhile_stop(farm: Farm, tank: Tank, stop: Volume, deepest: Plan) -> Volume {
+  least = tank.levels.least_drain_l else return stop
+  if tank.volume_l - stop >= least { return stop }
+
+  level = max(tank.volume_l - least, tank.levels.minimum_l)
+  drained = Tank { ..copy tank, volume_l: level }
+  gets_a_dose = drained.is_too_low_to_drain(farm.water)
+    or best_plan(farm, drained).is_good_enough(farm, drained, deepest)
+  if gets_a_dose { level } else { stop }
 }
 
 fn Plan.reaches_targets(self, farm: Farm, tank: Tank) -> Bool {
