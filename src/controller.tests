@@ -5,7 +5,7 @@ import random
 import ./farm { Farm, Goal, Levels, Stock, Water }
 import ./protocol
 import ./samples { sample_farm }
-import ./units { Liters, MgPerL, Milliliters, Name, Strength }
+import ./units { Liters, MgPerL, Milliliters, Name, Strength, Volume }
 
 // The model's floats are allowed this relative error.
 const float_error = 1e-11
@@ -181,12 +181,38 @@ fn Pool.expect_drain_is_due(self, farm: Farm, down_to_l: F64) {
   }
 }
 
+fn with_least_drain(farm: Farm, least_drain_l: Volume?) -> Farm {
+  var changed = copy farm
+  changed.tanks["roof-1"].least_drain_l = least_drain_l
+  changed
+}
+
+// A least drain only changes a drain that's smaller, and only as far as rules 6 and 9 allow.
+fn Pool.expect_least_drain(self, farm: Farm, least: Liters, reply: json.Doc) {
+  plain = with_least_drain(farm, none)
+  usual = @ask(plain)
+  if usual.at("advice").text() == "drain" and usual.at("drain_l").float() < F64(least) {
+    wanted = max(thousandths(@liters) - least.units, levels(farm).minimum_l.units)
+    if @ask_at(plain, F64(wanted) / 1000.0).at("advice").text() == "dose" {
+      expect thousandths(reply.at("down_to_l").float()) == wanted
+      return
+    }
+  }
+
+  expect reply.root().json() == usual.root().json()
+}
+
 // Asks for advice and follows it, expecting every rule to hold on the way.
 fn Pool.follow_advice(edit self, farm: Farm, edit rng: random.Rng) -> Outcome {
   @round()
   reply = @ask(farm)
-  if reply.at("advice").text() == "drain" {
+  if levels(farm).least_drain_l is some(least) {
+    @expect_least_drain(farm, least, reply)
+  } else if reply.at("advice").text() == "drain" {
     @expect_drain_is_due(farm, reply.at("down_to_l").float())
+  }
+
+  if reply.at("advice").text() == "drain" {
     expect reply.at("drain_l").float() > 0.0
     expect (@liters - reply.at("drain_l").float() - reply.at("down_to_l").float()).abs() < 1e-6
     @liters = reply.at("down_to_l").float()
@@ -400,6 +426,38 @@ test "the rules hold at any level, and a drain is never followed by another" {
 
     var fresh = Pool { ..pool, liters: 0.0, mg_per_l: Map.of(farm.nutrients, name => (name, 0.0)) }
     expect fresh.follow_advice(farm, edit rng) is :dosed
+  }
+}
+
+test "the rules hold with any least drain, and a drain is never followed by another" {
+  set_time_limit(120s)
+  var rng = random.new(4)
+  for round in 0..1000 {
+    plain = any_farm(edit rng)
+    farm = with_least_drain(plain, Liters.units(1 + rng.below(levels(plain).capacity_l.units)))
+    farm.check()
+
+    var pool = any_pool(edit rng, farm)
+    if round % 2 == 0 { pool.level = any_level(edit rng, farm) }
+    expect_dose_after_any_drain(farm, pool, edit rng)
+  }
+}
+
+// Its pulses are so coarse that a volume which gets a dose may lie just above one that doesn't.
+test "the rules hold with a least drain in a tank of the nursery's size" {
+  set_time_limit(120s)
+  var rng = random.new(5), plain = sample_farm()
+  plain.tanks["roof-1"] = plain.tanks["nursery"]
+  plain.stages["heading"] = plain.stages["seedling"]
+  for round in 0..500 {
+    farm = with_least_drain(plain, Liters.units(1 + rng.below(40_000)))
+    mg_per_l = Map.of(farm.nutrients, name => {
+      (name, F64(goal(farm, name).target) * (0.7 + 0.8 * rng.float()))
+    })
+
+    var pool = Pool { liters: 20.0 + 80.0 * rng.float(), mg_per_l }
+    if round % 2 == 0 { pool.level = any_level(edit rng, farm) }
+    expect_dose_after_any_drain(farm, pool, edit rng)
   }
 }
 
