@@ -3,6 +3,7 @@
 ## Open questions
 - What if a tank's least drain would take it below its minimum? Rule 6 outranks the ticket, so for now the drain stops at the minimum, and is less than the least drain.
 - What if a tank's least drain would stop where it's told to drain again? That can happen with coarse pulses or large steps of water. Rule 9 outranks the ticket, so for now the drain stays as small as it would be with no least drain. Going on to a lower mark would keep the rule too, but would throw away more than you asked for.
+- Should a least drain stop inside the margin? For now it does, as the ticket says, and the tank then gets a dose. With very coarse pulses, that dose can be worse than the one with no drain at all.
 
 ## Rules that must always hold
 1. Advice never overfills my tank.

@@ -8,7 +8,7 @@ import ./safety
 import ./search { Proposal }
 import ./steps
 import ./tank { Tank }
-import ./units { Liters, Volume }
+import ./units { Liters, Name, Volume }
 
 // A drain aims for one of this many evenly spaced marks, or the tank's minimum. One that stopped at
 // the last possible drop would be undone by the next reading's noise.
@@ -49,10 +49,31 @@ pub fn advise(farm: Farm, tank: Tank) -> Advice {
 
 // No solution is thrown away for nothing. Asking again after a drain gets a dose, and unless the
 // drain was the only way under a ceiling, that dose is on target or beats the one without a drain.
+// The exception is a least drain that stops inside the margin, where a tank gets whatever dose
+// there is.
 pub proof fn a_drain_pays_off(farm: Farm, tank: Tank) {
   claim if advise(farm, tank) returns :drain(level) {
     if advise(farm, rules.drained_to(tank, level)) returns next {
-      next is :dose(plan) and (not rules.can_dilute(farm, tank) or is_gain(farm, tank, plan))
+      next is :dose(plan)
+        and (not rules.can_dilute(farm, tank)
+          or is_gain(farm, tank, plan)
+          or is_least_drain_into_margin(tank, level))
+    }
+  }
+}
+
+// Rules 6 and 14, against the advice with no least drain, whatever the tables say of other tanks.
+// A drain that goes further than it would have lets out no more than the least drain.
+pub proof fn a_least_drain_is_harmless(farm: Farm, tank: Tank, tanks: Map<Name, Levels>) {
+  spec plain = Tank { ..tank, levels: Levels { ..tank.levels, least_drain_l: none } }
+  claim if advise(farm, tank) returns advised
+      and advise(Farm { ..farm, tanks }, plain) returns usual {
+    match usual {
+      :dose(_) => identical(advised, usual)
+      :drain(stop) => advised is :drain(level)
+        and tank.levels.minimum_l <= level <= stop
+        and (level == stop
+          or (tank.levels.least_drain_l is some(least) and tank.volume_l - level <= least))
     }
   }
 }
@@ -127,6 +148,12 @@ spec fn is_gain(farm: Farm, tank: Tank, plan: Plan) -> Bool {
     or rules.miss(tank, plan.predicted.mg_per_l) < rules.miss(tank, rules.found(farm, tank))
 }
 
+spec fn is_least_drain_into_margin(tank: Tank, level: Volume) -> Bool {
+  tank.levels.least_drain_l == tank.volume_l - level
+    and level > tank.levels.minimum_l
+    and not rules.is_above_margin(tank, level)
+}
+
 // `deepest` is the closest plan for the tank at its minimum.
 fn highest_stop(farm: Farm, tank: Tank, deepest: Plan) -> Volume {
   proved require tank.volume_l > tank.levels.minimum_l and not rules.is_measured_on_target(tank)
@@ -158,6 +185,13 @@ fn highest_stop(farm: Farm, tank: Tank, deepest: Plan) -> Volume {
 // Lowers `stop` to let out the tank's least drain, or as much of it as is above the minimum. Where
 // pulses are coarse, a lower tank can be harder to dose, and rule 9 then keeps the stop as it is.
 fn worthwhile_stop(farm: Farm, tank: Tank, stop: Volume, deepest: Plan) -> Volume {
+  proved require rules.is_highest_stop(farm, tank, stop) and not rules.is_measured_on_target(tank)
+  proved require identical(
+    deepest,
+    closest_plan(farm, rules.drained_to(tank, tank.levels.minimum_l)),
+  )
+  claim rules.is_worthwhile_stop(farm, tank, stop, result)
+
   least = tank.levels.least_drain_l else return stop
   if tank.volume_l - stop >= least { return stop }
 

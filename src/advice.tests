@@ -208,6 +208,22 @@ test "a drain passes a mark that's inside the margin, and stops at the minimum" 
   expect summary(farm, tank) == "drain to 949.495"
 }
 
+// One pulse is just right for 20 L, and two for 40 L.
+test "a least drain stops inside the margin even if the dose there is worse" {
+  var farm = sample_farm(), tank = nursery(40.2, on_target.replace(`"N":150`, `"N":0`))
+  farm.water.step_l = 70
+  farm.stocks = [Stock { name: "urea", pulse_ml: 4, mg_per_l: Map.of_pairs([("N", 450_000)]) }]
+  farm.incompatible = []
+  tank.nutrients.retain((name, _) => name == "N")
+  tank.nutrients["N"].goal.tolerance = 0.1
+  expect summary(farm, tank) == "drain to 40.000"
+
+  tank.levels.least_drain_l = 19.7
+  expect summary(farm, tank) == "drain to 20.500"
+  :dose(next) = advise(farm, Tank { ..tank, volume_l: 20.5 }) else panic("it was drained again")
+  expect tank.miss(next.predicted.mg_per_l) > tank.miss(best_plan(farm, tank).predicted.mg_per_l)
+}
+
 const nearly_full = `{"N":111.54,"P":29.171,"K":124.438,"Ca":74.981,"Mg":20.048,"Fe":1.207}`
 
 // In each, the closest dose leaves a nutrient outside its tolerance, and another dose doesn't.

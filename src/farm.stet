@@ -67,6 +67,7 @@ pub data BadTables { reason: Text }
 // ceiling without anyone noticing.
 pub fn Farm.check(self) fails BadTables {
   claim if succeeds { rules.is_consistent(self) }
+  claim if succeeds { rules.has_possible_least_drains(self) }
 
   if not 1 <= @nutrients.size <= max_nutrients { refuse("list 1 to {max_nutrients} nutrients") }
   if first_repeat(@nutrients) is some(name) { refuse("the nutrient {name} is listed twice") }

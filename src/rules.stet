@@ -30,6 +30,12 @@ pub spec fn has_ceilings_for(farm: Farm, contents: Contents) -> Bool {
   }
 }
 
+pub spec fn has_possible_least_drains(farm: Farm) -> Bool {
+  every _, levels in farm.tanks {
+    if levels.least_drain_l is some(least) { 0 < least <= levels.capacity_l }
+  }
+}
+
 // What the rules take for granted of the tables.
 pub spec fn is_consistent(farm: Farm) -> Bool {
   has_distinct_stocks(farm)
@@ -458,6 +464,16 @@ pub spec fn is_highest_stop(farm: Farm, tank: Tank, level: Volume) -> Bool {
     }
 }
 
+// Where a drain stops, if it would stop at `usual` with no least drain. Rules 6 and 9 come first.
+pub spec fn is_worthwhile_stop(farm: Farm, tank: Tank, usual: Volume, level: Volume) -> Bool {
+  if tank.levels.least_drain_l is some(least) and tank.volume_l.units - usual.units < least.units {
+    wanted = Liters.units(max(tank.volume_l.units - least.units, tank.levels.minimum_l.units))
+    level == if needs_drain(farm, drained_to(tank, wanted)) { usual } else { wanted }
+  } else {
+    level == usual
+  }
+}
+
 // A nutrient is only left past its ceiling if the tank is too low to drain. A tank that's on
 // target and due no fill is left alone, and any other gets the dose that the search found.
 pub spec fn is_good_plan(farm: Farm, tank: Tank, plan: Plan) -> Bool {
@@ -473,6 +489,8 @@ pub spec fn is_good_plan(farm: Farm, tank: Tank, plan: Plan) -> Bool {
 pub spec fn is_good_advice(farm: Farm, tank: Tank, advised: Advice) -> Bool {
   match advised {
     :dose(plan) => not needs_drain(farm, tank) and is_good_plan(farm, tank, plan)
-    :drain(level) => needs_drain(farm, tank) and is_highest_stop(farm, tank, level)
+    :drain(level) => needs_drain(farm, tank) and any usual: Volume {
+      is_highest_stop(farm, tank, usual) and is_worthwhile_stop(farm, tank, usual, level)
+    }
   }
 }
