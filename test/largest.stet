@@ -34,7 +34,10 @@ fn tables() -> Text {
   """
     \{
       "nutrients": [{List.filled_by(count, i => name("nutrient", i)).join(",")}],
-      "tanks": \{ "big": \{ "minimum_l": 1000, "capacity_l": 1000000 \} \},
+      "tanks": \{
+        "big": \{ "minimum_l": 1000, "capacity_l": 1000000 \},
+        "wide": \{ "minimum_l": 1000, "capacity_l": 1000000, "least_drain_l": 960000 \}
+      \},
       "stages": \{ "heading": {goals} \},
       "water": \{ "step_l": 1, "mg_per_l": \{\} \},
       "stocks": [{List.filled_by(count, i => stock(i)).join(",")}],
@@ -96,7 +99,14 @@ fn main() {
   refilled = receive(send(port, with_level(request(51, 1_000_000, overdosed), 999_999)))
   if refilled.at("down_to_l").float() > 50_000.0 { panic("the drain is too small") }
 
-  emptied = `{"id":52,"tank":"big","stage":"heading","empty":true}`
+  // This would stop at the last mark, of 50,000 L, so its least drain has one more volume to try.
+  strong = per_nutrient(i => if i == 0 { "1500" } else { "50" })
+  wide = with_level(request(52, 1_000_000, strong), 999_999).replace(`"big"`, `"wide"`)
+  if receive(send(port, wide)).at("down_to_l").float() != 40_000.0 {
+    panic("the drain isn't the tank's least drain")
+  }
+
+  emptied = `{"id":53,"tank":"big","stage":"heading","empty":true}`
   fresh = receive(send(port, with_level(emptied, 999_999)))
   if not fresh.at("on_target").bool() { panic("the fresh tank misses the targets") }
   if not 999_998.0 < fresh.at("predicted").at("volume_l").float() <= 999_999.0 {
