@@ -65,8 +65,21 @@ A request may have `fill_to_l`, its **level,** from one step of water above the 
 
 The room above the level is kept for rain, but the nutrients come first: a fill that can't be on target at the level may go higher, up to the capacity. If the stocks can't keep up, the tank is filled anyway, and `on_target` is false. A tank that's off target may be told to drain first, so ask again with the same level.
 
+## A least drain
+Every drain means measuring the tank again, so a tank in the tables may have a `least_drain_l`, above 0 and at most its capacity:
+
+    "roof-1": { "minimum_l": 200, "capacity_l": 1000, "least_drain_l": 20 }
+
+A drain that would be smaller becomes exactly that much, with or without a level. So where roof-1 at 803 L would be told to let out 3 L, it gets:
+
+    {"advice":"drain","id":7,"drain_l":20.000,"down_to_l":783.000}
+
+It never changes a dose, or whether to drain. **A drain can still be less than the least drain,** in two cases:
+- It would take the tank below its minimum. It then stops at the minimum.
+- It would stop where the tank is told to drain again, which can happen with pulses as coarse as the nursery's. It then stays as it would be with no least drain, so that a dose follows it.
+
 ## When a dose may be missed
-If a dose that keeps the rules in NOTES.md can leave every nutrient within nine tenths of its tolerance, the reply is an on-target dose, and a drain goes no lower than the first mark where that's so. Where the only on-target doses are nearer the edge, the reply may be either.
+If a dose that keeps the rules in NOTES.md can leave every nutrient within nine tenths of its tolerance, the reply is an on-target dose, and a drain goes no lower than the first mark where that's so, except to let out the tank's least drain. Where the only on-target doses are nearer the edge, the reply may be either.
 
 With a level, that's among the doses that reach it. If a fill is due, and one of those doesn't pass the level, neither does the reply.
 
@@ -80,7 +93,7 @@ On the sample tables, roof-1 is covered at either stage and at any volume, since
 | Table | What it holds |
 |-|-|
 | `nutrients` | Up to 32 names. Every name in the tables is 1 to 32 bytes. |
-| `tanks` | Each tank's `capacity_l`, which it may be filled to, and `minimum_l`, which it may be drained to. |
+| `tanks` | Each tank's `capacity_l`, which it may be filled to, and `minimum_l`, which it may be drained to. It may also have a `least_drain_l`. |
 | `stages` | For each crop stage and each nutrient, a `target`, a `tolerance` either side of it, and a `ceiling`. A tighter tolerance gives a nutrient more weight. |
 | `water` | `step_l`, the least that the valve delivers, and the nutrients that the supply already holds. |
 | `stocks` | Up to 32, each with a `name`, its pump's `pulse_ml` and its nutrients in `mg_per_l`. |
@@ -111,14 +124,16 @@ src/rules.stet states the rules. The proofs run from the bytes of a datagram to 
 - The dose ends under the ceilings whenever the water that fits can. If water can't, the tank only gets a dose when it's too low to drain, and that's all the water that fits and no stock.
 
 **Proved of a drain**
-- It lowers the tank, and never below its minimum.
+- It lowers the tank, and never below its minimum. Its `drain_l` and `down_to_l` add up to the reported volume.
 - A tank that's on target, empty or too low to drain is never told to. If it's too low to drain and past a ceiling, it gets water whenever a step fits.
 - If the least water that gets a tank under its ceilings, and reaches any level, would put it on target, however a tie is rounded, it gets an on-target dose and no drain.
 - It's advised exactly when a tank is off target and not too low to drain, and either water can't get it under its ceilings, or the dose that was found misses the targets and the closest one after a drain to the minimum would gain more than NOTES.md's threshold. Both doses are for the request's level.
-- It stops at the highest twentieth of the capacity, above the margin, where that's no longer so, or else at the minimum.
-- Asking again where it stops, with the same nutrients and level, gets a dose. Unless the drain was needed to get under a ceiling, that dose is on target, or closer than the one that was found without a drain.
+- With no least drain, it stops at the highest twentieth of the capacity, above the margin, where that's no longer so, or else at the minimum.
+- If that would let out less than the tank's least drain, it lets out exactly the least drain, but for the two cases above. Otherwise it stays as it is.
+- A least drain never changes a dose, or whether to drain, or another tank's advice, and never makes a drain smaller.
+- Asking again where it stops, with the same nutrients and level, gets a dose. Unless the drain was needed to get under a ceiling, or is a least drain that stops inside the margin and above the minimum, that dose is on target, or closer than the one that was found without a drain.
 
-**Proved of the tables:** the server doesn't serve any in which two stocks share a name, an incompatible pair doesn't name two different stocks, or a stock or the water holds a nutrient that some stage has no ceiling for.
+**Proved of the tables:** the server doesn't serve any in which two stocks share a name, an incompatible pair doesn't name two different stocks, a least drain isn't above 0 and at most its tank's capacity, or a stock or the water holds a nutrient that some stage has no ceiling for.
 
 **Checked on every call.** It's proved that the check guarantees these, and that no dose is advised without it. If the search ever proposed a dose that failed, the server would log that and send nothing.
 - A dose that adds anything leaves the tank at or under its capacity.
@@ -130,4 +145,4 @@ src/rules.stet states the rules. The proofs run from the bytes of a datagram to 
 - They take the search's word for what the best dose is. It isn't certain to find the best one, so a tank may be drained, or left off target, though a better dose exists. A search that never proposed any stock would pass them.
 - They rely on what Stet's JSON library says a text means, and on the tank, valve and pumps being as the tables and the sensors say.
 
-**Only tested:** that the search finds a good dose and wastes no room, that it finds an on-target one whenever nine tenths of every tolerance can be reached, and one at the level whenever that can be done there, that a level which makes no fill due changes no dose, the names of the JSON fields, which malformed datagrams are refused and which are ignored, reading the tables' file and their other checks, which step a stock goes in, receiving datagrams and handling each just once, and the limits on an address. A test compares the search with trying every mix in small tanks. Others work tanks out backward from a dose that ends within nine tenths, with and without a level, for roof-1 and for random farms with fine pulses. A model controller follows the advice through a year of weather, through two months of top-ups, on 3,000 random farms with no level and 3,000 with one, and on generated readings, and checks the rules and its own tank for itself.
+**Only tested:** that the search finds a good dose and wastes no room, that it finds an on-target one whenever nine tenths of every tolerance can be reached, and one at the level whenever that can be done there, that a level which makes no fill due changes no dose, the names of the JSON fields, which malformed datagrams are refused and which are ignored, reading the tables' file and their other checks, which step a stock goes in, receiving datagrams and handling each just once, and the limits on an address. A test compares the search with trying every mix in small tanks. Others work tanks out backward from a dose that ends within nine tenths, with and without a level, for roof-1 and for random farms with fine pulses. A model controller follows the advice through a year of weather, through two months of top-ups, on 3,000 random farms with no level and 3,000 with one, on 1,500 tanks with a least drain, and on generated readings, and checks the rules and its own tank for itself.
