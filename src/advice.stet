@@ -324,6 +324,7 @@ proof fn room_breaks_no_rule(farm: Farm, tank: Tank, capped: Tank, plan: Plan) {
   require rules.is_allowed(farm, capped, plan)
   claim rules.is_allowed(farm, tank, plan)
 
+  // More room only lets more water fit.
   prove rules.most_water(farm, capped) <= rules.most_water(farm, tank)
   prove rules.can_dilute(farm, tank)
   prove every diluted: Plan {
