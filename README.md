@@ -106,6 +106,8 @@ On the sample tables, roof-1 is covered at either stage and at any volume, since
 ## What's proved, and what's tested
 src/rules.stet states the rules. The proofs run from the bytes of a datagram to the bytes that are sent back, for any tables that the server accepts.
 
+Below, **closer** means closer overall: a smaller sum, over the nutrients, of the square of how many tolerances each is off target. So a closer dose may still move one nutrient away from its target. **Water alone** means the least water that gets the tank under its ceilings and reaches any level, or else all that fits.
+
 **Proved of each reply**
 - Handling a datagram sends at most one reply, which goes to its sender and has its `id`. The server sends no other datagram.
 - Advice is for the request's own tank, stage, volume, readings and level. A well-formed request is only refused if its names don't match the tables or its level is out of range, and the reason that's given is true.
@@ -114,24 +116,25 @@ src/rules.stet states the rules. The proofs run from the bytes of a datagram to 
 **Proved of a dose**
 - Stocks that are marked incompatible never share a step, and a step names only the farm's stocks.
 - Its water is a whole number of the valve's steps.
-- The predicted volume is exactly what the reply's water and pulses make, and each predicted nutrient is the exact value rounded to 0.001 mg/L. `on_target` is true of those rounded values.
+- The predicted volume is exactly what the reply's water and pulses make, and each predicted nutrient is the exact value rounded to 0.001 mg/L. `on_target` is judged by those rounded values.
 - A tank that's on target and due no fill gets an empty dose, and any other dose is the one that the search settled on.
-- A fill doesn't pass its level if the search finds an on-target one that doesn't, or if the least water that reaches the level and gets under the ceilings is such a fill, however a tie is rounded.
-- If the closest dose that the search finds is on target, that's the one. For a fill, it looks at the level first, and then up to the capacity. Another only takes its place by being on target.
-- It has no stock that could only dilute the tank, such as an acid with no nutrients.
+- A fill is on target and doesn't pass its level whenever the search finds such a fill, or water alone makes one, however a tie is rounded. Only otherwise may it go up to the capacity.
+- The search settles on the closest dose that it finds, unless that one is off target and another is on target. For a fill that keeps to its level, only doses that do so are compared.
+- It has no stock that could only dilute the tank, such as an acid with no nutrients. Even a trace of a nutrient can be enough for a stock to be pumped, in any amount that fits.
 - If the tank is under its ceilings and due no fill, a dose that adds anything is predicted to end closer to the targets.
-- If it's past a ceiling or due a fill, the dose is predicted to end no further from the targets than water alone would. That's the least water that gets under the ceilings and reaches any level, or else all that fits.
+- If it's past a ceiling or due a fill, the dose is predicted to end no further from the targets than water alone would.
 - The dose ends under the ceilings whenever the water that fits can. If water can't, the tank only gets a dose when it's too low to drain, and that's all the water that fits and no stock.
 
 **Proved of a drain**
 - It lowers the tank, and never below its minimum. Its `drain_l` and `down_to_l` add up to the reported volume.
 - A tank that's on target, empty or too low to drain is never told to. If it's too low to drain and past a ceiling, it gets water whenever a step fits.
-- If the least water that gets a tank under its ceilings, and reaches any level, would put it on target, however a tie is rounded, it gets an on-target dose and no drain.
-- It's advised exactly when a tank is off target and not too low to drain, and either water can't get it under its ceilings, or the dose that was found misses the targets and the closest one after a drain to the minimum would gain more than NOTES.md's threshold. Both doses are for the request's level.
-- With no least drain, it stops at the highest twentieth of the capacity, above the margin, where that's no longer so, or else at the minimum.
-- If that would let out less than the tank's least drain, it lets out exactly the least drain, but for the two cases above. Otherwise it stays as it is.
-- A least drain never changes a dose, or whether to drain, or another tank's advice, and never makes a drain smaller.
-- Asking again where it stops, with the same nutrients and level, gets a dose. Unless the drain was needed to get under a ceiling, or is a least drain that stops inside the margin and above the minimum, that dose is on target, or closer than the one that was found without a drain.
+- If water alone would get a tank under its ceilings and put it on target, however a tie is rounded, it gets an on-target dose and no drain. That isn't proved of a tank that needs more water than this to be on target.
+- A tank that's off target, and not too low to drain, is always told to drain in two cases, and in no other. One is that water can't get it under its ceilings. The other is that the dose that was found misses the targets, and the closest one after a drain to the minimum would lower the sum above by more than 1. Both doses are for the request's level.
+- With no least drain, it stops at the highest twentieth of the capacity, above the margin, where neither case holds, or else at the minimum.
+- If that would let out less than the tank's least drain, it lets out exactly the least drain, with the two exceptions under [A least drain](#a-least-drain). A drain that's already large enough stays as it is.
+- For the same request, a least drain never changes a dose, or whether to drain, or another tank's advice, and never makes a drain smaller. The dose after the larger drain may be worse than the one after the smaller.
+- Asking again at exactly `down_to_l`, with the same nutrients and level, gets a dose. If the outlet stops short, the reply may be another drain.
+- That dose is on target, or closer than the one that was found without a drain. This leaves out a drain that was needed to get under a ceiling, and a least drain that stops inside the margin and above the minimum.
 
 **Proved of the tables:** the server doesn't serve any in which two stocks share a name, an incompatible pair doesn't name two different stocks, a least drain isn't above 0 and at most its tank's capacity, or a stock or the water holds a nutrient that some stage has no ceiling for.
 
@@ -142,7 +145,14 @@ src/rules.stet states the rules. The proofs run from the bytes of a datagram to 
 
 **Where the proofs stop**
 - They cover the calls that finish. A well-formed request that's within its address's limits is proved to be answered unless the server panics on it, and that it doesn't is only tested.
-- They take the search's word for what the best dose is. It isn't certain to find the best one, so a tank may be drained, or left off target, though a better dose exists. A search that never proposed any stock would pass them.
+- They take the search's word for what the best dose is. It isn't certain to find the best one, so a tank may be drained, or left off target, though a better dose exists. A search that never proposed any stock would pass them. So the promise under [When a dose may be missed](#when-a-dose-may-be-missed) is only tested, and REVIEWS.md has a case that breaks it.
 - They rely on what Stet's JSON library says a text means, and on the tank, valve and pumps being as the tables and the sensors say.
 
-**Only tested:** that the search finds a good dose and wastes no room, that it finds an on-target one whenever nine tenths of every tolerance can be reached, and one at the level whenever that can be done there, that a level which makes no fill due changes no dose, the names of the JSON fields, which malformed datagrams are refused and which are ignored, reading the tables' file and their other checks, which step a stock goes in, receiving datagrams and handling each just once, and the limits on an address. A test compares the search with trying every mix in small tanks. Others work tanks out backward from a dose that ends within nine tenths, with and without a level, for roof-1 and for random farms with fine pulses. A model controller follows the advice through a year of weather, through two months of top-ups, on 3,000 random farms with no level and 3,000 with one, on 1,500 tanks with a least drain, and on generated readings, and checks the rules and its own tank for itself.
+**Only tested**
+- The search: that it finds a good dose and wastes no room, that it finds an on-target one whenever nine tenths of every tolerance can be reached, and one at the level whenever that can be done there.
+- That a level which makes no fill due changes no dose, and which step a stock goes in.
+- The names of the JSON fields, and which malformed datagrams are refused and which are ignored.
+- Reading the tables' file, and their other checks.
+- Receiving datagrams and handling each just once, and the limits on an address.
+
+A test compares the search with trying every mix in small tanks. Others work tanks out backward from a dose that ends within nine tenths, with and without a level, for roof-1 and for random farms with fine pulses. A model controller follows the advice through a year of weather, through two months of top-ups, on 3,000 random farms with no level and 3,000 with one, on 1,500 tanks with a least drain, and on generated readings, and checks the rules and its own tank for itself.
