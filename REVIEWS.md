@@ -44,3 +44,78 @@ All of it was on the built server, over UDP, and none of it showed a fault.
 - Odd numbers and ids, repeated and unknown fields, deep nesting, and datagrams of 8,192 and 8,193 bytes.
 - Tables that were cut short, doubled, misspelled or replaced while in use.
 - A burst of 200 requests, many senders, a repeat, a reply sent back, and a restart.
+
+## 2027-01-07, second review, at a731b5f
+Two more bugs were found. Both need tables that list an unwanted salt, here sodium, and neither was seen on the sample tables. The first review's bug is still open.
+
+Both start from tables.json, with `"Na"` added to `nutrients`, and this goal added to both stages:
+
+    "Na": { "target": 0, "tolerance": 60, "ceiling": 50 }
+
+### Bug 1: 111 L of acid is pumped only to dilute the tank
+Give the water `"Na": 2`, and add this stock:
+
+    { "name": "sulfuric_acid", "pulse_ml": 5, "mg_per_l": { "Na": 5 } }
+
+**Input,** for a tank that a hot afternoon has made a fifth too strong:
+
+    {"id":1,"tank":"roof-1","stage":"heading","volume_l":600,
+     "mg_per_l":{"N":180,"P":48,"K":252,"Ca":156,"Mg":42,"Fe":2.4,"Na":20}}
+
+**The right answer** has no acid, by rule 7: "A stock that could only dilute my tank ... is never pumped." The acid has less of every nutrient than the tank has, before and after the dose, and the only one that it holds has a target of 0. With its `mg_per_l` left empty, the server gives 129.5 L of water and 22 pulses of other stocks, on target.
+
+**The program** advises 111.46 L of acid and 8.5 L of water, and calls that on target:
+
+    {"advice":"dose","id":1,"water_l":8.500,"steps":[{"sulfuric_acid":22292}],
+     "predicted":{"volume_l":719.960000,"mg_per_l":{"N":150.008,"P":40.002,"K":210.012,
+                  "Ca":130.184,"Mg":35.026,"Fe":2.000,"Na":17.465}},"on_target":true}
+
+With Ca at 170, Na at 20 and the rest at their targets, it's 256 L of acid.
+
+This isn't the first review's acid, which was pumped for iron that the tank needed. Here nothing in it is wanted. README.md warns that a trace can get a stock pumped, and the acid passes NOTES.md's test of when a stock may be. But README.md also calls it proved that a dose "has no stock that could only dilute the tank", and this one does nothing else. So the claim says less than rule 7.
+
+### Bug 2: a drain, or a fill far past its level, where an on-target dose would do
+Give the water `"Na": 20`, and `iron_chelate` `"Na": 450`, as a sodium chelate has. There's no acid. In both inputs the tank is past its sodium ceiling, and needs most of its room for water. The pulses aren't coarse: one of every stock, together, is under 0.03 of any tolerance.
+
+**Input A**
+
+    {"id":1,"tank":"roof-1","stage":"heading","volume_l":750,
+     "mg_per_l":{"N":150,"P":40,"K":210,"Ca":130,"Mg":35,"Fe":2,"Na":59.8}}
+
+**The right answer** is an on-target dose and no drain, by rule 10. Dose A below is one.
+
+**The program** throws away 50 L. With Na at 59.7, it gives an on-target dose.
+
+    {"advice":"drain","id":1,"drain_l":50.000,"down_to_l":700.000}
+
+**Input B**
+
+    {"id":1,"tank":"roof-1","stage":"heading","volume_l":720,"fill_to_l":900,
+     "mg_per_l":{"N":150,"P":40,"K":210,"Ca":130,"Mg":35,"Fe":1.8,"Na":57.3}}
+
+**The right answer** is an on-target dose that doesn't pass 900 L, by rule 12. Dose B is one.
+
+**The program** adds 276 L of water and fills the tank to 999.89 L, which leaves no room for rain.
+
+| | Dose A | Dose B |
+|-|-|-|
+| Water | 248 L | 178.5 L |
+| Pulses, in the tables' order | 122, 151, 43, 40, 88 | 74, 99, 23, 21, 99 |
+| Final volume | 1,000 L | 899.8325 L |
+| Furthest nutrient, in tolerances | 0.865 | 0.860 |
+| The sum, against water alone's | 4.97 against 25.04 | 4.92 against 18.46 |
+
+Both were checked in exact arithmetic, and stay under every ceiling in any pump order.
+
+Of about 750,000 requests aimed at this edge, on tables like these, about 2,700 got a needless drain, 2,100 passed their level, and 23 got an off-target dose. In each, some stock held more sodium than the ceiling. No advice was seen to be unsafe here.
+
+### For the owner to decide
+1. **With harder water, a nearly empty roof-1 can be left off target.** README.md's limit on coarse pulses allows it, since "covered at any volume" is only said of the sample tables. With Ca 60 and Mg 12 in the water, heading, at 4.9 L with N 126.015, P 39.327, K 211.998, Ca 120.982, Mg 35.385 and Fe 1.734, it gets one pulse of calcium nitrate, which takes Ca out of its tolerance, to 149.911. Half a liter of water and a pulse each of calcium nitrate, potassium nitrate and iron chelate would be on target. No such miss was seen above 50 L.
+
+### What else was tried
+All of it was on the built server, over UDP, and none of it showed another bug.
+- About 1.2 million random requests, and 1.5 million worked out backward from a dose, on tables with trace elements, two-part feeds, weak stocks, targets of 0, hard water and large steps. Misses on the random ones were put to a separate linear-programming solver. Six of the backward ones missed, each on a tank just past a ceiling, as in bug 2.
+- About 2.2 million readings of roof-1 at 208 L or less, on the sample tables, steered toward the worst dose. The solver found no dose within nine tenths for any of the 54 that ended off target.
+- About 160,000 tanks followed through drains and doses until the advice was to do nothing, with stage changes, levels, least drains, a missing stock and an outlet that stops short. None went round in circles. The longest took 12 turns.
+- Tables with three stocks in an incompatible pair, repeated keys, nulls, no stocks, a byte-order mark, UTF-16, and names with quotes, control characters or Chinese.
+- Datagrams that were empty, doubled or 65,000 bytes long, numbers as strings or with huge exponents, broken surrogates, very long field names, and IPv6.
