@@ -1,13 +1,25 @@
 // The sample farm, for every module's tests.
 import json
-import ./farm { Contents, Farm }
+import ./farm { Contents, Farm, Goal }
 import ./tank { Reading, Tank }
-import ./units { Name, VolumeOrZero }
+import ./units { Name, Strength, Volume, VolumeOrZero }
 
 pub const tables: [u8] = embed "../tables.json"
 
 pub fn sample_farm() -> Farm {
   json.decode_strict<Farm>(tables) catch e { panic("the sample tables can't be read: {e}") }
+}
+
+// The sample farm, with a salt that no stage wants.
+pub fn farm_with_sodium(in_water: Strength) -> Farm {
+  var farm = sample_farm()
+  farm.nutrients.push("Na")
+  farm.water.mg_per_l["Na"] = in_water
+  for stage in farm.stages.keys() {
+    farm.stages[stage]["Na"] = Goal { target: 0, tolerance: 60, ceiling: 50 }
+  }
+
+  farm
 }
 
 // The sample tables with one piece of text replaced.
@@ -60,4 +72,15 @@ pub fn sample_tank(
   measured = json.try_decode<Contents>(mg_per_l) else panic("those aren't measurements")
   reading = Reading { tank, stage, volume_l, mg_per_l: measured }
   Tank(sample_farm(), reading) catch _ { panic("the reading doesn't match the tables") }
+}
+
+// The tank roof-1 of `farm`, at the heading stage. A nutrient that isn't given is at its target.
+pub fn heading_tank(farm: Farm, volume_l: Volume, mg_per_l: Str) -> Tank {
+  var measured = json.try_decode<Contents>(mg_per_l) else panic("those aren't measurements")
+  for name, goal in farm.stages["heading"] {
+    if not measured.has(name) { measured[name] = goal.target }
+  }
+
+  reading = Reading { tank: "roof-1", stage: "heading", volume_l, mg_per_l: measured }
+  Tank(farm, reading) catch _ { panic("the reading doesn't match the tables") }
 }
