@@ -137,6 +137,13 @@ fn Pool.open_valve(edit self, farm: Farm, liters: F64) {
   @pour(farm, liters, farm.water.mg_per_l)
 }
 
+fn is_strong_enough(farm: Farm, stock: Stock) -> Bool {
+  stock.mg_per_l.any((name, strength) => {
+    target = goal(farm, name).target
+    0 < target * 10 <= strength and strength > (farm.water.mg_per_l.get(name) else 0)
+  })
+}
+
 fn Pool.run_step(edit self, farm: Farm, step: Map<Name, Int>, edit rng: random.Rng) {
   for (first, second) in farm.incompatible { expect not (step.has(first) and step.has(second)) }
 
@@ -144,6 +151,7 @@ fn Pool.run_step(edit self, farm: Farm, step: Map<Name, Int>, edit rng: random.R
   rng.shuffle(edit pumps)
   for pump in pumps {
     stock = farm.stocks.first_where(stock => stock.name == pump.key) else panic("no such pump")
+    expect is_strong_enough(farm, stock)
     @pour(farm, F64(pump.value) * F64(stock.pulse_ml) / 1000.0, stock.mg_per_l)
   }
 }
@@ -477,6 +485,35 @@ test "a level that makes no fill due changes no dose" {
 
     expect reply.root().json() == expected.root().json()
     doses += 1
+  }
+}
+
+// Of each nutrient, it has up to just under ten times the target, or up to what the water has. Of
+// one that isn't wanted, it may have any amount.
+fn any_weak_stock(edit rng: random.Rng, farm: Farm) -> Stock {
+  mg_per_l = Map.of(farm.nutrients, name => {
+    target = goal(farm, name).target.units
+    supply = farm.water.mg_per_l[name].units
+    most = if target == 0 { 1_000_000_000 } else { max(10 * target - 1, supply) }
+    (name, Strength(MgPerL.units(any_size(edit rng, min(most, 1_000_000_000)))))
+  })
+
+  Stock { name: "weak", pulse_ml: Milliliters.units(any_size(edit rng, 100_000_000)), mg_per_l }
+}
+
+test "a stock that's too weak to feed the crop changes no reply" {
+  var rng = random.new(6)
+  for round in 0..500 {
+    var farm = any_farm(edit rng)
+    if round % 3 == 0 { farm.stages["heading"]["nutrient-0"].target = 0 }
+
+    var pool = any_pool(edit rng, farm)
+    if round % 2 == 0 { pool.level = any_level(edit rng, farm) }
+
+    expected = pool.ask(farm)
+    farm.stocks.insert(rng.below(farm.stocks.size + 1), any_weak_stock(edit rng, farm))
+    farm.check()
+    expect pool.ask(farm).root().json() == expected.root().json()
   }
 }
 

@@ -351,12 +351,23 @@ pub spec fn only_dilutes(stock: Stock, tank: Tank, water: Water) -> Bool {
   }
 }
 
+// Whether a stock has ten times the target of a nutrient that the crop wants, and more than the
+// water has.
+pub spec fn can_feed(stock: Stock, tank: Tank, water: Water) -> Bool {
+  any name, nutrient in tank.nutrients {
+    strength = listed(stock.mg_per_l, name)
+    nutrient.goal.target > 0
+      and strength >= 10 * nutrient.goal.target.units
+      and strength > listed(water.mg_per_l, name)
+  }
+}
+
 // Rule 7.
 pub spec fn pumps_only_to_feed(farm: Farm, tank: Tank, dose: Dose) -> Bool {
   every step in dose.steps {
     every name, _ in step {
       any stock in farm.stocks {
-        stock.name == name and not only_dilutes(stock, tank, farm.water)
+        stock.name == name and can_feed(stock, tank, farm.water)
       }
     }
   }
