@@ -12,7 +12,7 @@
 4. The predicted result is what the reply's water and whole pulses really make.
 5. A dose never leaves my tank further from its targets, unless that is the price of getting under a ceiling or of reaching my level. A fill never ends further from them than water alone would.
 6. A drain is only ever partial: it never takes the tank below its minimum level.
-7. A stock that could only dilute my tank, such as an acid with no nutrients, is never pumped.
+7. A stock that's too weak to feed my crop is never pumped, however much my tank needs diluting. It needs at least ten times the target, and more than the water has, of some nutrient whose target at that stage is above 0.
 8. A tank that's on target, empty or too low to drain is never told to drain. If it's too low to drain and past a ceiling, it gets water whenever a step fits.
 9. Asking again where a drain stops, with the same nutrients and level, gets a dose.
 10. If a dose that keeps these rules can leave every nutrient within nine tenths of its tolerance, I get an on-target dose and no drain, short of README.md's limit on coarse pulses. The same goes for each mark that a drain could stop at, though my least drain may take it past one.
@@ -33,7 +33,6 @@
 - Unless a fill is due, a tank that's already on target gets an empty dose, even if it's low or past its capacity. Water is then advised for the nutrients' sake, and never just to top up. That includes making a low tank large enough for a whole pulse.
 - The closest dose is advised if it's on target. If it isn't, the next choice is the closest that keeps every nutrient within about nine tenths of its tolerance, or as near to that as it can while on target. That too has to end closer than the tank was, or than rule 5's price.
 - Of two doses that are about as close, the one with less water and stock wins, to leave room for rain.
-- A stock is only pumped if it has more of some nutrient than the water has, and more than the tank has or than its target.
 - A tank that's off target is drained only if no dose gets it under its ceilings, or if the dose that was found misses the targets and the closest dose after a drain to the minimum would lower that sum by more than 1. The doses that are weighed at each volume, including the marks and the minimum, are those for the request's level. At the minimum, that's the closest dose that reaches the level, even if it passes it.
 - A tank's margin runs from its minimum up to and including a hundredth of the way to its capacity. A tank is too low to drain if it's at or below its minimum, or if it's inside the margin and a step of water fits.
 - A drain stops at the highest twentieth of the capacity that's above the margin and from which no more draining is needed, or else at the minimum. It passes a mark inside the margin even if no step of water fits there.

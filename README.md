@@ -99,9 +99,11 @@ On the sample tables, roof-1 is covered at either stage and at any volume, since
 | `stocks` | Up to 32, each with a `name`, its pump's `pulse_ml` and its nutrients in `mg_per_l`. |
 | `incompatible` | Pairs of stocks that may not share a step. |
 
-**There's no limit on each stock,** other than the ceilings and the tank's capacity. A very weak stock may be given by the hundred liters.
+**A weak stock is never pumped.** For some nutrient whose target at the tank's stage is above 0, a stock has to have at least ten times that target, and more than the water has. Any other is passed over, though the tables are still accepted. So on the sample tables, an iron stock needs 20 mg/L for heading lettuces, and 12 mg/L for seedlings.
 
-**pH isn't modeled,** so check it yourself. An acid that holds a listed nutrient is dosed for that nutrient, like any other stock.
+**An acid that passes that rule is dosed like any other stock,** since the tables can't say what a stock is for. pH isn't modeled, so check it yourself.
+
+**There's no limit on a stock's amount,** other than the ceilings and the tank's capacity. One that only just passes the rule may be a tenth of the tank, or more.
 
 ## What's proved, and what's tested
 src/rules.stet states the rules. The proofs run from the bytes of a datagram to the bytes that are sent back, for any tables that the server accepts.
@@ -120,7 +122,7 @@ Below, **closer** means closer overall: a smaller sum, over the nutrients, of th
 - A tank that's on target and due no fill gets an empty dose, and any other dose is the one that the search settled on.
 - A fill is on target and doesn't pass its level whenever the search finds such a fill, or water alone makes one, however a tie is rounded. Only otherwise may it go up to the capacity.
 - The search settles on the closest dose that it finds, unless that one is off target and another is on target. For a fill that keeps to its level, only doses that do so are compared.
-- It has no stock that could only dilute the tank, such as an acid with no nutrients. Even a trace of a nutrient can be enough for a stock to be pumped, in any amount that fits.
+- Each stock in it has at least ten times a target that's above 0, and more of that nutrient than the water has.
 - If the tank is under its ceilings and due no fill, a dose that adds anything is predicted to end closer to the targets.
 - If it's past a ceiling or due a fill, the dose is predicted to end no further from the targets than water alone would.
 - The dose ends under the ceilings whenever the water that fits can. If water can't, the tank only gets a dose when it's too low to drain, and that's all the water that fits and no stock.
@@ -150,7 +152,7 @@ Below, **closer** means closer overall: a smaller sum, over the nutrients, of th
 
 **Only tested**
 - The search: that it finds a good dose and wastes no room, that it finds an on-target one whenever nine tenths of every tolerance can be reached, and one at the level whenever that can be done there.
-- That a level which makes no fill due changes no dose, and which step a stock goes in.
+- That a stock which is passed over changes no reply, that a level which makes no fill due changes no dose, and which step a stock goes in.
 - The names of the JSON fields, and which malformed datagrams are refused and which are ignored.
 - Reading the tables' file, and their other checks.
 - Receiving datagrams and handling each just once, and the limits on an address.

@@ -1,6 +1,6 @@
 import ./farm { Contents, Stock, strength_in }
 import ./samples { after_heat, after_rain, on_target, sample_farm, sample_tank }
-import ./units { MgPerL }
+import ./units { MgPerL, Strength }
 
 fn summary(farm: Farm, tank: Tank) -> Text {
   match advise(farm, tank) {
@@ -89,23 +89,26 @@ test "an acid isn't poured in place of water" {
 }
 
 test "a weak stock doesn't take up room that water alone would leave for rain" {
-  farm = farm_with_extra(Map.of_pairs([("Mg", 40)]))
+  farm = farm_with_extra(Map.of_pairs([("Mg", each(Strength(40), Strength(350)))]))
   expect best_plan(farm, sample_tank(640, after_heat)).predicted.volume_l <= 800
 }
 
 type LitersLost = Int where 0 <= it <= 400
 
-// The extra stock has from none to two and a half times the target of each nutrient.
+// The extra stock has from none to two and a half times the target of each nutrient, or to 25
+// times.
 test "a tank that has only lost water gets back no more than it lost, whatever stock is on offer" (
   lost: LitersLost,
   percents: [u8; 6],
+  is_concentrated: Bool,
 ) {
   var farm = farm_with_extra(Map()), tank = sample_tank(Liters(800 - lost), on_target)
+  scale = if is_concentrated { 10 } else { 1 }
   for at, name in farm.nutrients {
     target = tank.nutrients[name].goal.target.units
     supply = strength_in(farm.water.mg_per_l, name).units
     tank.nutrients[name].measured = MgPerL.units((800 * target - lost * supply) / (800 - lost))
-    farm.stocks[5].mg_per_l[name] = MgPerL.units(target * Int(percents[at]) / 100)
+    farm.stocks[5].mg_per_l[name] = MgPerL.units(scale * target * Int(percents[at]) / 100)
   }
 
   predicted = best_plan(farm, tank).predicted

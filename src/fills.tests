@@ -84,12 +84,15 @@ test "a drain is weighed by the fill that would follow it" {
   expect plan_for(farm_without_iron(), filling(1000, weak, 1000)).dose == Dose {}
 }
 
-// This stock is ready to use, so any water only takes the tank further from its targets.
+// This stock is ready to use, so any water only takes the tank further from its targets. It's
+// strong enough to be pumped because of its iron, which hardly matters to this crop.
 test "an empty tank gets a step of water before any stock" {
   ready = Stock { name: "ready", pulse_ml: 100, mg_per_l: sample_tank(1, on_target).measurements() }
   farm = Farm { ..sample_farm(), stocks: [ready], incompatible: [] }
-  expect outcome(farm, filling(0, `{}`, 300)) == "on target, at the level"
-  expect plan_for(farm, filling(0, `{}`, 300)).dose.water_l == 0.5
+  var tank = filling(0, `{}`, 300)
+  tank.nutrients["Fe"].goal = Goal { target: 0.2, tolerance: 100, ceiling: 3.5 }
+  expect outcome(farm, tank) == "on target, at the level"
+  expect plan_for(farm, tank).dose.water_l == 0.5
 }
 
 test "with no stocks at all, an empty tank gets water up to its level" {

@@ -341,16 +341,6 @@ pub spec fn heads_under_ceilings(farm: Farm, tank: Tank, dose: Dose) -> Bool {
   }
 }
 
-// Whether all that a stock could do is dilute: of each nutrient, it has no more than the water has,
-// or no more than both the tank and its target.
-pub spec fn only_dilutes(stock: Stock, tank: Tank, water: Water) -> Bool {
-  every name, nutrient in tank.nutrients {
-    strength = listed(stock.mg_per_l, name)
-    strength <= listed(water.mg_per_l, name)
-      or (strength <= nutrient.measured.units and strength <= nutrient.goal.target.units)
-  }
-}
-
 // Whether a stock has ten times the target of a nutrient that the crop wants, and more than the
 // water has.
 pub spec fn can_feed(stock: Stock, tank: Tank, water: Water) -> Bool {
@@ -366,9 +356,7 @@ pub spec fn can_feed(stock: Stock, tank: Tank, water: Water) -> Bool {
 pub spec fn pumps_only_to_feed(farm: Farm, tank: Tank, dose: Dose) -> Bool {
   every step in dose.steps {
     every name, _ in step {
-      any stock in farm.stocks {
-        stock.name == name and can_feed(stock, tank, farm.water)
-      }
+      any stock in farm.stocks { stock.name == name and can_feed(stock, tank, farm.water) }
     }
   }
 }

@@ -3,6 +3,9 @@ import ./farm { Contents, Farm, Goal, Levels, Stock, Water, strength_in }
 import ./rules
 import ./units { Name, Strength, Volume, VolumeOrZero, microliters }
 
+// A stock needs this many times some nutrient's target to be pumped.
+const least_concentration = 10
+
 // What a controller reports. A tank that the grower has emptied has a volume of 0, and no readings.
 pub data Reading {
   tank: Name,
@@ -83,14 +86,16 @@ pub fn Tank.is_too_low_to_drain(self, water: Water) -> Bool {
     or (not @levels.is_above_margin(@volume_l) and @volume_l + water.step_l <= @levels.capacity_l)
 }
 
-// Whether a stock brings something that water doesn't. One that only dilutes would look as good as
-// water to the search, though it may be an acid.
+// Whether a stock is a concentrate of something that the crop wants. A weaker one would look as
+// good as water to the search, though it may be an acid.
 pub fn Tank.is_fed_by(self, stock: Stock, water: Water) -> Bool {
-  claim result == not rules.only_dilutes(stock, self, water)
+  claim result == rules.can_feed(stock, self, water)
 
   @nutrients.any((name, nutrient) => {
-    to_beat = max(strength_in(water.mg_per_l, name), min(nutrient.measured, nutrient.goal.target))
-    strength_in(stock.mg_per_l, name) > to_beat
+    strength = strength_in(stock.mg_per_l, name)
+    nutrient.goal.target > 0
+      and strength >= nutrient.goal.target * least_concentration
+      and strength > strength_in(water.mg_per_l, name)
   })
 }
 
