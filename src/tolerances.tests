@@ -21,13 +21,15 @@ fn any_up_to(edit rng: random.Rng, most: Int) -> Int {
 }
 
 // A dose that may take up any part of `volume` microliters. Each stock has a step of its own, and
-// brings no more of a nutrient than its target.
+// brings no more of a nutrient than its target, or of an unwanted salt than its ceiling.
 fn any_dose(edit rng: random.Rng, farm: Farm, tank: Tank, volume: Int) -> Dose {
   var steps = List<Step>()
   for stock in farm.stocks {
     var most = volume
     for name, strength in stock.mg_per_l {
-      most = min(most, volume * tank.nutrients[name].goal.target.units / strength.units)
+      Goal { target, ceiling, .. } = tank.nutrients[name].goal
+      limit = if target > 0 { target } else { ceiling }
+      most = min(most, volume * limit.units / strength.units)
     }
 
     pulses = any_up_to(edit rng, most / stock.pulse_ml.units)
@@ -38,8 +40,16 @@ fn any_dose(edit rng: random.Rng, farm: Farm, tank: Tank, volume: Int) -> Dose {
   Dose { water_l: farm.water.step_l * water_steps, steps }
 }
 
+// The highest reading from which a dose keeps a nutrient under its ceiling, in any pump order.
+fn highest_safe_reading(farm: Farm, tank: Tank, dose: Dose, name: Name) -> F64 {
+  ceiling = tank.nutrients[name].goal.ceiling
+  provided = microliters(dose.water_l) * (ceiling - strength_in(farm.water.mg_per_l, name)).units
+  used = farm.stocks.sum(stock => dose.volume_of(stock) * safety.excess(stock, name, ceiling))
+  F64(ceiling.units + (provided - used).floor_div(microliters(tank.volume_l)))
+}
+
 // A tank like `model`, and a dose that leaves it within nine tenths of every tolerance. The hardest
-// end full, with nutrients right at that limit, so many of these do.
+// end full, with nutrients right at that limit and salts at their ceilings, so many of these do.
 fn any_cure(edit rng: random.Rng, farm: Farm, model: Tank) -> (Tank, Dose)? {
   capacity = microliters(model.levels.capacity_l)
   volume = capacity - any_up_to(edit rng, capacity)
@@ -55,7 +65,11 @@ fn any_cure(edit rng: random.Rng, farm: Farm, model: Tank) -> (Tank, Dose)? {
       + farm.stocks.sum(stock => dose.volume_of(stock) * strength_in(stock.mg_per_l, name).units)
     own = strength * F64(dose.final_volume(farm, tank)) - F64(brought)
     exact = own / F64(microliters(tank.volume_l))
-    measured = if off > 0.0 { exact.floor() } else { exact.ceil() }
+    var measured = if off > 0.0 { exact.floor() } else { exact.ceil() }
+    if nutrient.goal.target == 0 {
+      measured = min(measured, highest_safe_reading(farm, tank, dose, name))
+    }
+
     tank.nutrients[name].measured = MgPerL.units(try measured.to_int(0, 1_000_000_000))
   }
 
@@ -248,6 +262,50 @@ test "any tank with fine pulses is filled on target, and kept to its level, when
     if not has_fine_pulses(farm, tank) { continue }
 
     expect is_filled_on_target(farm, tank, ending)
+    tanks += 1
+  }
+}
+
+// Adds salts that the crop doesn't want. Some stocks have more of one than its ceiling, by anything
+// from a trace up.
+fn add_salts(edit rng: random.Rng, edit farm: Farm, edit model: Tank) {
+  for i in 0..=rng.below(2) {
+    name = Name("salt-{i}")
+    ceiling = 1000 + any_up_to(edit rng, 200_000)
+    tolerance = ceiling * (30 + rng.below(300)) / 100
+    goal = Goal { target: 0, tolerance: MgPerL.units(tolerance), ceiling: MgPerL.units(ceiling) }
+    model.nutrients[name] = Nutrient { measured: 0, goal }
+    farm.nutrients.push(name)
+    farm.water.mg_per_l[name] = MgPerL.units(rng.below(min(ceiling, tolerance)))
+    for edit stock in farm.stocks {
+      if rng.below(2) == 0 { continue }
+
+      surplus = any_up_to(edit rng, ceiling * 10.pow(rng.below(4)))
+      stock.mg_per_l[name] = MgPerL.units(ceiling + surplus)
+    }
+  }
+}
+
+test "salts in the stocks and the water cost no on-target dose, and no room for rain" {
+  set_time_limit(120s)
+  roof = (sample_farm(), sample_tank(1000, on_target))
+  var rng = random.new(1), tanks = 0
+  while tanks < 3000 {
+    world = if rng.below(2) == 0 { copy roof } else { any_world(edit rng) }
+    var farm = world.0, model = world.1
+    add_salts(edit rng, edit farm, edit model)
+
+    if tanks % 2 == 0 {
+      tank = any_curable_tank(edit rng, farm, model) else continue
+      if not has_fine_pulses(farm, tank) { continue }
+      expect is_put_on_target(farm, tank)
+    } else {
+      ending = Ending.all[rng.below(2)]
+      tank = any_fill(edit rng, farm, model, false, ending) else continue
+      if not has_fine_pulses(farm, tank) { continue }
+      expect is_filled_on_target(farm, tank, ending)
+    }
+
     tanks += 1
   }
 }
