@@ -157,4 +157,4 @@ Below, **closer** means closer overall: a smaller sum, over the nutrients, of th
 - Reading the tables' file, and their other checks.
 - Receiving datagrams and handling each just once, and the limits on an address.
 
-A test compares the search with trying every mix in small tanks. Others work tanks out backward from a dose that ends within nine tenths, with and without a level, for roof-1 and for random farms with fine pulses. A model controller follows the advice through a year of weather, through two months of top-ups, on 3,000 random farms with no level and 3,000 with one, on 1,500 tanks with a least drain, and on generated readings, and checks the rules and its own tank for itself.
+A test compares the search with trying every mix in small tanks. Others work tanks out backward from a dose that ends within nine tenths, with and without a level, for roof-1 and for random farms with fine pulses, and with unwanted salts in the water and the stocks. A model controller follows the advice through a year of weather, through two months of top-ups, on 3,000 random farms with no level and 3,000 with one, on 1,500 tanks with a least drain, and on generated readings, and checks the rules and its own tank for itself.

@@ -1,5 +1,5 @@
 // The search's view of liquids, and the best blend of them if pumps could deliver any fraction.
-import ./farm { Contents, Farm, Stock, strength_in }
+import ./farm { Contents, Farm, Stock, Tolerance, strength_in }
 import ./least_squares
 import ./safety
 import ./tank { Tank }
@@ -124,7 +124,7 @@ pub fn ideal_counts(
   }
 
   rows.push(liquids.map(liquid => F64(liquid.volume)) + no_slack + [1.0])
-  values = least_squares.solve(rows, liquids.size + limits.size)
+  values = least_squares.solve(rows, liquids.size + limits.size, slacks: limits.size)
   values[1..liquids.size].map(value => value / values[0])
 }
 
@@ -160,7 +160,7 @@ fn limit_rows(tank: Tank, liquids: [Liquid], aim: Aim, least_volume: Int) -> Lis
   }
 
   for at, nutrient in tank.nutrients.values() {
-    rows.push(liquids.map(liquid => F64(liquid.excess[at]) / F64(nutrient.goal.tolerance.units)))
+    rows.push(ceiling_row(liquids, at, nutrient.goal.tolerance))
     if aim is :within(band) {
       for side in [1.0, -1.0] {
         outside = liquids.map(liquid => side * liquid.offsets[at] - band * F64(liquid.volume))
@@ -170,4 +170,18 @@ fn limit_rows(tank: Tank, liquids: [Liquid], aim: Aim, least_volume: Int) -> Lis
   }
 
   rows
+}
+
+// To get back under a ceiling, a stock is held back, along with all that it's wanted for. So
+// headroom weighs as much as the most that any stock does with it, which for a stock with only a
+// trace too much is far more than it does to this nutrient.
+fn ceiling_row(liquids: [Liquid], at: Int, tolerance: Tolerance) -> List<F64> {
+  var worth = 1.0 / F64(tolerance.units)
+  for liquid in liquids {
+    if liquid.excess[at] > 0 {
+      worth = max(worth, liquid.worst_offset() / F64(liquid.excess[at]))
+    }
+  }
+
+  liquids.map(liquid => worth * F64(liquid.excess[at]))
 }

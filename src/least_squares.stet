@@ -16,10 +16,14 @@ type System { rows: List<List<F64>>, unknowns: Size, used: List<Int> = [] }
 
 // Returns the values, none of them negative, that come closest to satisfying every row. A row is a
 // coefficient for each unknown, followed by the right side.
-pub fn solve(take rows: List<List<F64>>, unknowns: Size) -> List<F64> {
-  require rows.all(row => row.size == unknowns + 1)
+//
+// The last unknowns may be `slacks`, one for each of the first rows, whose right sides are 0. Those
+// are in use from the start, so that however much their rows weigh, they hide no column's gain.
+pub fn solve(take rows: List<List<F64>>, unknowns: Size, slacks: Size = 0) -> List<F64> {
+  require rows.all(row => row.size == unknowns + 1) and slacks <= min(unknowns, rows.size)
 
-  var system = System { rows, unknowns }, values = List.filled(unknowns, 0.0)
+  used = List.filled_by(slacks, at => unknowns - slacks + at)
+  var system = System { rows, unknowns, used }, values = List.filled(unknowns, 0.0)
   lengths = List.filled_by(unknowns + 1, column => system.leftover(column, column).sqrt())
   for _ in 0..rounds_per_column * unknowns {
     system.used.push(system.most_useful_column(lengths) else break)

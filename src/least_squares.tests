@@ -20,6 +20,13 @@ test "empty and repeated columns do no harm" {
   expect solved([[0.0, 2.0, 2.0, 6.0]]) == "0.000000 3.000000 0.000000"
 }
 
+// The first row says that the second value is at most the first.
+test "a limit holds, and the other rows still count, however much it weighs" {
+  weight = each(1e6, 1e14)
+  rows: List<List<F64>> = [[-weight, weight, 1.0, 0.0], [1.0, 0.0, 0.0, 2.0], [0.0, 1.0, 0.0, 4.0]]
+  expect solve(rows, 3, slacks: 1)[..2].map(value => value.to_fixed(6)) == ["3.000000", "3.000000"]
+}
+
 // The problem is convex, so a point with no way downhill is the best one.
 test "no value can be changed for the better" {
   var rng = random.new(1)
