@@ -5,7 +5,7 @@ import random
 import ./advice
 import ./dilution
 import ./dose { Dose, Step }
-import ./farm { Farm, Goal, Levels, Stock, Water, strength_in }
+import ./farm { Contents, Farm, Goal, Levels, Stock, Water, strength_in }
 import ./safety
 import ./samples { farm_with_sodium, heading_tank, on_target, sample_farm, sample_tank }
 import ./tank { Nutrient, Tank }
@@ -323,4 +323,24 @@ test "a fill that's past a ceiling keeps to its level, though a stock holds that
   tank = Tank { ..heading_tank(farm, 720, `{"Fe":1.8,"Na":57.3}`), fill_to_l: 900 }
   expect is_filled_on_target(farm, tank, :at_level)
   expect advice.advise(farm, tank) is :dose(plan) and plan.predicted.volume_l > 899.5
+}
+
+// The stock would take less room, but its chloride leaves the tank further off overall.
+test "hard water alone puts a tank on target where no stock can" {
+  supply: Contents = Map.of_pairs([("Ca", 117), ("Cl", 9)])
+  strengths: Contents = Map.of_pairs([("Ca", 36_000), ("Cl", 64_000)])
+  farm = Farm {
+    ..sample_farm(),
+    water: Water { step_l: 0.5, mg_per_l: supply },
+    stocks: [Stock { name: "calcium_chloride", pulse_ml: 1, mg_per_l: strengths }],
+    incompatible: [],
+  }
+
+  calcium = each(MgPerL(114.7), MgPerL(114.9))
+  nutrients: Map<Name, Nutrient> = Map.of_pairs([
+    ("Ca", Nutrient { measured: calcium, goal: Goal { target: 130, tolerance: 15, ceiling: 190 } }),
+    ("Cl", Nutrient { measured: 9, goal: Goal { target: 0, tolerance: 15, ceiling: 50 } }),
+  ])
+
+  expect is_put_on_target(farm, Tank { ..sample_tank(210, on_target), nutrients })
 }
