@@ -9,7 +9,7 @@ import ./farm { Contents, Farm, Goal, Levels, Stock, Water, strength_in }
 import ./safety
 import ./samples { farm_with_sodium, heading_tank, on_target, sample_farm, sample_tank }
 import ./tank { Nutrient, Tank }
-import ./units { Liters, MgPerL, Milliliters, Name, Volume, microliters }
+import ./units { Liters, MgPerL, Milliliters, Name, Strength, Volume, microliters }
 
 // A number from 0 to `most`, which is often 0 or small.
 fn any_up_to(edit rng: random.Rng, most: Int) -> Int {
@@ -323,6 +323,58 @@ test "a fill that's past a ceiling keeps to its level, though a stock holds that
   tank = Tank { ..heading_tank(farm, 720, `{"Fe":1.8,"Na":57.3}`), fill_to_l: 900 }
   expect is_filled_on_target(farm, tank, :at_level)
   expect advice.advise(farm, tank) is :dose(plan) and plan.predicted.volume_l > 899.5
+}
+
+// From `least` to `most` thousandths of a tolerance above `from`.
+fn any_offset(edit rng: random.Rng, from: MgPerL, goal: Goal, least: Int, most: Int) -> Strength {
+  from + MgPerL.units(goal.tolerance.units * (least + rng.below(most - least + 1)) / 1000)
+}
+
+// A tank that's just short of its first nutrient and has plenty of the rest. The water is much the
+// same, and each stock brings every nutrient, so no dose ends much closer.
+fn any_hard_water_world(edit rng: random.Rng) -> (Farm, Tank) {
+  names = List.filled_by(2 + rng.below(3), i => Name("nutrient-{i}"))
+  var water = Water { step_l: Liters.units(100 + any_up_to(edit rng, 2_000_000)), mg_per_l: Map() }
+  var nutrients = Map<Name, Nutrient>()
+  for at, name in names {
+    goal = Goal { target: 100, tolerance: MgPerL(3 + rng.below(20)), ceiling: 150 }
+    (least, most) = if at == 0 { (-1100, -1001) } else { (300, 1000) }
+    measured = any_offset(edit rng, goal.target, goal, least, most)
+    nutrients[name] = Nutrient { measured, goal }
+    water.mg_per_l[name] = any_offset(edit rng, measured, goal, -200, 300)
+  }
+
+  stocks = List.filled_by(1 + rng.below(3), i => Stock {
+    name: "stock-{i}",
+    pulse_ml: Milliliters.units(100 + any_up_to(edit rng, 200_000)),
+    mg_per_l: Map.of(names, name => (name, Strength(MgPerL(1000 + rng.below(50_000))))),
+  })
+
+  farm = Farm { nutrients: names, tanks: Map(), stages: Map(), water, stocks, incompatible: [] }
+  levels = Levels { minimum_l: 2000, capacity_l: 10_000 }
+  (farm, Tank { levels, volume_l: Liters(1000 + rng.below(8000)), nutrients })
+}
+
+fn ends_within_nine_tenths(farm: Farm, tank: Tank, dose: Dose) -> Bool {
+  dose.predict(farm, tank).mg_per_l.all((name, strength) => {
+    goal = tank.nutrients[name].goal
+    10 * (strength - goal.target).units.abs() <= 9 * goal.tolerance.units
+  })
+}
+
+// Working backward seldom gives such a tank, so here the dose is drawn afterward.
+test "a tank is put on target even if that takes most of its room, and ends little closer" {
+  set_time_limit(120s)
+  var rng = random.new(1), tanks = 0
+  while tanks < 3000 {
+    (farm, tank) = any_hard_water_world(edit rng)
+    dose = any_dose(edit rng, farm, tank, microliters(tank.levels.capacity_l - tank.volume_l))
+    if not ends_within_nine_tenths(farm, tank, dose) { continue }
+    if not keeps_the_rules(farm, tank, dose) or not has_fine_pulses(farm, tank) { continue }
+
+    expect is_put_on_target(farm, tank)
+    tanks += 1
+  }
 }
 
 // The stock would take less room, but its chloride leaves the tank further off overall.
