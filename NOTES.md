@@ -32,7 +32,7 @@
 - Rule 5's price is what the least water that gets the tank under its ceilings, and reaches any level, would do by itself. Stock, or more water, is only added if that ends closer, and stays on target if the water alone would. If no water that fits is enough, the price is all that fits.
 - Unless a fill is due, a tank that's already on target gets an empty dose, even if it's low or past its capacity. Water is then advised for the nutrients' sake, and never just to top up. That includes making a low tank large enough for a whole pulse.
 - The closest dose is advised if it's on target. If it isn't, the next choice is the closest that keeps every nutrient within about nine tenths of its tolerance, or as near to that as it can while on target. That too has to end closer than the tank was, or than rule 5's price.
-- Of two doses that are about as close, the one with less water and stock wins, to leave room for rain.
+- Of two doses that are about as close, the one with less water and stock wins, to leave room for rain. But if that leaves no on-target dose that ends closer, the room counts for nothing, so hard water may be advised up to the capacity for a small gain.
 - A tank that's off target is drained only if no dose gets it under its ceilings, or if the dose that was found misses the targets and the closest dose after a drain to the minimum would lower that sum by more than 1. The doses that are weighed at each volume, including the marks and the minimum, are those for the request's level. At the minimum, that's the closest dose that reaches the level, even if it passes it.
 - A tank's margin runs from its minimum up to and including a hundredth of the way to its capacity. A tank is too low to drain if it's at or below its minimum, or if it's inside the margin and a step of water fits.
 - A drain stops at the highest twentieth of the capacity that's above the margin and from which no more draining is needed, or else at the minimum. It passes a mark inside the margin even if no step of water fits there.

@@ -147,7 +147,7 @@ Below, **closer** means closer overall: a smaller sum, over the nutrients, of th
 
 **Where the proofs stop**
 - They cover the calls that finish. A well-formed request that's within its address's limits is proved to be answered unless the server panics on it, and that it doesn't is only tested.
-- They take the search's word for what the best dose is. It isn't certain to find the best one, so a tank may be drained, or left off target, though a better dose exists. A search that never proposed any stock would pass them. So the promise under [When a dose may be missed](#when-a-dose-may-be-missed) is only tested, and REVIEWS.md has a case that breaks it.
+- They take the search's word for what the best dose is. It isn't certain to find the best one, so a tank may be drained, or left off target, though a better dose exists. A search that never proposed any stock would pass them. So the promise under [When a dose may be missed](#when-a-dose-may-be-missed) is only tested.
 - They rely on what Stet's JSON library says a text means, and on the tank, valve and pumps being as the tables and the sensors say.
 
 **Only tested**
@@ -157,4 +157,4 @@ Below, **closer** means closer overall: a smaller sum, over the nutrients, of th
 - Reading the tables' file, and their other checks.
 - Receiving datagrams and handling each just once, and the limits on an address.
 
-A test compares the search with trying every mix in small tanks. Others work tanks out backward from a dose that ends within nine tenths, with and without a level, for roof-1 and for random farms with fine pulses, and with unwanted salts in the water and the stocks. A model controller follows the advice through a year of weather, through two months of top-ups, on 3,000 random farms with no level and 3,000 with one, on 1,500 tanks with a least drain, and on generated readings, and checks the rules and its own tank for itself.
+A test compares the search with trying every mix in small tanks. Others work tanks out backward from a dose that ends within nine tenths, with and without a level, for roof-1 and for random farms with fine pulses, and with unwanted salts in the water and the stocks. Another has hard water, where a dose ends only a little closer. A model controller follows the advice through a year of weather, through two months of top-ups, on 3,000 random farms with no level and 3,000 with one, on 1,500 tanks with a least drain, and on generated readings, and checks the rules and its own tank for itself.

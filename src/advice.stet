@@ -14,10 +14,15 @@ import ./units { Liters, Name, Volume }
 // the last possible drop would be undone by the next reading's noise.
 const drain_marks = 20
 
-// The shares of each tolerance that a dose aims to stay within, if the closest one is off target.
-// The first leaves a tenth for rounding to whole pulses. The second is for when that would end no
-// closer overall than the tank is already, which rule 5 forbids.
-const bands = [0.9, 0.97]
+// What a dose aims for, in turn, if the closest one is off target. The first leaves a tenth of each
+// tolerance for rounding to whole pulses. The others are for when that would end no closer overall
+// than the tank is already, which rule 5 forbids. The last gives up the room for rain, and leaves
+// only the twentieth that fine pulses need.
+const bands: List<Aim> = [
+  :within(0.9, spares_room: true),
+  :within(0.97, spares_room: true),
+  :within(0.95, spares_room: false),
+]
 
 // A dose, and what it's predicted to make.
 pub data Plan { dose: Dose, predicted: Prediction }
@@ -258,10 +263,13 @@ pub fn plan_for_nutrients(farm: Farm, tank: Tank) -> Plan {
 
   diluted = diluted_plan(farm, tank)
   proof water_alone(farm, tank, diluted)
-  for band in bands {
-    plan = searched_plan(farm, tank, :within(band))
-    if not tank.is_on_target(plan.predicted.mg_per_l) { break }
-    if plan.beats(diluted, tank) and safety.stays_under_ceilings(farm, tank, plan.dose) {
+  for at, aim in bands {
+    plan = searched_plan(farm, tank, aim)
+    is_on_target = tank.is_on_target(plan.predicted.mg_per_l)
+    if at == 0 and not is_on_target { break }
+    if is_on_target
+        and plan.beats(diluted, tank)
+        and safety.stays_under_ceilings(farm, tank, plan.dose) {
       return plan
     }
   }

@@ -273,7 +273,8 @@ test "a dose stays nearer the edge if nine tenths would leave the tank further o
   tank =
     sample_tank(999.924, `{"N":134.544,"P":37.5,"K":226.568,"Ca":142.426,"Mg":39.142,"Fe":1.751}`)
   before = tank.miss(tank.measurements())
-  expect tank.miss(searched_plan(farm, tank, :within(0.9)).predicted.mg_per_l) > before
+  expect tank.miss(searched_plan(farm, tank, :within(0.9, spares_room: true)).predicted.mg_per_l)
+    > before
 
   predicted = best_plan(farm, tank).predicted.mg_per_l
   expect tank.is_on_target(predicted) and tank.miss(predicted) < before

@@ -22,8 +22,12 @@ const band_stiffness = 0.04
 
 // The mix that's closest to the targets overall may leave one nutrient outside its tolerance. So a
 // search can also aim for the closest mix that keeps each within a band, which is a share of its
-// tolerance.
-pub type Aim = closest | within(band: F64)
+// tolerance. If it doesn't spare room, being new counts for nothing.
+pub type Aim = closest | within(band: F64, spares_room: Bool)
+
+fn Aim.added_offset(self) -> F64 {
+  if self is :within(_, false) { own_offset } else { added_offset }
+}
 
 // A quantity of liquid. All of its numbers add up when liquids are mixed.
 pub data Liquid {
@@ -54,17 +58,17 @@ pub fn solution(tank: Tank) -> Liquid {
   bulk(tank, microliters(tank.volume_l), tank.measurements(), own_offset)
 }
 
-pub fn water_step(farm: Farm, tank: Tank) -> Liquid {
-  bulk(tank, microliters(farm.water.step_l), farm.water.mg_per_l, added_offset)
+pub fn water_step(farm: Farm, tank: Tank, aim: Aim) -> Liquid {
+  bulk(tank, microliters(farm.water.step_l), farm.water.mg_per_l, aim.added_offset())
 }
 
-pub fn pulse(stock: Stock, tank: Tank) -> Liquid {
+pub fn pulse(stock: Stock, tank: Tank, aim: Aim) -> Liquid {
   volume = stock.pulse_ml.units
   excess = tank.nutrients.map((name, nutrient) => {
     i128(volume) * safety.excess(stock, name, nutrient.goal.ceiling)
   })
 
-  Liquid { volume, offsets: offsets(tank, volume, stock.mg_per_l, added_offset), excess }
+  Liquid { volume, offsets: offsets(tank, volume, stock.mg_per_l, aim.added_offset()), excess }
 }
 
 // Mixes in `count` of a portion, or takes them back out if it's negative.
@@ -161,7 +165,7 @@ fn limit_rows(tank: Tank, liquids: [Liquid], aim: Aim, least_volume: Int) -> Lis
 
   for at, nutrient in tank.nutrients.values() {
     rows.push(ceiling_row(liquids, at, nutrient.goal.tolerance))
-    if aim is :within(band) {
+    if aim is :within(band, _) {
       for side in [1.0, -1.0] {
         outside = liquids.map(liquid => side * liquid.offsets[at] - band * F64(liquid.volume))
         rows.push(outside.map(weight => band_stiffness * weight))

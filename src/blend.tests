@@ -4,7 +4,8 @@ import ./units { Volume }
 // The ideal steps of water, and then pulses of each of the sample farm's stocks.
 fn ideal(tank: Tank) -> Text {
   farm = sample_farm()
-  portions = [water_step(farm, tank)] + farm.stocks.map(stock => pulse(stock, tank))
+  portions =
+    [water_step(farm, tank, :closest)] + farm.stocks.map(stock => pulse(stock, tank, :closest))
   ideal_counts(tank, solution(tank), portions, :closest, 0)
     .map(count => count.to_fixed(0))
     .join(" ")

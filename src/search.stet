@@ -39,7 +39,8 @@ type Nudge { portion: Int, count: Int }
 pub fn propose(farm: Farm, tank: Tank, stocks: [Stock], aim: Aim) -> Proposal {
   claim rules.is_whole_steps(farm, result.water_l)
 
-  portions = stocks.map(stock => blend.pulse(stock, tank)) + [blend.water_step(farm, tank)]
+  portions =
+    stocks.map(stock => blend.pulse(stock, tank, aim)) + [blend.water_step(farm, tank, aim)]
   search = Search {
     least_volume: tank.least_volume(farm.water),
     capacity: microliters(tank.levels.capacity_l),
@@ -116,7 +117,7 @@ fn Search.best_top_up(self, take mix: Mix) -> Mix {
 fn Search.best_from(self, tank: Tank, start: Mix) -> Mix {
   watered = @topped_up(copy start, @water())
   ideal = blend.ideal_counts(tank, start.liquid, @portions, @aim, @least_volume)
-  if @aim is :within(_) and not blend.meets_tolerances(start.liquid, @portions, ideal) {
+  if @aim is :within(_, _) and not blend.meets_tolerances(start.liquid, @portions, ideal) {
     return watered
   }
 
@@ -128,7 +129,7 @@ fn Search.best_from(self, tank: Tank, start: Mix) -> Mix {
   // Trying these for each band too would make the slowest requests several times slower.
   to_level = F64(watered.counts[@water()] - @least_steps)
   for share in room_shares {
-    if @aim is :within(_) or not @needs_volume(best.liquid) { break }
+    if @aim is :within(_, _) or not @needs_volume(best.liquid) { break }
     @try_water(tank, start, to_level + share * F64(@room_for(watered.liquid, @water())), edit best)
   }
 
@@ -168,13 +169,13 @@ fn Search.prefers(self, liquid: Liquid, other: Liquid) -> Bool {
   is_closer = liquid.score() < other.score() - least_gain
   match @aim {
     :closest => is_closer
-    :within(_) => not liquid.is_off_target() and (is_closer or other.is_off_target())
+    :within(_, _) => not liquid.is_off_target() and (is_closer or other.is_off_target())
   }
 }
 
 // Rounding may have left a mix a little outside its band. A change mustn't take it further out.
 fn Search.keeps_band(self, before: Liquid, after: Liquid) -> Bool {
-  :within(band) = @aim else return true
+  :within(band, _) = @aim else return true
   after.worst_offset() / F64(after.volume) <= max(band, before.worst_offset() / F64(before.volume))
 }
 
