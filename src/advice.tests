@@ -211,10 +211,10 @@ test "a drain passes a mark that's inside the margin, and stops at the minimum" 
   expect summary(farm, tank) == "drain to 949.495"
 }
 
-// One pulse is just right for 20 L, and two for 40 L.
-test "a least drain stops inside the margin even if the dose there is worse" {
+// One pulse is just right for 20 L, and two for 40 L. A step of 80 L doesn't fit in the margin.
+test "a least drain doesn't stop inside the margin, where the dose would be worse" {
   var farm = sample_farm(), tank = nursery(40.2, on_target.replace(`"N":150`, `"N":0`))
-  farm.water.step_l = 70
+  farm.water.step_l = each(Liters(70), Liters(80))
   farm.stocks = [Stock { name: "urea", pulse_ml: 4, mg_per_l: Map.of_pairs([("N", 450_000)]) }]
   farm.incompatible = []
   tank.nutrients.retain((name, _) => name == "N")
@@ -222,9 +222,10 @@ test "a least drain stops inside the margin even if the dose there is worse" {
   expect summary(farm, tank) == "drain to 40.000"
 
   tank.levels.least_drain_l = 19.7
-  expect summary(farm, tank) == "drain to 20.500"
-  :dose(next) = advise(farm, Tank { ..tank, volume_l: 20.5 }) else panic("it was drained again")
-  expect tank.miss(next.predicted.mg_per_l) > tank.miss(best_plan(farm, tank).predicted.mg_per_l)
+  expect summary(farm, tank) == "drain to 20.000"
+  :dose(next) = advise(farm, Tank { ..tank, volume_l: 20 }) else panic("it was drained again")
+  expect next.dose == Dose { steps: [Map.of_pairs([("urea", 1)])] }
+  expect next.predicted.mg_per_l["N"] == 89.982 and tank.is_on_target(next.predicted.mg_per_l)
 }
 
 const nearly_full = `{"N":111.54,"P":29.171,"K":124.438,"Ca":74.981,"Mg":20.048,"Fe":1.207}`

@@ -73,7 +73,6 @@ test "a least drain changes no dose, even if it's more than the level" {
 // Rule 6.
 test "a least drain stops at the minimum" {
   datagram = request("803", strong_mix)
-  expect ask(farm_with_least_drain(602.999), datagram) == drain(602.999, 200.001)
   for least in [Liters(603), Liters(603.001), Liters(803), Liters(1000)] {
     expect ask(farm_with_least_drain(least), datagram) == drain(603, 200)
   }
@@ -82,10 +81,14 @@ test "a least drain stops at the minimum" {
   expect ask(farm_with_least_drain(20), overdosed) == drain(10, 200)
 }
 
-test "a least drain may stop inside the margin" {
-  farm = farm_with_least_drain(598)
-  expect ask(farm, request("803", strong_mix)) == drain(598, 205)
-  expect is_on_target(ask(farm, request("205", strong_mix)))
+test "a least drain that would stop inside the margin goes on to the minimum" {
+  datagram = request("803", strong_mix)
+  expect ask(farm_with_least_drain(594.999), datagram) == drain(594.999, 208.001)
+  for least in [Liters(595), Liters(598), Liters(600), Liters(602.999)] {
+    expect ask(farm_with_least_drain(least), datagram) == drain(603, 200)
+  }
+
+  expect is_on_target(ask(sample_farm(), request("200", strong_mix)))
 }
 
 // Rule 9. The nursery's pulses are coarse, so it can be dosed at 40 L but not at 39 L.
