@@ -54,16 +54,18 @@ pub fn advise(farm: Farm, tank: Tank) -> Advice {
 
 // No solution is thrown away for nothing. Asking again after a drain gets a dose, and unless the
 // drain was the only way under a ceiling, that dose is on target or beats the one without a drain.
-// The exception is a least drain that stops inside the margin, where a tank gets whatever dose
-// there is.
 pub proof fn a_drain_pays_off(farm: Farm, tank: Tank) {
   claim if advise(farm, tank) returns :drain(level) {
     if advise(farm, rules.drained_to(tank, level)) returns next {
-      next is :dose(plan)
-        and (not rules.can_dilute(farm, tank)
-          or is_gain(farm, tank, plan)
-          or is_least_drain_into_margin(tank, level))
+      next is :dose(plan) and (not rules.can_dilute(farm, tank) or is_gain(farm, tank, plan))
     }
+  }
+}
+
+// Rule 16.
+pub proof fn no_drain_stops_in_the_margin(farm: Farm, tank: Tank) {
+  claim if advise(farm, tank) returns :drain(level) {
+    level == tank.levels.minimum_l or rules.is_above_margin(tank, level)
   }
 }
 
@@ -151,12 +153,6 @@ pub proof fn water_is_tried_before_the_room(farm: Farm, tank: Tank) {
 spec fn is_gain(farm: Farm, tank: Tank, plan: Plan) -> Bool {
   rules.is_on_target(tank, plan.predicted.mg_per_l)
     or rules.miss(tank, plan.predicted.mg_per_l) < rules.miss(tank, rules.found(farm, tank))
-}
-
-spec fn is_least_drain_into_margin(tank: Tank, level: Volume) -> Bool {
-  tank.levels.least_drain_l == tank.volume_l - level
-    and level > tank.levels.minimum_l
-    and not rules.is_above_margin(tank, level)
 }
 
 // `deepest` is the closest plan for the tank at its minimum.
