@@ -1,10 +1,5 @@
 # Notes
 
-## Open questions
-- What if a tank's least drain would take it below its minimum? Rule 6 outranks the ticket, so for now the drain stops at the minimum, and is less than the least drain.
-- What if a tank's least drain would stop where it's told to drain again? That can happen with coarse pulses or large steps of water. Rule 9 outranks the ticket, so for now the drain stays as small as it would be with no least drain. Going on to a lower mark would keep the rule too, but would throw away more than you asked for.
-- Should a least drain stop inside the margin? For now it does, as the ticket says, and the tank then gets a dose. With very coarse pulses, that dose can be worse than the one with no drain at all.
-
 ## Rules that must always hold
 1. Advice never overfills my tank.
 2. Advice never doses a nutrient past its ceiling, even partway through, in whatever order the pumps run.
@@ -37,7 +32,7 @@
 - A tank that's off target is drained only if no dose gets it under its ceilings, or if the dose that was found misses the targets and the closest dose after a drain to the minimum would lower that sum by more than 1. The doses that are weighed at each volume, including the marks and the minimum, are those for the request's level. At the minimum, that's the closest dose that reaches the level, even if it passes it.
 - A tank's margin runs from its minimum up to and including a hundredth of the way to its capacity. A tank is too low to drain if it's at or below its minimum, or if it's inside the margin and a step of water fits.
 - A drain stops at the highest twentieth of the capacity that's above the margin and from which no more draining is needed, or else at the minimum. It passes a mark inside the margin even if no step of water fits there.
-- If that would let out less than the tank's least drain, it lets out exactly the least drain, with or without a level, and may stop between marks or inside the margin. Rules 6 and 9 come first, as the open questions say.
+- If that would let out less than the tank's least drain, it lets out exactly the least drain, with or without a level, and may stop between marks. One that would stop inside the margin goes on to the minimum, whether or not a step of water fits there, and one that would pass the minimum stops there. One that would stop above the margin, where the tank is drained again, stays as it would be with no least drain.
 - A tank that's too low to drain, and that water can't bring under a ceiling, gets all the water that fits and no stock. It's then drained and watered in turns.
 - Each stock's pulses go in one step: the first, in the tables' order, that has nothing incompatible with it. That isn't always the fewest steps.
 - A volume of 0 is refused. It's more likely a failed sensor than an empty tank, and filling a full tank would flood it. An emptied tank is reported by `"empty":true` with a level, and neither `volume_l` nor `mg_per_l`. Any other use of `empty` is a `bad_request`.

@@ -74,9 +74,11 @@ A drain that would be smaller becomes exactly that much, with or without a level
 
     {"advice":"drain","id":7,"drain_l":20.000,"down_to_l":783.000}
 
-It never changes a dose, or whether to drain. **A drain can still be less than the least drain,** in two cases:
+If that would stop inside the margin, the drain goes on to the minimum, whether or not a step of water fits there.
+
+A least drain never changes a dose, or whether to drain. **A drain can still be less than the least drain,** in two cases:
 - It would take the tank below its minimum. It then stops at the minimum.
-- It would stop where the tank is told to drain again, which can happen with pulses as coarse as the nursery's. It then stays as it would be with no least drain, so that a dose follows it.
+- It would stop above the margin, where the tank is told to drain again, which can happen with pulses as coarse as the nursery's. It then stays as it would be with no least drain, so that a dose follows it.
 
 ## When a dose may be missed
 If a dose that keeps the rules in NOTES.md can leave every nutrient within nine tenths of its tolerance, the reply is an on-target dose, and a drain goes no lower than the first mark where that's so, except to let out the tank's least drain. Where the only on-target doses are nearer the edge, the reply may be either.
@@ -128,15 +130,15 @@ Below, **closer** means closer overall: a smaller sum, over the nutrients, of th
 - The dose ends under the ceilings whenever the water that fits can. If water can't, the tank only gets a dose when it's too low to drain, and that's all the water that fits and no stock.
 
 **Proved of a drain**
-- It lowers the tank, and never below its minimum. Its `drain_l` and `down_to_l` add up to the reported volume.
+- It lowers the tank, and stops above the margin or exactly at the minimum. Its `drain_l` and `down_to_l` add up to the reported volume.
 - A tank that's on target, empty or too low to drain is never told to. If it's too low to drain and past a ceiling, it gets water whenever a step fits.
 - If water alone would get a tank under its ceilings and put it on target, however a tie is rounded, it gets an on-target dose and no drain. That isn't proved of a tank that needs more water than this to be on target.
 - A tank that's off target, and not too low to drain, is always told to drain in two cases, and in no other. One is that water can't get it under its ceilings. The other is that the dose that was found misses the targets, and the closest one after a drain to the minimum would lower the sum above by more than 1. Both doses are for the request's level.
 - With no least drain, it stops at the highest twentieth of the capacity, above the margin, where neither case holds, or else at the minimum.
-- If that would let out less than the tank's least drain, it lets out exactly the least drain, with the two exceptions under [A least drain](#a-least-drain). A drain that's already large enough stays as it is.
+- If that would let out less than the tank's least drain, it lets out exactly the least drain, with the three exceptions under [A least drain](#a-least-drain). A drain that's already large enough stays as it is.
 - For the same request, a least drain never changes a dose, or whether to drain, or another tank's advice, and never makes a drain smaller. The dose after the larger drain may be worse than the one after the smaller.
 - Asking again at exactly `down_to_l`, with the same nutrients and level, gets a dose. If the outlet stops short, the reply may be another drain.
-- That dose is on target, or closer than the one that was found without a drain. This leaves out a drain that was needed to get under a ceiling, and a least drain that stops inside the margin and above the minimum.
+- That dose is on target, or closer than the one that was found without a drain. This leaves out only a drain that was needed to get under a ceiling.
 
 **Proved of the tables:** the server doesn't serve any in which two stocks share a name, an incompatible pair doesn't name two different stocks, a least drain isn't above 0 and at most its tank's capacity, or a stock or the water holds a nutrient that some stage has no ceiling for.
 

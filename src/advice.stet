@@ -70,7 +70,8 @@ pub proof fn no_drain_stops_in_the_margin(farm: Farm, tank: Tank) {
 }
 
 // Rules 6 and 14, against the advice with no least drain, whatever the tables say of other tanks.
-// A drain that goes further than it would have lets out no more than the least drain.
+// A drain that goes further than it would have lets out no more than the least drain, unless that
+// would stop inside the margin.
 pub proof fn a_least_drain_is_harmless(farm: Farm, tank: Tank, tanks: Map<Name, Levels>) {
   spec plain = Tank { ..tank, levels: Levels { ..tank.levels, least_drain_l: none } }
   claim if advise(farm, tank) returns advised
@@ -80,7 +81,9 @@ pub proof fn a_least_drain_is_harmless(farm: Farm, tank: Tank, tanks: Map<Name, 
       :drain(stop) => advised is :drain(level)
         and tank.levels.minimum_l <= level <= stop
         and (level == stop
-          or (tank.levels.least_drain_l is some(least) and tank.volume_l - level <= least))
+          or (tank.levels.least_drain_l is some(least)
+            and (tank.volume_l - level <= least
+              or not rules.is_above_margin(tank, tank.volume_l - least))))
     }
   }
 }
@@ -183,8 +186,9 @@ fn highest_stop(farm: Farm, tank: Tank, deepest: Plan) -> Volume {
   tank.levels.minimum_l
 }
 
-// Lowers `stop` to let out the tank's least drain, or as much of it as is above the minimum. Where
-// pulses are coarse, a lower tank can be harder to dose, and rule 9 then keeps the stop as it is.
+// Lowers `stop` to let out the tank's least drain, or to the minimum if that would reach the
+// margin. Where pulses are coarse, a lower tank can be harder to dose, and rule 9 then keeps the
+// stop.
 fn worthwhile_stop(farm: Farm, tank: Tank, stop: Volume, deepest: Plan) -> Volume {
   proved require rules.is_highest_stop(farm, tank, stop) and not rules.is_measured_on_target(tank)
   proved require identical(
@@ -196,11 +200,11 @@ fn worthwhile_stop(farm: Farm, tank: Tank, stop: Volume, deepest: Plan) -> Volum
   least = tank.levels.least_drain_l else return stop
   if tank.volume_l - stop >= least { return stop }
 
-  level = max(tank.volume_l - least, tank.levels.minimum_l)
+  level = tank.volume_l - least
+  if not tank.levels.is_above_margin(level) { return tank.levels.minimum_l }
+
   drained = Tank { ..copy tank, volume_l: level }
-  gets_a_dose = drained.is_too_low_to_drain(farm.water)
-    or best_plan(farm, drained).is_good_enough(farm, drained, deepest)
-  if gets_a_dose { level } else { stop }
+  if best_plan(farm, drained).is_good_enough(farm, drained, deepest) { level } else { stop }
 }
 
 fn Plan.reaches_targets(self, farm: Farm, tank: Tank) -> Bool {

@@ -195,12 +195,13 @@ fn with_least_drain(farm: Farm, least_drain_l: Volume?) -> Farm {
   changed
 }
 
-// A least drain only changes a drain that's smaller, and only as far as rules 6 and 9 allow.
+// A least drain only changes a drain that's smaller, and only as far as rules 6, 9 and 16 allow.
 fn Pool.expect_least_drain(self, farm: Farm, least: Liters, reply: json.Doc) {
   plain = with_least_drain(farm, none)
   usual = @ask(plain)
   if usual.at("advice").text() == "drain" and usual.at("drain_l").float() < F64(least) {
-    wanted = max(thousandths(@liters) - least.units, levels(farm).minimum_l.units)
+    var wanted = thousandths(@liters) - least.units
+    if not is_above_margin(farm, F64(wanted) / 1000.0) { wanted = levels(farm).minimum_l.units }
     if @ask_at(plain, F64(wanted) / 1000.0).at("advice").text() == "dose" {
       expect thousandths(reply.at("down_to_l").float()) == wanted
       return
@@ -224,7 +225,7 @@ fn Pool.follow_advice(edit self, farm: Farm, edit rng: random.Rng) -> Outcome {
     expect reply.at("drain_l").float() > 0.0
     expect (@liters - reply.at("drain_l").float() - reply.at("down_to_l").float()).abs() < 1e-6
     @liters = reply.at("down_to_l").float()
-    expect @liters >= F64(levels(farm).minimum_l)
+    expect @liters == F64(levels(farm).minimum_l) or is_above_margin(farm, @liters)
     return :drained
   }
 

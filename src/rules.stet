@@ -463,11 +463,16 @@ pub spec fn is_highest_stop(farm: Farm, tank: Tank, level: Volume) -> Bool {
     }
 }
 
-// Where a drain stops, if it would stop at `usual` with no least drain. Rules 6 and 9 come first.
+// Where a drain stops, if it would stop at `usual` with no least drain. Rules 6, 9 and 16 come
+// first.
 pub spec fn is_worthwhile_stop(farm: Farm, tank: Tank, usual: Volume, level: Volume) -> Bool {
   if tank.levels.least_drain_l is some(least) and tank.volume_l.units - usual.units < least.units {
-    wanted = Liters.units(max(tank.volume_l.units - least.units, tank.levels.minimum_l.units))
-    level == if needs_drain(farm, drained_to(tank, wanted)) { usual } else { wanted }
+    wanted = Liters.units(tank.volume_l.units - least.units)
+    if is_above_margin(tank, wanted) {
+      level == if needs_drain(farm, drained_to(tank, wanted)) { usual } else { wanted }
+    } else {
+      level == tank.levels.minimum_l
+    }
   } else {
     level == usual
   }
