@@ -48,6 +48,30 @@ test "a fill is due only if a whole step of water fits under the level" {
   expect plan_for(sample_farm(), filling(950, on_target, 800)).dose == Dose {}
 }
 
+test "a top-up that water leaves within a tenth of every tolerance runs no pump" {
+  top_ups: List<(Volume, Volume)> = [(799.5, 0.5), (799, 1), (799.3, 0.5), (792.5, 7.5)]
+  for (volume_l, water_l) in top_ups {
+    expect plan_for(sample_farm(), filling(volume_l, on_target, 800)).dose == Dose { water_l }
+  }
+
+  predicted = plan_for(sample_farm(), filling(799.5, on_target, 800)).predicted
+  expect predicted.volume_l == 800
+  expect predicted.mg_per_l["N"] == 149.906 and predicted.mg_per_l["K"] == 209.869
+  expect plan_for(sample_farm(), filling(792.5, on_target, 800)).predicted.mg_per_l["K"] == 208.031
+}
+
+// A tenth of potassium's tolerance is 2 mg/L. Water alone would make it 207.9, 208 and 207.999.
+test "a top-up that water leaves any further off has stock" {
+  expect not plan_for(sample_farm(), filling(792, on_target, 800)).dose.steps.is_empty()
+
+  var tank = filling(799.5, on_target, 800)
+  tank.nutrients["K"].measured = 208.13
+  expect plan_for(sample_farm(), tank).dose == Dose { water_l: 0.5 }
+
+  tank.nutrients["K"].measured = 208.129
+  expect not plan_for(sample_farm(), tank).dose.steps.is_empty()
+}
+
 test "a tank that's due no fill gets the dose that it would with no level" {
   mg_per_l = each(after_rain, after_heat)
   tank = filling(640, mg_per_l, each(Liters(200.5), Liters(640.499)))
