@@ -17,6 +17,7 @@
 14. A least drain never changes a dose, or whether to drain, and never makes a drain smaller.
 15. A drain's `drain_l` and `down_to_l` add up to the volume that I reported.
 16. No drain stops inside the margin, except at the minimum. Unless it was needed to get under a ceiling, the dose after a drain is on target, or closer than the one that was found without it.
+17. A fill that water alone would leave on target, and within a tenth of every tolerance, is that water, and runs no pump.
 
 ## Other rules
 - A fill is due when a step of water fits between the tank's volume and its level. If none is due, any dose is the one that the search finds with no level, and being above the level is no reason to drain.

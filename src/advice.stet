@@ -143,6 +143,13 @@ pub proof fn a_fill_is_harmless(farm: Farm, tank: Tank) {
   }
 }
 
+// Rule 17.
+pub proof fn a_small_top_up_runs_no_pump(farm: Farm, tank: Tank) {
+  claim if rules.needs_only_water(farm, tank) and advise(farm, tank) returns :dose(plan) {
+    rules.is_least_water_alone(farm, tank, plan)
+  }
+}
+
 // Unlike `is_first_choice`, this doesn't take the search's word that the room for rain is needed.
 pub proof fn water_is_tried_before_the_room(farm: Farm, tank: Tank) {
   claim if rules.is_due_a_fill(farm, tank)

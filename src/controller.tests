@@ -37,6 +37,13 @@ fn Pool.is_on_target(self, farm: Farm) -> Bool {
   })
 }
 
+fn Pool.is_within_a_tenth(self, farm: Farm) -> Bool {
+  @mg_per_l.all((name, strength) => {
+    Goal { target, tolerance, .. } = goal(farm, name)
+    (thousandths(strength) - target.units).abs() <= tolerance.units / 10
+  })
+}
+
 // The sum of the squares of how many tolerances each nutrient is off target.
 fn Pool.miss(self, farm: Farm) -> F64 {
   var total = 0.0
@@ -249,8 +256,13 @@ fn Pool.follow_advice(edit self, farm: Farm, edit rng: random.Rng) -> Outcome {
   }
 
   is_fill = before.is_short(farm, 0)
+  diluted = before.diluted(farm)
   expect (not is_fill and predicted.is_no_further_than(before, farm))
-    or predicted.is_no_further_than(before.diluted(farm), farm)
+    or predicted.is_no_further_than(diluted, farm)
+  if is_fill and diluted.is_on_target(farm) and diluted.is_within_a_tenth(farm) {
+    expect steps.is_empty() and thousandths(predicted.liters) == thousandths(diluted.liters)
+  }
+
   expect reply.at("on_target").bool() == predicted.is_on_target(farm)
   if water_l == 0.0 and steps.is_empty() { return :left_alone }
 
@@ -306,6 +318,21 @@ test "a tank that loses 40 L a day stays on target and at its level" {
     expect pool.follow_advice(farm, edit rng) is :dosed
     expect pool.is_on_target(farm) and thousandths(pool.liters) <= 900_000
   }
+}
+
+test "a tank that loses a few liters a day gets stock only on some days" {
+  farm = sample_farm()
+  var rng = random.new(1), days_with_stock = 0
+  mg_per_l = Map.of(farm.nutrients, name => (name, F64(goal(farm, name).target)))
+  var pool = Pool { liters: 900.0, mg_per_l, level: 900 }
+  for _ in 0..200 {
+    pool.liters -= 1.0 + 4.0 * rng.float()
+    pool.round()
+    if pool.ask(farm).at("steps").items().count() > 0 { days_with_stock += 1 }
+    expect pool.follow_advice(farm, edit rng) is :dosed and pool.is_within_a_tenth(farm)
+  }
+
+  expect 0 < days_with_stock < 100
 }
 
 // Each turn leaves about a fifth of the surplus, so six of them take the most that can be reported

@@ -314,6 +314,21 @@ pub spec fn is_cured_by_water(farm: Farm, tank: Tank) -> Bool {
   }
 }
 
+// On target, with every nutrient at most a tenth of its tolerance from its target.
+pub spec fn is_near_targets(tank: Tank, contents: Contents) -> Bool {
+  is_on_target(tank, contents) and every name, nutrient in tank.nutrients {
+    off = listed(contents, name) - nutrient.goal.target.units
+    -nutrient.goal.tolerance.units <= 10 * off <= nutrient.goal.tolerance.units
+  }
+}
+
+// Whether a fill is due, and water alone ends near the targets, whichever way a tie is rounded.
+pub spec fn needs_only_water(farm: Farm, tank: Tank) -> Bool {
+  is_due_a_fill(farm, tank) and every diluted: Plan {
+    if is_least_water_alone(farm, tank, diluted) { is_near_targets(tank, diluted.predicted.mg_per_l) }
+  }
+}
+
 // The price of getting under a ceiling, or of a fill, is what the least water would do by itself.
 pub spec fn is_within_price(farm: Farm, tank: Tank, predicted: Prediction) -> Bool {
   any diluted: Plan {
