@@ -1,5 +1,8 @@
 # Notes
 
+## Open questions
+- What if all the water that fits leaves a fill past a ceiling by under 0.0005 mg/L, so that it's still predicted on target and within a tenth? For now I take rule 17 to choose the dose, and not whether to drain, so that tank is drained, like any other that water can't get under a ceiling.
+
 ## Rules that must always hold
 1. Advice never overfills my tank.
 2. Advice never doses a nutrient past its ceiling, even partway through, in whatever order the pumps run.
@@ -21,14 +24,14 @@
 
 ## Other rules
 - A fill is due when a step of water fits between the tank's volume and its level. If none is due, any dose is the one that the search finds with no level, and being above the level is no reason to drain.
-- Stock counts toward the level, so a small top-up may be a pulse or two and no water.
+- Stock counts toward the level, so a small top-up that rule 17 doesn't cover may be a few pulses and no water.
 - A fill stays at its level whenever the search finds an on-target dose there, even near the edge of a tolerance.
 - A fill that can't be on target at its level is chosen like any other dose, among those that reach the level, so it may go up to the capacity. If the stocks can't keep up, the tank is filled anyway.
 - "Closer" means a smaller sum, over the nutrients, of the square of how many tolerances each is off target. So one nutrient may be moved away from its target to help the others.
 - A tank that's past a ceiling gets no stock at all until water, or a drain and then water, has brought every nutrient back to its ceiling.
 - Rule 5's price is what the least water that gets the tank under its ceilings, and reaches any level, would do by itself. Stock, or more water, is only added if that ends closer, and stays on target if the water alone would. If no water that fits is enough, the price is all that fits.
 - Unless a fill is due, a tank that's already on target gets an empty dose, even if it's low or past its capacity. Water is then advised for the nutrients' sake, and never just to top up. That includes making a low tank large enough for a whole pulse.
-- The closest dose is advised if it's on target. If it isn't, the next choice is the closest that keeps every nutrient within about nine tenths of its tolerance, or as near to that as it can while on target. That too has to end closer than the tank was, or than rule 5's price.
+- Apart from rule 17, the closest dose is advised if it's on target. If it isn't, the next choice is the closest that keeps every nutrient within about nine tenths of its tolerance, or as near to that as it can while on target. That too has to end closer than the tank was, or than rule 5's price.
 - Of two doses that are about as close, the one with less water and stock wins, to leave room for rain. But if that leaves no on-target dose that ends closer, the room counts for nothing, so hard water may be advised up to the capacity for a small gain.
 - A tank that's off target is drained only if no dose gets it under its ceilings, or if the dose that was found misses the targets and the closest dose after a drain to the minimum would lower that sum by more than 1. The doses that are weighed at each volume, including the marks and the minimum, are those for the request's level. At the minimum, that's the closest dose that reaches the level, even if it passes it.
 - A tank's margin runs from its minimum up to and including a hundredth of the way to its capacity. A tank is too low to drain if it's at or below its minimum, or if it's inside the margin and a step of water fits.

@@ -52,6 +52,8 @@ A request may have `fill_to_l`, its **level,** from one step of water above the 
                   "mg_per_l":{"N":150.056,"P":40.009,"K":210.085,"Ca":130.006,"Mg":34.972,"Fe":2.001}},
      "on_target":true}
 
+**A small top-up is water alone,** if that's predicted on target, with every nutrient at most a tenth of its tolerance from its target. So the same tank at 895 L gets 5 L of water and no steps. **Water alone** means the least water that gets the tank under its ceilings and reaches any level, or else all that fits.
+
 **A fresh fill,** for a tank that you've emptied. It has `"empty":true` in place of `volume_l` and `mg_per_l`. The server takes your word for that, so **never send it for a tank that holds anything.** A `volume_l` of 0 is refused, since it may be a failed sensor.
 
     {"id":7,"tank":"roof-1","stage":"seedling","empty":true,"fill_to_l":900}
@@ -110,7 +112,7 @@ On the sample tables, roof-1 is covered at either stage and at any volume, since
 ## What's proved, and what's tested
 src/rules.stet states the rules. The proofs run from the bytes of a datagram to the bytes that are sent back, for any tables that the server accepts.
 
-Below, **closer** means closer overall: a smaller sum, over the nutrients, of the square of how many tolerances each is off target. So a closer dose may still move one nutrient away from its target. **Water alone** means the least water that gets the tank under its ceilings and reaches any level, or else all that fits.
+Below, **closer** means closer overall: a smaller sum, over the nutrients, of the square of how many tolerances each is off target. So a closer dose may still move one nutrient away from its target.
 
 **Proved of each reply**
 - Handling a datagram sends at most one reply, which goes to its sender and has its `id`. The server sends no other datagram.
@@ -121,7 +123,7 @@ Below, **closer** means closer overall: a smaller sum, over the nutrients, of th
 - Stocks that are marked incompatible never share a step, and a step names only the farm's stocks.
 - Its water is a whole number of the valve's steps.
 - The predicted volume is exactly what the reply's water and pulses make, and each predicted nutrient is the exact value rounded to 0.001 mg/L. `on_target` is judged by those rounded values.
-- A tank that's on target and due no fill gets an empty dose, and any other dose is the one that the search settled on.
+- A tank that's on target and due no fill gets an empty dose. A fill is water alone, with no stock, if that's predicted on target and within a tenth of every tolerance. Any other dose is the one that the search settled on.
 - A fill is on target and doesn't pass its level whenever the search finds such a fill, or water alone makes one, however a tie is rounded. Only otherwise may it go up to the capacity.
 - The search settles on the closest dose that it finds, unless that one is off target and another is on target. For a fill that keeps to its level, only doses that do so are compared.
 - Each stock in it has at least ten times a target that's above 0, and more of that nutrient than the water has.
@@ -159,4 +161,4 @@ Below, **closer** means closer overall: a smaller sum, over the nutrients, of th
 - Reading the tables' file, and their other checks.
 - Receiving datagrams and handling each just once, and the limits on an address.
 
-A test compares the search with trying every mix in small tanks. Others work tanks out backward from a dose that ends within nine tenths, with and without a level, for roof-1 and for random farms with fine pulses, and with unwanted salts in the water and the stocks. Another has hard water, where a dose ends only a little closer. A model controller follows the advice through a year of weather, through two months of top-ups, on 3,000 random farms with no level and 3,000 with one, on 1,500 tanks with a least drain, and on generated readings, and checks the rules and its own tank for itself.
+A test compares the search with trying every mix in small tanks. Others work tanks out backward from a dose that ends within nine tenths, with and without a level, for roof-1 and for random farms with fine pulses, and with unwanted salts in the water and the stocks. Another has hard water, where a dose ends only a little closer. A model controller follows the advice through a year of weather, through months of large and small top-ups, on 3,000 random farms with no level and 3,000 with one, on 1,500 tanks with a least drain, and on generated readings, and checks the rules and its own tank for itself.

@@ -227,7 +227,8 @@ fn Plan.is_good_enough(self, farm: Farm, tank: Tank, deepest: Plan) -> Bool {
     or tank.miss(@predicted.mg_per_l) <= tank.miss(deepest.predicted.mg_per_l) + miss_at_tolerance
 }
 
-// The room above the level is kept for rain, so a fill only uses it if it's off target without.
+// A fill is water alone if that ends near the targets. The room above the level is kept for rain,
+// so any other fill only uses it if it's off target without.
 pub fn best_plan(farm: Farm, tank: Tank) -> Plan {
   claim rules.is_first_choice(farm, tank, result)
   claim rules.is_allowed(farm, tank, result)
@@ -235,13 +236,19 @@ pub fn best_plan(farm: Farm, tank: Tank) -> Plan {
     rules.is_on_target(tank, result.predicted.mg_per_l)
   }
 
-  if tank.is_due_a_fill(farm.water) and plan_at_level(farm, tank) is some(plan) { return plan }
-  plan_for_nutrients(farm, tank)
+  if not tank.is_due_a_fill(farm.water) { return plan_for_nutrients(farm, tank) }
+
+  diluted = diluted_plan(farm, tank)
+  proof water_alone(farm, tank, diluted)
+  proof least_water_keeps_to_level(farm, tank, diluted.dose.water_l)
+  if tank.is_near_targets(diluted.predicted.mg_per_l) { return diluted }
+
+  plan_at_level(farm, tank) else plan_for_nutrients(farm, tank)
 }
 
 // An on-target fill that doesn't pass the level, if the search finds one.
 fn plan_at_level(farm: Farm, tank: Tank) -> Plan? {
-  proved require rules.is_due_a_fill(farm, tank)
+  proved require rules.is_due_a_fill(farm, tank) and not rules.is_plain_top_up(farm, tank)
   claim (result is not none) == rules.can_spare_room(farm, tank)
   claim if result is some(plan) {
     rules.is_allowed(farm, tank, plan) and rules.is_first_choice(farm, tank, plan)
@@ -303,7 +310,7 @@ pub fn closest_plan(farm: Farm, tank: Tank) -> Plan {
 }
 
 // This is an empty dose unless the tank is past a ceiling or due a fill.
-fn diluted_plan(farm: Farm, tank: Tank) -> Plan {
+pub fn diluted_plan(farm: Farm, tank: Tank) -> Plan {
   checked_plan(farm, tank, Dose { water_l: dilution.least_water(farm, tank) })
 }
 
@@ -352,6 +359,22 @@ proof fn room_breaks_no_rule(farm: Farm, tank: Tank, capped: Tank, plan: Plan) {
   prove rules.is_sound(farm, tank, plan.dose, plan.predicted)
   prove rules.does_no_harm(farm, tank, plan.dose, plan.predicted)
   prove rules.heads_under_ceilings(farm, tank, plan.dose)
+}
+
+// The least water only passes the level to get under a ceiling.
+proof fn least_water_keeps_to_level(farm: Farm, tank: Tank, water_l: Liters) {
+  require rules.is_due_a_fill(farm, tank) and dilution.does_water_dilute(farm, tank)
+  require rules.is_least_water(farm, tank, water_l)
+  claim if rules.can_dilute(farm, rules.without_room(tank)) {
+    tank.fill_to_l is some(level) and tank.volume_l.units + water_l.units <= level.units
+  }
+
+  spec most = rules.most_water(farm, rules.without_room(tank))
+  prove most <= rules.most_water(farm, tank)
+  prove if water_l.units > most { water_l.units - farm.water.step_l.units >= most }
+  prove if rules.is_enough_water(farm, tank, most) and water_l.units > most {
+    rules.is_enough_water(farm, tank, water_l.units - farm.water.step_l.units)
+  }
 }
 
 proof fn water_alone(farm: Farm, tank: Tank, plan: Plan) {

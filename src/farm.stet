@@ -17,6 +17,11 @@ pub fn Goal.is_met_by(self, strength: Strength) -> Bool {
   (strength.units - @target.units).abs() <= @tolerance.units and strength <= @ceiling
 }
 
+// Whether a strength meets the goal, and is within a tenth of its tolerance.
+pub fn Goal.is_near(self, strength: Strength) -> Bool {
+  @is_met_by(strength) and 10 * (strength.units - @target.units).abs() <= @tolerance.units
+}
+
 // The miss of a nutrient that's off by exactly its tolerance.
 pub const miss_at_tolerance = 1_000_000
 

@@ -72,6 +72,18 @@ test "a top-up that water leaves any further off has stock" {
   expect not plan_for(sample_farm(), tank).dose.steps.is_empty()
 }
 
+// The water that fits would make 210.0004 of the second reading, which is predicted as 210.000.
+test "water alone may pass the level to get under a ceiling, but has to get under it" {
+  var tank = filling(400, on_target, 900)
+  tank.nutrients.retain((name, _) => name == "K")
+  tank.nutrients["K"].goal.ceiling = 210
+  tank.nutrients["K"].measured = 525
+  expect plan_for(sample_farm(), tank).dose == Dose { water_l: 600 }
+
+  tank.nutrients["K"].measured = 525.001
+  expect advise(sample_farm(), tank) == :drain(350)
+}
+
 test "a tank that's due no fill gets the dose that it would with no level" {
   mg_per_l = each(after_rain, after_heat)
   tank = filling(640, mg_per_l, each(Liters(200.5), Liters(640.499)))

@@ -325,7 +325,9 @@ pub spec fn is_near_targets(tank: Tank, contents: Contents) -> Bool {
 // Whether a fill is due, and water alone ends near the targets, whichever way a tie is rounded.
 pub spec fn needs_only_water(farm: Farm, tank: Tank) -> Bool {
   is_due_a_fill(farm, tank) and every diluted: Plan {
-    if is_least_water_alone(farm, tank, diluted) { is_near_targets(tank, diluted.predicted.mg_per_l) }
+    if is_least_water_alone(farm, tank, diluted) {
+      is_near_targets(tank, diluted.predicted.mg_per_l)
+    }
   }
 }
 
@@ -414,9 +416,18 @@ pub spec fn is_on_target_at_level(tank: Tank, predicted: Prediction) -> Bool {
     and predicted.volume_l.units <= 1000 * level.units
 }
 
-// Rule 12, as far as the search can tell. Otherwise the nutrients come first.
+// This is `needs_only_water`, with a tie rounded as it is in a reply.
+pub spec fn is_plain_top_up(farm: Farm, tank: Tank) -> Bool {
+  is_due_a_fill(farm, tank)
+    and is_near_targets(tank, advice.diluted_plan(farm, tank).predicted.mg_per_l)
+}
+
+// Rule 17, and then rule 12, as far as the search can tell. Otherwise the nutrients come first.
 pub spec fn is_first_choice(farm: Farm, tank: Tank, plan: Plan) -> Bool {
-  if can_spare_room(farm, tank) {
+  if is_plain_top_up(farm, tank) {
+    identical(plan, advice.diluted_plan(farm, tank))
+      and if can_spare_room(farm, tank) { is_on_target_at_level(tank, plan.predicted) }
+  } else if can_spare_room(farm, tank) {
     is_on_target_at_level(tank, plan.predicted)
       and strays_only_to_get_on_target(farm, without_room(tank), plan)
   } else {

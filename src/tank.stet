@@ -106,6 +106,13 @@ pub fn Tank.is_on_target(self, contents: Contents) -> Bool {
   @nutrients.all((name, nutrient) => nutrient.goal.is_met_by(strength_in(contents, name)))
 }
 
+// Whether `contents` are so near the targets that no stock is worth pumping.
+pub fn Tank.is_near_targets(self, contents: Contents) -> Bool {
+  claim result == rules.is_near_targets(self, contents)
+
+  @nutrients.all((name, nutrient) => nutrient.goal.is_near(strength_in(contents, name)))
+}
+
 // How far `contents` are from the targets: the sum of each nutrient's miss.
 pub fn Tank.miss(self, contents: Contents) -> i128 {
   claim result == rules.miss(self, contents)
