@@ -370,8 +370,6 @@ proof fn least_water_keeps_to_level(farm: Farm, tank: Tank, water_l: Liters) {
   }
 
   spec most = rules.most_water(farm, rules.without_room(tank))
-  prove most <= rules.most_water(farm, tank)
-  prove if water_l.units > most { water_l.units - farm.water.step_l.units >= most }
   prove if rules.is_enough_water(farm, tank, most) and water_l.units > most {
     rules.is_enough_water(farm, tank, water_l.units - farm.water.step_l.units)
   }
