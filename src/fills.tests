@@ -204,3 +204,21 @@ test "a fill's last drops are no more than it needs" {
 
   expect outcome(farm, tank) == "on target, at the level"
 }
+
+// Both nutrients end at their ceilings. The fine stock has more iron, so it can't make up for
+// rounding the other down.
+test "a stock is rounded up where no other can make up a fill's last drops" {
+  water = Water { step_l: 1144.541, mg_per_l: contents([("Fe", 0.031)]) }
+  var farm = farm_with_fine_pumps(water, [
+    contents([("Fe", 152)]),
+    contents([("K", 25_550.216), ("Fe", 117)]),
+  ])
+
+  farm.stocks[1].pulse_ml = 179.409
+  tank = large_tank(4949.7, 6121.564, [
+    ("Fe", 0.178, 1, 0.11, 1.009),
+    ("K", 210.73, 209.428, 31.414, 212.567),
+  ])
+
+  expect outcome(farm, tank) == "on target, at the level"
+}
