@@ -149,12 +149,28 @@ fn Search.try_water(self, tank: Tank, start: Mix, water: F64, edit best: Mix) {
 // it's blended again with a pulse of every stock to spare.
 fn Search.stocked_to_level(self, tank: Tank, watered: Mix) -> Mix {
   rounded = @stocked(tank, copy watered, @least_volume)
-  mix = @best_top_up(rounded)
+  var mix = @best_top_up(rounded)
   if rounded.liquid.is_off_target() or not mix.liquid.is_off_target() { return mix }
 
   spare = @portions[..@water()].sum(pulse => pulse.volume)
   other = @best_top_up(@stocked(tank, copy watered, min(@least_volume + spare, @capacity)))
-  if @prefers(other.liquid, mix.liquid) { other } else { mix }
+  if @prefers(other.liquid, mix.liquid) { mix = other }
+  if not mix.liquid.is_off_target() or rounded.liquid.volume + spare < @least_volume { return mix }
+
+  @rounded_up(tank, watered, rounded) else mix
+}
+
+// A ceiling may leave nothing to spare. Then each stock in turn is rounded up, and the others are
+// blended again to suit it. This is the first such mix that ends on target.
+fn Search.rounded_up(self, tank: Tank, watered: Mix, rounded: Mix) -> Mix? {
+  for stock in 0..@water() {
+    var mix = copy watered
+    @add_up_to(edit mix, stock, F64(rounded.counts[stock] + 1))
+    mix = @best_top_up(@stocked(tank, mix, @least_volume))
+    if not mix.liquid.is_off_target() { return mix }
+  }
+
+  none
 }
 
 // Adds the ideal blend of stocks, rounded down.
