@@ -1,6 +1,7 @@
 # Notes
 
 ## Open questions
+- Should rules 10 and 12 have a second limit? They're missed in about two of a million random fills that are made to be hard, as README.md says. Ruling those out would take a search of every count of every stock, so for now they stay. REVIEWS.md ends with one.
 - What if all the water that fits leaves a fill past a ceiling by under 0.0005 mg/L, so that it's still predicted on target and within a tenth? For now I take rule 17 to choose the dose, and not whether to drain, so that tank is drained, like any other that water can't get under a ceiling.
 
 ## Rules that must always hold

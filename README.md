@@ -89,6 +89,8 @@ With a level, that's among the doses that reach it. If a fill is due, and one of
 
 **The limit is coarse pulses.** A dose may be missed if one pulse of every stock, together, would add or dilute away more than a twentieth of some nutrient's tolerance in the tank at that volume, or for a fill, at its level. A large step of water is no obstacle by itself, since the whole steps on both sides of the ideal amount are tried, and stock can make up the last of a fill.
 
+**A fill is still missed, very rarely,** though the pulses are fine: about two in a million random ones that were made to be hard. Either a step of water is so large that stock has to make up the last liters, and the ceilings leave less than a pulse to spare, or the dose is only closer by how its prediction is rounded. No such miss has been seen with roof-1 and its half-liter steps.
+
 On the sample tables, roof-1 is covered at either stage and at any volume, since a low tank has room for the water that makes its pulses fine. For keeping to a level, it's covered from 394 L when heading and from 657 L for seedlings, though the tests have found no miss at lower levels either. The nursery isn't covered: even when it's full, a pulse of magnesium sulfate is a third of a seedling's tolerance.
 
 ## The grower's tables
@@ -123,7 +125,7 @@ Below, **closer** means closer overall: a smaller sum, over the nutrients, of th
 - Stocks that are marked incompatible never share a step, and a step names only the farm's stocks.
 - Its water is a whole number of the valve's steps.
 - The predicted volume is exactly what the reply's water and pulses make, and each predicted nutrient is the exact value rounded to 0.001 mg/L. `on_target` is judged by those rounded values.
-- A tank that's on target and due no fill gets an empty dose. A fill is water alone, with no stock, if that's predicted on target and within a tenth of every tolerance. Any other dose is the one that the search settled on.
+- A tank that's on target and due no fill gets an empty dose. A fill is water alone, with no stock, if that's predicted on target and within a tenth of every tolerance, however a tie is rounded. Any other dose is the one that the search settled on.
 - A fill is on target and doesn't pass its level whenever the search finds such a fill, or water alone makes one, however a tie is rounded. Only otherwise may it go up to the capacity.
 - The search settles on the closest dose that it finds, unless that one is off target and another is on target. For a fill that keeps to its level, only doses that do so are compared.
 - Each stock in it has at least ten times a target that's above 0, and more of that nutrient than the water has.
@@ -151,7 +153,7 @@ Below, **closer** means closer overall: a smaller sum, over the nutrients, of th
 
 **Where the proofs stop**
 - They cover the calls that finish. A well-formed request that's within its address's limits is proved to be answered unless the server panics on it, and that it doesn't is only tested.
-- They take the search's word for what the best dose is. It isn't certain to find the best one, so a tank may be drained, or left off target, though a better dose exists. A search that never proposed any stock would pass them. So the promise under [When a dose may be missed](#when-a-dose-may-be-missed) is only tested.
+- They take the search's word for what the best dose is. It isn't certain to find the best one, so a tank may be drained, or left off target, though a better dose exists. A search that never proposed any stock would pass them. So the promise under [When a dose may be missed](#when-a-dose-may-be-missed) is only tested, and has the rare misses that it names.
 - They rely on what Stet's JSON library says a text means, and on the tank, valve and pumps being as the tables and the sensors say.
 
 **Only tested**

@@ -1,4 +1,5 @@
 # Reviews
+The bugs in the first two reviews are fixed, and the owner has settled their questions. NOTES.md has the rules that came of them.
 
 ## 2027-01-07, at 617f38e
 One bug was found. It's minor, and was only seen on tables that were made to look for it.
@@ -119,3 +120,17 @@ All of it was on the built server, over UDP, and none of it showed another bug.
 - About 160,000 tanks followed through drains and doses until the advice was to do nothing, with stage changes, levels, least drains, a missing stock and an outlet that stops short. None went round in circles. The longest took 12 turns.
 - Tables with three stocks in an incompatible pair, repeated keys, nulls, no stocks, a byte-order mark, UTF-16, and names with quotes, control characters or Chinese.
 - Datagrams that were empty, doubled or 65,000 bytes long, numbers as strings or with huge exponents, broken surrogates, very long field names, and IPv6.
+
+## 2027-01-07, found while fixing those
+### Open: a fill that only one exact dose would put on target
+The tank holds 2,000 to 10,000 L, and its pure water comes in steps of 1,215.921 L. It's at 3,488.062 L, with a level of 4,720.697 L.
+
+| Nutrient | Target | Tolerance | Ceiling | Reading | Stock a, 89.654 mL | Stock b, 46.525 mL |
+|-|-|-|-|-|-|-|
+| A | 1 | 0.18 | 1.154 | 0.195 | 203 | 201 |
+| B | 197.55 | 35.559 | 249.438 | 166.341 | | |
+| C | 1.011 | 0.222 | 1.236 | 0.207 | | 241.629 |
+
+**The right answer** is an on-target dose, by rules 10 and 12. With no water, 24 pulses of a and 313 of b reach the level by 0.021 mL, and end within nine tenths, with A just under its ceiling. No other counts do.
+
+**The program** adds a step of water, which takes B off target, and passes the level.
