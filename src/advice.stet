@@ -62,14 +62,14 @@ pub proof fn a_drain_pays_off(farm: Farm, tank: Tank) {
   }
 }
 
-// Rule 16.
+// Rule 6.
 pub proof fn no_drain_stops_in_the_margin(farm: Farm, tank: Tank) {
   claim if advise(farm, tank) returns :drain(level) {
     level == tank.levels.minimum_l or rules.is_above_margin(tank, level)
   }
 }
 
-// Rules 6 and 14, against the advice with no least drain, whatever the tables say of other tanks.
+// Rules 6 and 13, against the advice with no least drain, whatever the tables say of other tanks.
 // A drain that goes further than it would have lets out no more than the least drain, unless that
 // would stop inside the margin.
 pub proof fn a_least_drain_is_harmless(farm: Farm, tank: Tank, tanks: Map<Name, Levels>) {
@@ -143,7 +143,7 @@ pub proof fn a_fill_is_harmless(farm: Farm, tank: Tank) {
   }
 }
 
-// Rule 17.
+// Rule 15.
 pub proof fn a_small_top_up_runs_no_pump(farm: Farm, tank: Tank) {
   claim if rules.needs_only_water(farm, tank) and advise(farm, tank) returns :dose(plan) {
     rules.is_least_water_alone(farm, tank, plan)

@@ -202,7 +202,7 @@ fn with_least_drain(farm: Farm, least_drain_l: Volume?) -> Farm {
   changed
 }
 
-// A least drain only changes a drain that's smaller, and only as far as rules 6, 9 and 16 allow.
+// A least drain only changes a drain that's smaller, and only as far as rules 6 and 9 allow.
 fn Pool.expect_least_drain(self, farm: Farm, least: Liters, reply: json.Doc) {
   plain = with_least_drain(farm, none)
   usual = @ask(plain)

@@ -173,7 +173,7 @@ pub spec fn reaches_level(farm: Farm, tank: Tank, dose: Dose) -> Bool {
   }
 }
 
-// Rule 13.
+// Rule 12.
 pub spec fn waters_an_empty_tank(farm: Farm, tank: Tank, dose: Dose) -> Bool {
   if tank.volume_l == 0 { dose.water_l >= farm.water.step_l }
 }
@@ -211,7 +211,7 @@ pub spec fn water_keeps_ceilings(farm: Farm, tank: Tank) -> Bool {
   }
 }
 
-// Rules 1 to 4, 11 and 13 of NOTES.md.
+// Rules 1 to 4, 11 and 12 of NOTES.md.
 pub spec fn is_sound(farm: Farm, tank: Tank, dose: Dose, predicted: Prediction) -> Bool {
   never_overfills(farm, tank, dose)
     and reaches_level(farm, tank, dose)
@@ -378,7 +378,7 @@ pub spec fn pumps_only_to_feed(farm: Farm, tank: Tank, dose: Dose) -> Bool {
   }
 }
 
-// Rules 1 to 5, 7, 11 and 13.
+// Rules 1 to 5, 7, 11 and 12.
 pub spec fn is_allowed(farm: Farm, tank: Tank, plan: Plan) -> Bool {
   is_sound(farm, tank, plan.dose, plan.predicted)
     and does_no_harm(farm, tank, plan.dose, plan.predicted)
@@ -422,7 +422,7 @@ pub spec fn is_plain_top_up(farm: Farm, tank: Tank) -> Bool {
     and is_near_targets(tank, advice.diluted_plan(farm, tank).predicted.mg_per_l)
 }
 
-// Rule 17, and then rule 12, as far as the search can tell. Otherwise the nutrients come first.
+// Rule 15, and then rule 10, as far as the search can tell. Otherwise the nutrients come first.
 pub spec fn is_first_choice(farm: Farm, tank: Tank, plan: Plan) -> Bool {
   if is_plain_top_up(farm, tank) {
     identical(plan, advice.diluted_plan(farm, tank))
@@ -489,8 +489,7 @@ pub spec fn is_highest_stop(farm: Farm, tank: Tank, level: Volume) -> Bool {
     }
 }
 
-// Where a drain stops, if it would stop at `usual` with no least drain. Rules 6, 9 and 16 come
-// first.
+// Where a drain stops, if it would stop at `usual` with no least drain. Rules 6 and 9 come first.
 pub spec fn is_worthwhile_stop(farm: Farm, tank: Tank, usual: Volume, level: Volume) -> Bool {
   if tank.levels.least_drain_l is some(least) and tank.volume_l.units - usual.units < least.units {
     wanted = Liters.units(tank.volume_l.units - least.units)

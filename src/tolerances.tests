@@ -141,7 +141,7 @@ fn any_fill(
   if tank.is_due_a_fill(farm.water) and keeps_the_rules(farm, tank, dose) { tank } else { none }
 }
 
-// Rules 1, 2, 5, 7, 11 and 13.
+// Rules 1, 2, 5, 7, 11 and 12.
 fn keeps_the_rules(farm: Farm, tank: Tank, dose: Dose) -> Bool {
   diluted = Dose { water_l: dilution.least_water(farm, tank) }.predict(farm, tank)
   safety.is_safe(farm, tank, dose)
@@ -229,7 +229,7 @@ test "any tank with fine pulses is put on target whenever a dose can end within 
   }
 }
 
-// Rule 12, or for a dose that passes the level, rule 10.
+// Rule 10, for a fill. It only has to keep to its level if the known dose does.
 fn is_filled_on_target(farm: Farm, tank: Tank, ending: Ending) -> Bool {
   advice.advise(farm, tank) is :dose(plan)
     and tank.is_on_target(plan.predicted.mg_per_l)
