@@ -1,66 +1,54 @@
 import ./farm { Contents, Stock, strength_in }
-import ./samples { after_heat, after_rain, on_target, sample_farm, sample_tank }
+import ./samples {
+  after_heat, after_rain, on_target, plan_for, sample_farm, sample_tank, summary, with_stock,
+}
 import ./units { MgPerL, Strength }
-
-fn summary(farm: Farm, tank: Tank) -> Text {
-  match advise(farm, tank) {
-    :drain(level) => "drain to {level}"
-    :dose(Plan { dose, predicted }) => {
-      outcome = if tank.is_on_target(predicted.mg_per_l) { "on" } else { "off" }
-      "{dose.water_l} L and {dose.steps.size} steps, {outcome} target"
-    }
-  }
-}
-
-fn advised(volume_l: Volume, mg_per_l: Str) -> Text {
-  summary(sample_farm(), sample_tank(volume_l, mg_per_l))
-}
 
 fn with_potassium(mg_per_l: Int) -> Text { on_target.replace(`"K":210`, `"K":` + "{mg_per_l}") }
 
 test "a full tank is drained only if it needs room for stock" {
-  expect advised(1000, after_rain) == "drain to 950.000"
-  expect advised(950, after_rain) == "0.000 L and 2 steps, on target"
-  expect advised(1000, on_target) == "0.000 L and 0 steps, on target"
-  expect advised(1100, on_target) == "0.000 L and 0 steps, on target"
+  expect summary(sample_tank(1000, after_rain)) == "drain to 950.000"
+  expect summary(sample_tank(950, after_rain)) == "0.000 L and 2 steps, on target"
+  expect summary(sample_tank(1000, on_target)) == "0.000 L and 0 steps, on target"
+  expect summary(sample_tank(1100, on_target)) == "0.000 L and 0 steps, on target"
 }
 
 // The stocks that replace the drained nitrogen and phosphorus bring potassium of their own.
 test "a surplus that water can't dilute enough is drained to the highest mark that will do" {
-  expect advised(900, with_potassium(400)) == "drain to 500.000"
-  expect advised(550, with_potassium(400)) == "drain to 500.000"
-  expect advised(500, with_potassium(400)).ends_with("2 steps, on target")
+  expect summary(sample_tank(900, with_potassium(400))) == "drain to 500.000"
+  expect summary(sample_tank(550, with_potassium(400))) == "drain to 500.000"
+  expect summary(sample_tank(500, with_potassium(400))).ends_with("2 steps, on target")
 }
 
 test "a badly overdosed tank is drained and watered in turns, with no stock" {
-  expect advised(900, with_potassium(5000)) == "drain to 200.000"
-  expect advised(200, with_potassium(5000)) == "800.000 L and 0 steps, off target"
-  expect advised(150, with_potassium(5000)) == "850.000 L and 0 steps, off target"
+  expect summary(sample_tank(900, with_potassium(5000))) == "drain to 200.000"
+  expect summary(sample_tank(200, with_potassium(5000))) == "800.000 L and 0 steps, off target"
+  expect summary(sample_tank(150, with_potassium(5000))) == "850.000 L and 0 steps, off target"
 }
 
 test "a target that no stock can reach causes no drain, and prevents none" {
   var farm = sample_farm()
   farm.stocks.retain(stock => stock.name != "iron_chelate")
   no_iron = after_rain.replace(`"Fe":1.4`, `"Fe":0`)
-  expect summary(farm, sample_tank(800, no_iron)) == "0.000 L and 2 steps, off target"
-  expect summary(farm, sample_tank(1000, no_iron)) == "drain to 950.000"
+  expect summary(sample_tank(800, no_iron), farm) == "0.000 L and 2 steps, off target"
+  expect summary(sample_tank(1000, no_iron), farm) == "drain to 950.000"
 }
 
 test "with no stocks at all, a diluted tank is left as it is" {
   farm = Farm { ..sample_farm(), stocks: [], incompatible: [] }
-  expect summary(farm, sample_tank(800, after_rain)) == "0.000 L and 0 steps, off target"
+  expect summary(sample_tank(800, after_rain), farm) == "0.000 L and 0 steps, off target"
 }
 
 test "a pulse that would overshoot isn't given" {
   var farm = sample_farm()
   farm.stocks[4].pulse_ml = 2000
   tank = sample_tank(800, on_target.replace(`"Fe":2`, `"Fe":1.6`))
-  expect summary(farm, tank) == "0.000 L and 0 steps, off target"
+  expect summary(tank, farm) == "0.000 L and 0 steps, off target"
 
   // Half of that pulse only stops overshooting once some of the tank has made way for water.
   farm.stocks[4].pulse_ml = 1000
-  expect summary(farm, tank) == "drain to 750.000"
-  expect summary(farm, Tank { ..tank, volume_l: 750 }).ends_with("2 steps, on target")
+  expect summary(tank, farm) == "drain to 750.000"
+  expect summary(Tank { ..tank, volume_l: 750 }, farm).ends_with("2 steps, on target")
 }
 
 test "a tank that's past a ceiling gets no stock that takes it further than its water does" {
@@ -72,24 +60,19 @@ test "a tank that's past a ceiling gets no stock that takes it further than its 
   var tank = sample_tank(20, on_target.replace(`"N":150`, `"N":210`))
   tank.nutrients.retain((name, _) => name == "N")
   tank.nutrients["N"].goal.tolerance = 140
-  expect summary(farm, tank) == "700.000 L and 0 steps, off target"
-}
-
-fn farm_with_extra(contents: Contents) -> Farm {
-  var farm = sample_farm()
-  farm.stocks.push(Stock { name: "extra", pulse_ml: 5, mg_per_l: contents })
-  farm
+  expect summary(tank, farm) == "700.000 L and 0 steps, off target"
 }
 
 // The water holds calcium, so in the second tank the acid would even end closer.
 test "an acid isn't poured in place of water" {
   tank =
     each(sample_tank(640, after_heat), sample_tank(500, on_target.replace(`"Ca":130`, `"Ca":180`)))
-  expect advise(farm_with_extra(Map()), tank) == advise(sample_farm(), tank)
+  expect advise(with_stock(sample_farm(), "extra", Map()), tank) == advise(sample_farm(), tank)
 }
 
 test "a weak stock doesn't take up room that water alone would leave for rain" {
-  farm = farm_with_extra(Map.of_pairs([("Mg", each(Strength(40), Strength(350)))]))
+  farm =
+    with_stock(sample_farm(), "extra", Map.of_pairs([("Mg", each(Strength(40), Strength(350)))]))
   expect best_plan(farm, sample_tank(640, after_heat)).predicted.volume_l <= 800
 }
 
@@ -102,7 +85,8 @@ test "a tank that has only lost water gets back no more than it lost, whatever s
   percents: [u8; 6],
   is_concentrated: Bool,
 ) {
-  var farm = farm_with_extra(Map()), tank = sample_tank(Liters(800 - lost), on_target)
+  var farm = with_stock(sample_farm(), "extra", Map())
+  var tank = sample_tank(Liters(800 - lost), on_target)
   scale = if is_concentrated { 10 } else { 1 }
   for at, name in farm.nutrients {
     target = tank.nutrients[name].goal.target.units
@@ -123,7 +107,7 @@ test "a tank that a little water puts on target isn't drained" {
     goal.ceiling = goal.target + goal.tolerance
   }
 
-  expect summary(sample_farm(), tank) == "10.000 L and 0 steps, on target"
+  expect summary(tank) == "10.000 L and 0 steps, on target"
 }
 
 // The sample farm, with pulses that are `times` as large.
@@ -139,10 +123,10 @@ fn nursery(volume_l: Volume, mg_per_l: Str) -> Tank {
 
 test "a tank that's too low for a whole pulse gets water along with its stock" {
   low = nursery(1, `{"N":60,"P":17,"K":80,"Ca":60,"Mg":14,"Fe":0.8}`)
-  expect summary(sample_farm(), low).ends_with("2 steps, on target")
+  expect summary(low).ends_with("2 steps, on target")
 
   weak = nursery(26.2, `{"N":64.3,"P":19.1,"K":91,"Ca":63.9,"Mg":16.4,"Fe":0.8}`)
-  expect summary(farm_with_pumps(2), weak).ends_with("2 steps, on target")
+  expect summary(weak, farm_with_pumps(2)).ends_with("2 steps, on target")
 }
 
 type PumpScale = Int where 1 <= it <= 3
@@ -161,12 +145,12 @@ test "a weak tank with room to spare is put on target, however low it is" (
     nutrient.measured = MgPerL.units(nutrient.goal.target.units * percent / 100)
   }
 
-  expect summary(farm_with_pumps(times), tank).ends_with("on target")
+  expect summary(tank, farm_with_pumps(times)).ends_with("on target")
 }
 
 // The predicted liters, and then each nutrient.
 fn prediction(tank: Tank) -> Text {
-  :dose(Plan { predicted, .. }) = advise(sample_farm(), tank) else return "no dose"
+  predicted = plan_for(tank).predicted
   "{predicted.volume_l} L: {predicted.mg_per_l.map((_, strength) => "{strength}").join(" ")}"
 }
 
@@ -174,29 +158,29 @@ const iron_overdose = `{"N":150,"P":40,"K":210,"Ca":130,"Mg":35,"Fe":20}`
 const nursery_overdose = `{"N":90,"P":25,"K":120,"Ca":85,"Mg":20,"Fe":20}`
 
 test "an overdosed tank whose outlet stopped a little short gets its water" {
-  expect advised(203, iron_overdose) == "797.000 L and 0 steps, off target"
+  expect summary(sample_tank(203, iron_overdose)) == "797.000 L and 0 steps, off target"
   expect prediction(sample_tank(203, iron_overdose))
     == "1000.000000 L: 30.450 8.120 42.630 38.345 8.699 4.060"
 }
 
 test "the margin ends a hundredth of the way from the minimum to the capacity" {
-  expect advised(208, iron_overdose) == "792.000 L and 0 steps, off target"
+  expect summary(sample_tank(208, iron_overdose)) == "792.000 L and 0 steps, off target"
   expect prediction(sample_tank(208, iron_overdose)).ends_with(" 4.160")
-  expect advised(208.001, iron_overdose) == "drain to 200.000"
+  expect summary(sample_tank(208.001, iron_overdose)) == "drain to 200.000"
 
   at_edge = nursery(20.8, nursery_overdose)
-  expect summary(sample_farm(), at_edge) == "79.000 L and 0 steps, off target"
+  expect summary(at_edge) == "79.000 L and 0 steps, off target"
   expect prediction(at_edge).starts_with("99.800000 L") and prediction(at_edge).ends_with(" 4.168")
-  expect summary(sample_farm(), nursery(20.801, nursery_overdose)) == "drain to 20.000"
+  expect summary(nursery(20.801, nursery_overdose)) == "drain to 20.000"
 }
 
 test "a tank inside the margin is still drained if no step of water fits" {
   var farm = sample_farm()
   farm.water.step_l = 80
-  expect summary(farm, nursery(20.5, nursery_overdose)) == "drain to 20.000"
+  expect summary(nursery(20.5, nursery_overdose), farm) == "drain to 20.000"
 
   farm.water.step_l = 79.5
-  expect summary(farm, nursery(20.5, nursery_overdose)) == "79.500 L and 0 steps, off target"
+  expect summary(nursery(20.5, nursery_overdose), farm) == "79.500 L and 0 steps, off target"
 }
 
 // This tank only needs room for stock, which the mark at 950 L has. The larger step of water
@@ -205,10 +189,10 @@ test "a drain passes a mark that's inside the margin, and stops at the minimum" 
   var farm = sample_farm(), tank = sample_tank(1000, after_rain)
   farm.water.step_l = each(Liters(0.5), Liters(50.2))
   tank.levels.minimum_l = 949.494
-  expect summary(farm, tank) == "drain to 950.000"
+  expect summary(tank, farm) == "drain to 950.000"
 
   tank.levels.minimum_l = 949.495
-  expect summary(farm, tank) == "drain to 949.495"
+  expect summary(tank, farm) == "drain to 949.495"
 }
 
 // One pulse is just right for 20 L, and two for 40 L. A step of 80 L doesn't fit in the margin.
@@ -219,11 +203,11 @@ test "a least drain doesn't stop inside the margin, where the dose would be wors
   farm.incompatible = []
   tank.nutrients.retain((name, _) => name == "N")
   tank.nutrients["N"].goal.tolerance = 0.1
-  expect summary(farm, tank) == "drain to 40.000"
+  expect summary(tank, farm) == "drain to 40.000"
 
   tank.levels.least_drain_l = 19.7
-  expect summary(farm, tank) == "drain to 20.000"
-  :dose(next) = advise(farm, Tank { ..tank, volume_l: 20 }) else panic("it was drained again")
+  expect summary(tank, farm) == "drain to 20.000"
+  next = plan_for(Tank { ..tank, volume_l: 20 }, farm)
   expect next.dose == Dose { steps: [Map.of_pairs([("urea", 1)])] }
   expect next.predicted.mg_per_l["N"] == 89.982 and tank.is_on_target(next.predicted.mg_per_l)
 }
@@ -232,19 +216,20 @@ const nearly_full = `{"N":111.54,"P":29.171,"K":124.438,"Ca":74.981,"Mg":20.048,
 
 // In each, the closest dose leaves a nutrient outside its tolerance, and another dose doesn't.
 test "a tank isn't drained where a dose would do" {
-  expect advised(983.819, nearly_full).ends_with("on target")
+  expect summary(sample_tank(983.819, nearly_full)).ends_with("on target")
 
   strong = `{"N":188.976,"P":47.832,"K":221.768,"Ca":128.934,"Mg":42.487,"Fe":2.099}`
-  expect advised(817.652, strong).ends_with("on target")
+  expect summary(sample_tank(817.652, strong)).ends_with("on target")
 }
 
 test "a weak tank in which nothing fits is still drained" {
-  expect advised(1000, `{"N":90,"P":24,"K":126,"Ca":78,"Mg":21,"Fe":1.2}`) == "drain to 950.000"
+  expect summary(sample_tank(1000, `{"N":90,"P":24,"K":126,"Ca":78,"Mg":21,"Fe":1.2}`))
+    == "drain to 950.000"
 }
 
 // The most tolerances that the advised dose leaves any nutrient off target.
 fn worst_offset(tank: Tank) -> F64 {
-  :dose(plan) = advise(sample_farm(), tank) else panic("the tank was drained")
+  plan = plan_for(tank)
   var worst = 0.0
   for name, nutrient in tank.nutrients {
     off = plan.predicted.mg_per_l[name].units - nutrient.goal.target.units

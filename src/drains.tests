@@ -1,8 +1,7 @@
 // Tests of the replies for a tank that has a least drain.
 import json
 import ./farm { Farm }
-import ./protocol
-import ./samples { after_rain, on_target, request, sample_farm, with_level }
+import ./samples { after_rain, ask, on_target, request, sample_farm, with_level }
 import ./units { Liters, Name, Volume }
 
 const strong_mix = `{"N":163.333,"P":40.748,"K":284.344,"Ca":168.5,"Mg":41.984,"Fe":2.393}`
@@ -13,8 +12,6 @@ fn farm_with_least_drain(liters: Volume, tank: Name = "roof-1") -> Farm {
   farm.tanks[tank].least_drain_l = liters
   farm
 }
-
-fn ask(farm: Farm, datagram: Str) -> Text { protocol.answer(farm, datagram) else "no reply" }
 
 fn drain(liters: Liters, down_to: Liters) -> Text {
   `{"advice":"drain","id":7,"drain_l":` + "{liters}" + `,"down_to_l":` + "{down_to}\}"
@@ -28,36 +25,36 @@ fn nursery_request(volume_l: Str, mg_per_l: Str) -> Text {
 
 test "a small drain becomes the least drain, and a dose follows it" {
   farm = farm_with_least_drain(20)
-  expect ask(sample_farm(), request("803", strong_mix)) == drain(3, 800)
-  expect ask(farm, request("803", strong_mix)) == drain(20, 783)
-  expect is_on_target(ask(farm, request("783", strong_mix)))
-  expect is_on_target(ask(farm, request("786", strong_mix)))
+  expect ask(request("803", strong_mix)) == drain(3, 800)
+  expect ask(request("803", strong_mix), farm) == drain(20, 783)
+  expect is_on_target(ask(request("783", strong_mix), farm))
+  expect is_on_target(ask(request("786", strong_mix), farm))
 }
 
 test "a drain that's large enough stays as it is" {
   farm = farm_with_least_drain(20)
-  expect ask(farm, request("819.999", strong_mix)) == drain(20, 799.999)
-  expect ask(farm, request("820", strong_mix)) == drain(20, 800)
-  expect ask(farm, request("820.001", strong_mix)) == drain(20.001, 800)
-  expect ask(farm, request("900", strong_mix)) == drain(100, 800)
-  expect ask(farm, request("1012.5", after_rain)) == drain(62.5, 950)
+  expect ask(request("819.999", strong_mix), farm) == drain(20, 799.999)
+  expect ask(request("820", strong_mix), farm) == drain(20, 800)
+  expect ask(request("820.001", strong_mix), farm) == drain(20.001, 800)
+  expect ask(request("900", strong_mix), farm) == drain(100, 800)
+  expect ask(request("1012.5", after_rain), farm) == drain(62.5, 950)
 }
 
 test "a tank that has a level gets its least drain, and is then filled" {
   farm = farm_with_least_drain(75.5)
   datagram = with_level(request("400", too_much_iron), "950")
-  expect ask(sample_farm(), datagram) == drain(50, 350)
-  expect ask(farm, datagram) == drain(75.5, 324.5)
+  expect ask(datagram) == drain(50, 350)
+  expect ask(datagram, farm) == drain(75.5, 324.5)
 
-  fill = json.parse(ask(farm, with_level(request("324.5", too_much_iron), "950")))
+  fill = json.parse(ask(with_level(request("324.5", too_much_iron), "950"), farm))
   expect fill.at("on_target").bool()
   expect 949.5 < fill.at("predicted").at("volume_l").float() <= 950.0
 }
 
 test "each tank has its own least drain" {
   datagram = nursery_request("45", too_much_iron)
-  expect ask(farm_with_least_drain(20), datagram) == drain(10, 35)
-  expect ask(farm_with_least_drain(12.5, tank: "nursery"), datagram) == drain(12.5, 32.5)
+  expect ask(datagram, farm_with_least_drain(20)) == drain(10, 35)
+  expect ask(datagram, farm_with_least_drain(12.5, tank: "nursery")) == drain(12.5, 32.5)
 }
 
 test "a least drain changes no dose, even if it's more than the level" {
@@ -67,28 +64,28 @@ test "a least drain changes no dose, even if it's more than the level" {
     request("1012.5", on_target),
     with_level(request("860", on_target), "900"),
   )
-  expect ask(farm, datagram) == ask(sample_farm(), datagram) and is_on_target(ask(farm, datagram))
+  expect ask(datagram, farm) == ask(datagram) and is_on_target(ask(datagram, farm))
 }
 
 // Rule 6.
 test "a least drain stops at the minimum" {
   datagram = request("803", strong_mix)
   for least in [Liters(603), Liters(603.001), Liters(803), Liters(1000)] {
-    expect ask(farm_with_least_drain(least), datagram) == drain(603, 200)
+    expect ask(datagram, farm_with_least_drain(least)) == drain(603, 200)
   }
 
   overdosed = request("210", too_much_iron.replace(`"Fe":6`, `"Fe":20`))
-  expect ask(farm_with_least_drain(20), overdosed) == drain(10, 200)
+  expect ask(overdosed, farm_with_least_drain(20)) == drain(10, 200)
 }
 
 test "a least drain that would stop inside the margin goes on to the minimum" {
   datagram = request("803", strong_mix)
-  expect ask(farm_with_least_drain(594.999), datagram) == drain(594.999, 208.001)
+  expect ask(datagram, farm_with_least_drain(594.999)) == drain(594.999, 208.001)
   for least in [Liters(595), Liters(598), Liters(600), Liters(602.999)] {
-    expect ask(farm_with_least_drain(least), datagram) == drain(603, 200)
+    expect ask(datagram, farm_with_least_drain(least)) == drain(603, 200)
   }
 
-  expect is_on_target(ask(sample_farm(), request("200", strong_mix)))
+  expect is_on_target(ask(request("200", strong_mix)))
 }
 
 // Rule 9. The nursery's pulses are coarse, so it can be dosed at 40 L but not at 39 L.
@@ -96,7 +93,7 @@ test "a drain stays small if the least drain would be followed by another" {
   mg_per_l = `{"N":81,"P":22,"K":161,"Ca":118,"Mg":15,"Fe":1.8}`
   farm = farm_with_least_drain(6, tank: "nursery")
   at_39 = nursery_request("39", mg_per_l).replace("heading", "seedling")
-  expect ask(farm, at_39).contains(`"advice":"drain"`)
-  expect ask(farm, at_39.replace(":39,", ":45,")) == drain(5, 40)
-  expect ask(farm, at_39.replace(":39,", ":40,")).contains(`"advice":"dose"`)
+  expect ask(at_39, farm).contains(`"advice":"drain"`)
+  expect ask(at_39.replace(":39,", ":45,"), farm) == drain(5, 40)
+  expect ask(at_39.replace(":39,", ":40,"), farm).contains(`"advice":"dose"`)
 }

@@ -1,30 +1,10 @@
 // Tests of the advice for a tank that has a level.
-import ./advice { Plan, advise }
+import ./advice { advise }
 import ./dose { Dose }
 import ./farm { Contents, Farm, Goal, Levels, Stock, Water }
-import ./samples { after_heat, after_rain, on_target, sample_farm, sample_tank }
+import ./samples { after_heat, after_rain, on_target, plan_for, sample_farm, sample_tank, summary }
 import ./tank { Nutrient, Tank }
-import ./units { Liters, Name, Strength, Volume, VolumeOrZero, microliters }
-
-fn filling(volume_l: VolumeOrZero, mg_per_l: Str, level: Volume) -> Tank {
-  Tank { ..sample_tank(volume_l, mg_per_l), fill_to_l: level }
-}
-
-fn plan_for(farm: Farm, tank: Tank) -> Plan {
-  :dose(plan) = advise(farm, tank) else panic("the tank was drained")
-  plan
-}
-
-fn outcome(farm: Farm, tank: Tank) -> Text {
-  if advise(farm, tank) is :drain(down_to_l) { return "drain to {down_to_l}" }
-
-  predicted = plan_for(farm, tank).predicted
-  short = microliters(tank.fill_to_l else panic("it has a level")) - predicted.volume_l.units
-  expect short < microliters(farm.water.step_l)
-  verdict = if tank.is_on_target(predicted.mg_per_l) { "on" } else { "off" }
-  place = if short < 0 { "above" } else { "at" }
-  "{verdict} target, {place} the level"
-}
+import ./units { Liters, Name, Strength, Volume }
 
 fn with_iron(mg_per_l: Int) -> Text { on_target.replace(`"Fe":2`, `"Fe":` + "{mg_per_l}") }
 
@@ -36,49 +16,49 @@ fn farm_without_iron() -> Farm {
 }
 
 test "a tank that's on target is topped up, with stock to keep it close" {
-  tank = filling(50, on_target, 800)
-  expect outcome(sample_farm(), tank) == "on target, at the level"
-  expect tank.miss(plan_for(sample_farm(), tank).predicted.mg_per_l) < 100_000
-  expect plan_for(sample_farm(), sample_tank(50, on_target)).dose == Dose {}
+  tank = sample_tank(50, level: 800)
+  expect summary(tank).ends_with("on target, at the level")
+  expect tank.miss(plan_for(tank).predicted.mg_per_l) < 100_000
+  expect plan_for(sample_tank(50, on_target)).dose == Dose {}
 }
 
 test "a fill is due only if a whole step of water fits under the level" {
-  expect outcome(sample_farm(), filling(799.5, on_target, 800)) == "on target, at the level"
-  expect plan_for(sample_farm(), filling(799.501, on_target, 800)).dose == Dose {}
-  expect plan_for(sample_farm(), filling(950, on_target, 800)).dose == Dose {}
+  expect summary(sample_tank(799.5, level: 800)).ends_with("on target, at the level")
+  expect plan_for(sample_tank(799.501, level: 800)).dose == Dose {}
+  expect plan_for(sample_tank(950, level: 800)).dose == Dose {}
 }
 
 test "a top-up that water leaves within a tenth of every tolerance runs no pump" {
   top_ups: List<(Volume, Volume)> = [(799.5, 0.5), (799, 1), (799.3, 0.5), (792.5, 7.5)]
   for (volume_l, water_l) in top_ups {
-    expect plan_for(sample_farm(), filling(volume_l, on_target, 800)).dose == Dose { water_l }
+    expect plan_for(sample_tank(volume_l, level: 800)).dose == Dose { water_l }
   }
 
-  predicted = plan_for(sample_farm(), filling(799.5, on_target, 800)).predicted
+  predicted = plan_for(sample_tank(799.5, level: 800)).predicted
   expect predicted.volume_l == 800
   expect predicted.mg_per_l["N"] == 149.906 and predicted.mg_per_l["K"] == 209.869
-  expect plan_for(sample_farm(), filling(792.5, on_target, 800)).predicted.mg_per_l["K"] == 208.031
+  expect plan_for(sample_tank(792.5, level: 800)).predicted.mg_per_l["K"] == 208.031
 }
 
 // A tenth of potassium's tolerance is 2 mg/L. Water alone would make it 207.9, 208 and 207.999.
 test "a top-up that water leaves any further off has stock" {
-  expect not plan_for(sample_farm(), filling(792, on_target, 800)).dose.steps.is_empty()
+  expect not plan_for(sample_tank(792, level: 800)).dose.steps.is_empty()
 
-  var tank = filling(799.5, on_target, 800)
+  var tank = sample_tank(799.5, level: 800)
   tank.nutrients["K"].measured = 208.13
-  expect plan_for(sample_farm(), tank).dose == Dose { water_l: 0.5 }
+  expect plan_for(tank).dose == Dose { water_l: 0.5 }
 
   tank.nutrients["K"].measured = 208.129
-  expect not plan_for(sample_farm(), tank).dose.steps.is_empty()
+  expect not plan_for(tank).dose.steps.is_empty()
 }
 
 // The water that fits would make 210.0004 of the second reading, which is predicted as 210.000.
 test "water alone may pass the level to get under a ceiling, but has to get under it" {
-  var tank = filling(400, on_target, 900)
+  var tank = sample_tank(400, level: 900)
   tank.nutrients.retain((name, _) => name == "K")
   tank.nutrients["K"].goal.ceiling = 210
   tank.nutrients["K"].measured = 525
-  expect plan_for(sample_farm(), tank).dose == Dose { water_l: 600 }
+  expect plan_for(tank).dose == Dose { water_l: 600 }
 
   tank.nutrients["K"].measured = 525.001
   expect advise(sample_farm(), tank) == :drain(350)
@@ -86,38 +66,38 @@ test "water alone may pass the level to get under a ceiling, but has to get unde
 
 test "a tank that's due no fill gets the dose that it would with no level" {
   mg_per_l = each(after_rain, after_heat)
-  tank = filling(640, mg_per_l, each(Liters(200.5), Liters(640.499)))
-  expect plan_for(sample_farm(), tank) == plan_for(sample_farm(), sample_tank(640, mg_per_l))
+  tank = sample_tank(640, mg_per_l, level: each(Liters(200.5), Liters(640.499)))
+  expect plan_for(tank) == plan_for(sample_tank(640, mg_per_l))
 }
 
 test "a fill that can be on target at the level doesn't pass it to end closer" {
   strong = on_target.replace(`"K":210`, `"K":260`)
-  expect plan_for(sample_farm(), sample_tank(300, strong)).dose.water_l == 442
-  expect outcome(sample_farm(), filling(300, strong, 500)) == "on target, at the level"
+  expect plan_for(sample_tank(300, strong)).dose.water_l == 442
+  expect summary(sample_tank(300, strong, level: 500)).ends_with("on target, at the level")
 }
 
 test "the nutrients come before the room for rain" {
-  strong = filling(700, `{"N":195,"P":52,"K":273,"Ca":169,"Mg":45.5,"Fe":2.6}`, 750)
-  expect outcome(sample_farm(), strong) == "on target, above the level"
-  expect plan_for(sample_farm(), filling(203, with_iron(20), 600)).dose == Dose { water_l: 797 }
+  strong = sample_tank(700, `{"N":195,"P":52,"K":273,"Ca":169,"Mg":45.5,"Fe":2.6}`, level: 750)
+  expect summary(strong).ends_with("on target, above the level")
+  expect plan_for(sample_tank(203, with_iron(20), level: 600)).dose == Dose { water_l: 797 }
 }
 
 test "a tank that has to be drained is then filled" {
-  expect outcome(sample_farm(), filling(900, with_iron(6), 950)) == "drain to 350.000"
-  expect outcome(sample_farm(), filling(350, with_iron(6), 950)) == "on target, at the level"
+  expect summary(sample_tank(900, with_iron(6), level: 950)) == "drain to 350.000"
+  expect summary(sample_tank(350, with_iron(6), level: 950)).ends_with("on target, at the level")
 }
 
 test "a tank is filled even if the stocks can't keep up" {
-  tank = filling(300, on_target, 900)
-  expect outcome(farm_without_iron(), tank) == "off target, at the level"
-  expect plan_for(farm_without_iron(), tank).predicted.mg_per_l["Fe"] <= 0.667
+  tank = sample_tank(300, level: 900)
+  expect summary(tank, farm_without_iron()).ends_with("off target, at the level")
+  expect plan_for(tank, farm_without_iron()).predicted.mg_per_l["Fe"] <= 0.667
 }
 
 // With no level, a drain makes room for stock. With one, the refill would wash out the iron.
 test "a drain is weighed by the fill that would follow it" {
   weak = `{"N":120,"P":40,"K":170,"Ca":110,"Mg":35,"Fe":2}`
   expect advise(farm_without_iron(), sample_tank(1000, weak)) == :drain(950)
-  expect plan_for(farm_without_iron(), filling(1000, weak, 1000)).dose == Dose {}
+  expect plan_for(sample_tank(1000, weak, level: 1000), farm_without_iron()).dose == Dose {}
 }
 
 // This stock is ready to use, so any water only takes the tank further from its targets. It's
@@ -125,15 +105,15 @@ test "a drain is weighed by the fill that would follow it" {
 test "an empty tank gets a step of water before any stock" {
   ready = Stock { name: "ready", pulse_ml: 100, mg_per_l: sample_tank(1, on_target).measurements() }
   farm = Farm { ..sample_farm(), stocks: [ready], incompatible: [] }
-  var tank = filling(0, `{}`, 300)
+  var tank = sample_tank(0, level: 300)
   tank.nutrients["Fe"].goal = Goal { target: 0.2, tolerance: 100, ceiling: 3.5 }
-  expect outcome(farm, tank) == "on target, at the level"
-  expect plan_for(farm, tank).dose.water_l == 0.5
+  expect summary(tank, farm).ends_with("on target, at the level")
+  expect plan_for(tank, farm).dose.water_l == 0.5
 }
 
 test "with no stocks at all, an empty tank gets water up to its level" {
   farm = Farm { ..sample_farm(), stocks: [], incompatible: [] }
-  expect plan_for(farm, filling(0, `{}`, 300.4)).dose == Dose { water_l: 300 }
+  expect plan_for(sample_tank(0, level: 300.4), farm).dose == Dose { water_l: 300 }
 }
 
 fn contents(strengths: [(Name, Strength)]) -> Contents { Map.of_pairs(strengths) }
@@ -163,7 +143,7 @@ test "stock makes up the last drops where a step of water is too much" {
   water = Water { step_l: 126.307, mg_per_l: contents([("N", 0.085), ("K", 0.306)]) }
   farm = farm_with_fine_pumps(water, [contents([("N", 46)])])
   tank = large_tank(3516.133, 4223.974, [("N", 0.259, 1, 0.1, 1.321), ("K", 0.996, 1, 0.12, 1.131)])
-  expect outcome(farm, tank) == "on target, at the level"
+  expect summary(tank, farm).ends_with("on target, at the level")
 }
 
 test "a fill that ends at a ceiling doesn't need a step of water for its last drops" {
@@ -181,7 +161,7 @@ test "a fill that ends at a ceiling doesn't need a step of water for its last dr
     ("Mg", 1.502, 1.01, 0.04, 1.112),
   ])
 
-  expect outcome(farm, tank) == "on target, at the level"
+  expect summary(tank, farm).ends_with("on target, at the level")
 }
 
 // Iron is at its ceiling, so sparing one of its large pulses would take too much of the other
@@ -202,7 +182,7 @@ test "a fill's last drops are no more than it needs" {
     ("Fe", 0.954, 1, 0.2, 1.076),
   ])
 
-  expect outcome(farm, tank) == "on target, at the level"
+  expect summary(tank, farm).ends_with("on target, at the level")
 }
 
 // Both nutrients end at their ceilings. The fine stock has more iron, so it can't make up for
@@ -220,5 +200,5 @@ test "a stock is rounded up where no other can make up a fill's last drops" {
     ("K", 210.73, 209.428, 31.414, 212.567),
   ])
 
-  expect outcome(farm, tank) == "on target, at the level"
+  expect summary(tank, farm).ends_with("on target, at the level")
 }

@@ -1,6 +1,6 @@
 // These tests run the real main on a simulated network and clock.
 import server/scenarios { checkpoint, send_sigterm, udp_connect_to, write_bytes }
-import ./samples { after_rain, request, sample_farm, tables_with, tables_with_least_drain }
+import ./samples { after_rain, ask, request, tables_with, tables_with_least_drain }
 
 with scenarios
 
@@ -23,21 +23,17 @@ fn send(controller: Str, datagram: Str) -> Text {
   write_bytes(controller, datagram, 1s).bytes().utf8_lossy()
 }
 
-fn reply_for(datagram: Str) -> Text {
-  protocol.answer(sample_farm(), datagram) else panic("that's a request")
-}
-
 test "a request that's sent again gets the same reply" {
   with_server(() => {
     datagram = request("800", after_rain)
-    expect send("a", datagram) == reply_for(datagram)
-    expect send("a", datagram) == reply_for(datagram)
+    expect send("a", datagram) == ask(datagram)
+    expect send("a", datagram) == ask(datagram)
   })
 }
 
 test "controllers that ask at once each get their own reply" {
   requests = List.filled_by(3, i => request("{700 + 100 * i}", after_rain, id: i))
-  expected = requests.map(datagram => reply_for(datagram))
+  expected = requests.map(datagram => ask(datagram))
   with_server(() => {
     replies = simulate(only: [], () => tasks.map_index(3, i => send("roof-{i}", requests[i])))
     expect replies == expected
@@ -49,7 +45,7 @@ test "noise and oversized datagrams are dropped, and the server carries on" {
     datagram = request("800", after_rain)
     expect send("a", "GET / HTTP/1.1") == ""
     expect send("a", datagram.pad_end(max_datagram_size + 1)) == ""
-    expect send("a", datagram.pad_end(max_datagram_size)) == reply_for(datagram)
+    expect send("a", datagram.pad_end(max_datagram_size)) == ask(datagram)
   })
 }
 
@@ -89,7 +85,7 @@ test "the server doesn't start on a bad least drain" {
 test "the server starts on a least drain from a milliliter up to the capacity" {
   with_server_on(tables_with_least_drain(each("0.001", "1000")), () => {
     datagram = request("800", after_rain)
-    expect send("a", datagram) == reply_for(datagram)
+    expect send("a", datagram) == ask(datagram)
   })
 }
 

@@ -1,6 +1,4 @@
-import ./samples { after_rain, emptied, on_target, request, sample_farm, with_fields, with_level }
-
-fn ask(datagram: Str) -> Text { answer(sample_farm(), datagram) else "no reply" }
+import ./samples { after_rain, ask, emptied, on_target, request, with_fields, with_level }
 
 fn refused(error: Str) -> Text { `{"advice":"refused","id":7,"error":` + error + "}" }
 

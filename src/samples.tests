@@ -1,8 +1,10 @@
-// The sample farm, for every module's tests.
+// The sample farm, and the helpers that several modules' tests share.
 import json
-import ./farm { Contents, Farm, Goal }
+import ./advice { Plan, advise }
+import ./farm { Contents, Farm, Goal, Stock }
+import ./protocol
 import ./tank { Reading, Tank }
-import ./units { Name, Strength, Volume, VolumeOrZero }
+import ./units { Name, Strength, Volume, VolumeOrZero, microliters }
 
 pub const tables: [u8] = embed "../tables.json"
 
@@ -19,6 +21,12 @@ pub fn farm_with_sodium(in_water: Strength) -> Farm {
     farm.stages[stage]["Na"] = Goal { target: 0, tolerance: 60, ceiling: 50 }
   }
 
+  farm
+}
+
+// Adds a stock whose pulses are 5 mL.
+pub fn with_stock(take farm: Farm, name: Name, mg_per_l: Contents) -> Farm {
+  farm.stocks.push(Stock { name, pulse_ml: 5, mg_per_l })
   farm
 }
 
@@ -62,25 +70,48 @@ pub fn with_level(datagram: Str, level: Str) -> Text {
   with_fields(datagram, `"fill_to_l":` + level)
 }
 
-// By default, the tank that `request` describes.
+// By default, the tank that `request` describes. A nutrient that isn't given is at its target.
 pub fn sample_tank(
   volume_l: VolumeOrZero,
-  mg_per_l: Str,
+  mg_per_l: Str = `{}`,
+  level: Volume? = none,
   tank: Name = "roof-1",
   stage: Name = "heading",
+  farm: Farm = sample_farm(),
 ) -> Tank {
-  measured = json.try_decode<Contents>(mg_per_l) else panic("those aren't measurements")
-  reading = Reading { tank, stage, volume_l, mg_per_l: measured }
-  Tank(sample_farm(), reading) catch _ { panic("the reading doesn't match the tables") }
+  measured = readings(mg_per_l, stage, farm)
+  reading = Reading { tank, stage, volume_l, mg_per_l: measured, fill_to_l: level }
+  Tank(farm, reading) catch _ { panic("the reading doesn't match the tables") }
 }
 
-// The tank roof-1 of `farm`, at the heading stage. A nutrient that isn't given is at its target.
-pub fn heading_tank(farm: Farm, volume_l: Volume, mg_per_l: Str) -> Tank {
-  var measured = json.try_decode<Contents>(mg_per_l) else panic("those aren't measurements")
-  for name, goal in farm.stages["heading"] {
-    if not measured.has(name) { measured[name] = goal.target }
-  }
+fn readings(mg_per_l: Str, stage: Name, farm: Farm) -> Contents {
+  var measured = Map.of(farm.nutrients, name => (name, farm.stages[stage][name].target))
+  given = json.try_decode<Contents>(mg_per_l) else panic("those aren't measurements")
+  for name, strength in given { measured[name] = strength }
+  measured
+}
 
-  reading = Reading { tank: "roof-1", stage: "heading", volume_l, mg_per_l: measured }
-  Tank(farm, reading) catch _ { panic("the reading doesn't match the tables") }
+pub fn ask(datagram: Str, farm: Farm = sample_farm()) -> Text {
+  protocol.answer(farm, datagram) else "no reply"
+}
+
+pub fn plan_for(tank: Tank, farm: Farm = sample_farm()) -> Plan {
+  :dose(plan) = advise(farm, tank) else panic("the tank was drained")
+  plan
+}
+
+// The advice in a line, as in "drain to 950.000" or "5.000 L and 2 steps, on target". For a tank
+// that has a level, it also says where the dose ends, as in "on target, at the level".
+pub fn summary(tank: Tank, farm: Farm = sample_farm()) -> Text {
+  match advise(farm, tank) {
+    :drain(stop) => "drain to {stop}"
+    :dose(Plan { dose, predicted }) => {
+      verdict = if tank.is_on_target(predicted.mg_per_l) { "on" } else { "off" }
+      line = "{dose.water_l} L and {dose.steps.size} steps, {verdict} target"
+      level = tank.fill_to_l else return line
+      short = microliters(level) - predicted.volume_l.units
+      expect short < microliters(farm.water.step_l)
+      if short < 0 { "{line}, above the level" } else { "{line}, at the level" }
+    }
+  }
 }

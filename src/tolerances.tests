@@ -7,7 +7,7 @@ import ./dilution
 import ./dose { Dose, Step }
 import ./farm { Contents, Farm, Goal, Levels, Stock, Water, strength_in }
 import ./safety
-import ./samples { farm_with_sodium, heading_tank, on_target, sample_farm, sample_tank }
+import ./samples { farm_with_sodium, on_target, sample_farm, sample_tank }
 import ./tank { Nutrient, Tank }
 import ./units { Liters, MgPerL, Milliliters, Name, Strength, Volume, microliters }
 
@@ -314,13 +314,13 @@ test "salts in the stocks and the water cost no on-target dose, and no room for 
 test "a tank that's past a ceiling gets a stock that holds a little of that salt" {
   var farm = farm_with_sodium(20)
   farm.stocks[4].mg_per_l["Na"] = 450
-  expect is_put_on_target(farm, heading_tank(farm, 750, `{"Na":59.8}`))
+  expect is_put_on_target(farm, sample_tank(750, `{"Na":59.8}`, farm: farm))
 }
 
 test "a fill that's past a ceiling keeps to its level, though a stock holds that salt" {
   var farm = farm_with_sodium(20)
   farm.stocks[4].mg_per_l["Na"] = 450
-  tank = Tank { ..heading_tank(farm, 720, `{"Fe":1.8,"Na":57.3}`), fill_to_l: 900 }
+  tank = sample_tank(720, `{"Fe":1.8,"Na":57.3}`, level: 900, farm: farm)
   expect is_filled_on_target(farm, tank, :at_level)
   expect advice.advise(farm, tank) is :dose(plan) and plan.predicted.volume_l > 899.5
 }
