@@ -4,8 +4,6 @@ import ./samples {
 }
 import ./units { MgPerL, Strength }
 
-fn with_potassium(mg_per_l: Int) -> Text { on_target.replace(`"K":210`, `"K":` + "{mg_per_l}") }
-
 test "a full tank is drained only if it needs room for stock" {
   expect summary(sample_tank(1000, after_rain)) == "drain to 950.000"
   expect summary(sample_tank(950, after_rain)) == "0.000 L and 2 steps, on target"
@@ -15,21 +13,21 @@ test "a full tank is drained only if it needs room for stock" {
 
 // The stocks that replace the drained nitrogen and phosphorus bring potassium of their own.
 test "a surplus that water can't dilute enough is drained to the highest mark that will do" {
-  expect summary(sample_tank(900, with_potassium(400))) == "drain to 500.000"
-  expect summary(sample_tank(550, with_potassium(400))) == "drain to 500.000"
-  expect summary(sample_tank(500, with_potassium(400))).ends_with("2 steps, on target")
+  expect summary(sample_tank(900, `{"K":400}`)) == "drain to 500.000"
+  expect summary(sample_tank(550, `{"K":400}`)) == "drain to 500.000"
+  expect summary(sample_tank(500, `{"K":400}`)).ends_with("2 steps, on target")
 }
 
 test "a badly overdosed tank is drained and watered in turns, with no stock" {
-  expect summary(sample_tank(900, with_potassium(5000))) == "drain to 200.000"
-  expect summary(sample_tank(200, with_potassium(5000))) == "800.000 L and 0 steps, off target"
-  expect summary(sample_tank(150, with_potassium(5000))) == "850.000 L and 0 steps, off target"
+  expect summary(sample_tank(900, `{"K":5000}`)) == "drain to 200.000"
+  expect summary(sample_tank(200, `{"K":5000}`)) == "800.000 L and 0 steps, off target"
+  expect summary(sample_tank(150, `{"K":5000}`)) == "850.000 L and 0 steps, off target"
 }
 
 test "a target that no stock can reach causes no drain, and prevents none" {
   var farm = sample_farm()
   farm.stocks.retain(stock => stock.name != "iron_chelate")
-  no_iron = after_rain.replace(`"Fe":1.4`, `"Fe":0`)
+  no_iron = `{"N":105,"P":28,"K":140,"Ca":95,"Mg":25,"Fe":0}`
   expect summary(sample_tank(800, no_iron), farm) == "0.000 L and 2 steps, off target"
   expect summary(sample_tank(1000, no_iron), farm) == "drain to 950.000"
 }
@@ -42,7 +40,7 @@ test "with no stocks at all, a diluted tank is left as it is" {
 test "a pulse that would overshoot isn't given" {
   var farm = sample_farm()
   farm.stocks[4].pulse_ml = 2000
-  tank = sample_tank(800, on_target.replace(`"Fe":2`, `"Fe":1.6`))
+  tank = sample_tank(800, `{"Fe":1.6}`)
   expect summary(tank, farm) == "0.000 L and 0 steps, off target"
 
   // Half of that pulse only stops overshooting once some of the tank has made way for water.
@@ -57,7 +55,7 @@ test "a tank that's past a ceiling gets no stock that takes it further than its 
   farm.stocks = [Stock { name: "acid", pulse_ml: 100, mg_per_l: Map() }]
   farm.incompatible = []
 
-  var tank = sample_tank(20, on_target.replace(`"N":150`, `"N":210`))
+  var tank = sample_tank(20, `{"N":210}`)
   tank.nutrients.retain((name, _) => name == "N")
   tank.nutrients["N"].goal.tolerance = 140
   expect summary(tank, farm) == "700.000 L and 0 steps, off target"
@@ -65,8 +63,7 @@ test "a tank that's past a ceiling gets no stock that takes it further than its 
 
 // The water holds calcium, so in the second tank the acid would even end closer.
 test "an acid isn't poured in place of water" {
-  tank =
-    each(sample_tank(640, after_heat), sample_tank(500, on_target.replace(`"Ca":130`, `"Ca":180`)))
+  tank = each(sample_tank(640, after_heat), sample_tank(500, `{"Ca":180}`))
   expect advise(with_stock(sample_farm(), "extra", Map()), tank) == advise(sample_farm(), tank)
 }
 
@@ -154,8 +151,7 @@ fn prediction(tank: Tank) -> Text {
   "{predicted.volume_l} L: {predicted.mg_per_l.map((_, strength) => "{strength}").join(" ")}"
 }
 
-const iron_overdose = `{"N":150,"P":40,"K":210,"Ca":130,"Mg":35,"Fe":20}`
-const nursery_overdose = `{"N":90,"P":25,"K":120,"Ca":85,"Mg":20,"Fe":20}`
+const iron_overdose = `{"Fe":20}`
 
 test "an overdosed tank whose outlet stopped a little short gets its water" {
   expect summary(sample_tank(203, iron_overdose)) == "797.000 L and 0 steps, off target"
@@ -168,19 +164,19 @@ test "the margin ends a hundredth of the way from the minimum to the capacity" {
   expect prediction(sample_tank(208, iron_overdose)).ends_with(" 4.160")
   expect summary(sample_tank(208.001, iron_overdose)) == "drain to 200.000"
 
-  at_edge = nursery(20.8, nursery_overdose)
+  at_edge = nursery(20.8, iron_overdose)
   expect summary(at_edge) == "79.000 L and 0 steps, off target"
   expect prediction(at_edge).starts_with("99.800000 L") and prediction(at_edge).ends_with(" 4.168")
-  expect summary(nursery(20.801, nursery_overdose)) == "drain to 20.000"
+  expect summary(nursery(20.801, iron_overdose)) == "drain to 20.000"
 }
 
 test "a tank inside the margin is still drained if no step of water fits" {
   var farm = sample_farm()
   farm.water.step_l = 80
-  expect summary(nursery(20.5, nursery_overdose), farm) == "drain to 20.000"
+  expect summary(nursery(20.5, iron_overdose), farm) == "drain to 20.000"
 
   farm.water.step_l = 79.5
-  expect summary(nursery(20.5, nursery_overdose), farm) == "79.500 L and 0 steps, off target"
+  expect summary(nursery(20.5, iron_overdose), farm) == "79.500 L and 0 steps, off target"
 }
 
 // This tank only needs room for stock, which the mark at 950 L has. The larger step of water
@@ -197,7 +193,7 @@ test "a drain passes a mark that's inside the margin, and stops at the minimum" 
 
 // One pulse is just right for 20 L, and two for 40 L. A step of 80 L doesn't fit in the margin.
 test "a least drain doesn't stop inside the margin, where the dose would be worse" {
-  var farm = sample_farm(), tank = nursery(40.2, on_target.replace(`"N":150`, `"N":0`))
+  var farm = sample_farm(), tank = nursery(40.2, `{"N":0}`)
   farm.water.step_l = each(Liters(70), Liters(80))
   farm.stocks = [Stock { name: "urea", pulse_ml: 4, mg_per_l: Map.of_pairs([("N", 450_000)]) }]
   farm.incompatible = []

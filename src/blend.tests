@@ -11,9 +11,7 @@ fn ideal(tank: Tank) -> Text {
     .join(" ")
 }
 
-fn short_of_iron(volume_l: Volume) -> Tank {
-  sample_tank(volume_l, samples.on_target.replace(`"Fe":2`, `"Fe":1`))
-}
+fn short_of_iron(volume_l: Volume) -> Tank { sample_tank(volume_l, `{"Fe":1}`) }
 
 // 800 mg of iron is 291 pulses, which dilute the rest by about a pulse of each nitrate.
 test "one missing nutrient is made up by its stock" {
@@ -26,7 +24,7 @@ test "the last of the room goes to the stock that helps most" {
 
 // Calcium wants 560 pulses, but 8,000 mg more nitrogen, which is 69.3 pulses, reaches the ceiling.
 test "a ceiling holds back a stock that another nutrient wants" {
-  var tank = sample_tank(800, samples.on_target.replace(`"Ca":130`, `"Ca":30`))
+  var tank = sample_tank(800, `{"Ca":30}`)
   tank.levels.capacity_l = 800.35
   edit nitrogen = tank.nutrients.get("N") else panic("the sample has nitrogen")
   nitrogen.goal.ceiling = 160

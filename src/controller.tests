@@ -109,8 +109,8 @@ fn Pool.diluted(self, farm: Farm) -> Pool {
 
 fn Pool.request(self) -> Text {
   measured = @mg_per_l.map((name, strength) => "\"{name}\":{strength.to_fixed(3)}").join(",")
-  request: Text = if @liters == 0.0 {
-    samples.emptied
+  request = if @liters == 0.0 {
+    samples.emptied()
   } else {
     samples.request(@liters.to_fixed(3), "\{{measured}\}")
   }

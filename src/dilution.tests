@@ -1,9 +1,9 @@
-import ./samples { on_target, sample_farm, sample_tank }
+import ./samples { sample_farm, sample_tank }
 import ./units { Volume }
 
 // The ceiling is 200 mg/L, and the water has no nitrogen.
 fn diluted(volume_l: Volume, nitrogen: Str) -> Text {
-  tank = sample_tank(volume_l, on_target.replace("150", nitrogen))
+  tank = sample_tank(volume_l, `{"N":` + nitrogen + "}")
   verdict = if is_possible(sample_farm(), tank) { "enough" } else { "not enough" }
   "{least_water(sample_farm(), tank)} L is {verdict}"
 }
@@ -20,7 +20,7 @@ test diluted {
 }
 
 test "the least water both reaches the level and gets under the ceilings" {
-  tank = sample_tank(400, on_target.replace("150", "250"))
+  tank = sample_tank(400, `{"N":250}`)
   expect least_water(sample_farm(), Tank { ..tank, fill_to_l: 450 }) == 100
   expect least_water(sample_farm(), Tank { ..tank, fill_to_l: 600.499 }) == 200
   expect least_water(sample_farm(), Tank { ..tank, fill_to_l: 600.5 }) == 200.5

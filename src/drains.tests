@@ -1,7 +1,7 @@
 // Tests of the replies for a tank that has a least drain.
 import json
 import ./farm { Farm }
-import ./samples { after_rain, ask, on_target, request, sample_farm, with_level }
+import ./samples { after_rain, ask, on_target, on_target_except, request, sample_farm, with_level }
 import ./units { Liters, Name, Volume }
 
 const strong_mix = `{"N":163.333,"P":40.748,"K":284.344,"Ca":168.5,"Mg":41.984,"Fe":2.393}`
@@ -18,10 +18,6 @@ fn drain(liters: Liters, down_to: Liters) -> Text {
 }
 
 fn is_on_target(reply: Str) -> Bool { reply.ends_with(`"on_target":true}`) }
-
-fn nursery_request(volume_l: Str, mg_per_l: Str) -> Text {
-  request(volume_l, mg_per_l).replace("roof-1", "nursery")
-}
 
 test "a small drain becomes the least drain, and a dose follows it" {
   farm = farm_with_least_drain(20)
@@ -52,7 +48,7 @@ test "a tank that has a level gets its least drain, and is then filled" {
 }
 
 test "each tank has its own least drain" {
-  datagram = nursery_request("45", too_much_iron)
+  datagram = request("45", too_much_iron, tank: "nursery")
   expect ask(datagram, farm_with_least_drain(20)) == drain(10, 35)
   expect ask(datagram, farm_with_least_drain(12.5, tank: "nursery")) == drain(12.5, 32.5)
 }
@@ -74,7 +70,7 @@ test "a least drain stops at the minimum" {
     expect ask(datagram, farm_with_least_drain(least)) == drain(603, 200)
   }
 
-  overdosed = request("210", too_much_iron.replace(`"Fe":6`, `"Fe":20`))
+  overdosed = request("210", on_target_except(`{"Fe":20}`))
   expect ask(overdosed, farm_with_least_drain(20)) == drain(10, 200)
 }
 
@@ -88,12 +84,15 @@ test "a least drain that would stop inside the margin goes on to the minimum" {
   expect is_on_target(ask(request("200", strong_mix)))
 }
 
+fn uneven_nursery(volume_l: Str) -> Text {
+  mg_per_l = `{"N":81,"P":22,"K":161,"Ca":118,"Mg":15,"Fe":1.8}`
+  request(volume_l, mg_per_l, tank: "nursery", stage: "seedling")
+}
+
 // Rule 9. The nursery's pulses are coarse, so it can be dosed at 40 L but not at 39 L.
 test "a drain stays small if the least drain would be followed by another" {
-  mg_per_l = `{"N":81,"P":22,"K":161,"Ca":118,"Mg":15,"Fe":1.8}`
   farm = farm_with_least_drain(6, tank: "nursery")
-  at_39 = nursery_request("39", mg_per_l).replace("heading", "seedling")
-  expect ask(at_39, farm).contains(`"advice":"drain"`)
-  expect ask(at_39.replace(":39,", ":45,"), farm) == drain(5, 40)
-  expect ask(at_39.replace(":39,", ":40,"), farm).contains(`"advice":"dose"`)
+  expect ask(uneven_nursery("39"), farm).contains(`"advice":"drain"`)
+  expect ask(uneven_nursery("45"), farm) == drain(5, 40)
+  expect ask(uneven_nursery("40"), farm).contains(`"advice":"dose"`)
 }

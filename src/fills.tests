@@ -6,8 +6,6 @@ import ./samples { after_heat, after_rain, on_target, plan_for, sample_farm, sam
 import ./tank { Nutrient, Tank }
 import ./units { Liters, Name, Strength, Volume }
 
-fn with_iron(mg_per_l: Int) -> Text { on_target.replace(`"Fe":2`, `"Fe":` + "{mg_per_l}") }
-
 fn farm_without_iron() -> Farm {
   var farm = sample_farm()
   farm.stocks.retain(stock => stock.name != "iron_chelate")
@@ -71,7 +69,7 @@ test "a tank that's due no fill gets the dose that it would with no level" {
 }
 
 test "a fill that can be on target at the level doesn't pass it to end closer" {
-  strong = on_target.replace(`"K":210`, `"K":260`)
+  strong = `{"K":260}`
   expect plan_for(sample_tank(300, strong)).dose.water_l == 442
   expect summary(sample_tank(300, strong, level: 500)).ends_with("on target, at the level")
 }
@@ -79,12 +77,12 @@ test "a fill that can be on target at the level doesn't pass it to end closer" {
 test "the nutrients come before the room for rain" {
   strong = sample_tank(700, `{"N":195,"P":52,"K":273,"Ca":169,"Mg":45.5,"Fe":2.6}`, level: 750)
   expect summary(strong).ends_with("on target, above the level")
-  expect plan_for(sample_tank(203, with_iron(20), level: 600)).dose == Dose { water_l: 797 }
+  expect plan_for(sample_tank(203, `{"Fe":20}`, level: 600)).dose == Dose { water_l: 797 }
 }
 
 test "a tank that has to be drained is then filled" {
-  expect summary(sample_tank(900, with_iron(6), level: 950)) == "drain to 350.000"
-  expect summary(sample_tank(350, with_iron(6), level: 950)).ends_with("on target, at the level")
+  expect summary(sample_tank(900, `{"Fe":6}`, level: 950)) == "drain to 350.000"
+  expect summary(sample_tank(350, `{"Fe":6}`, level: 950)).ends_with("on target, at the level")
 }
 
 test "a tank is filled even if the stocks can't keep up" {

@@ -1,13 +1,19 @@
-import ./samples { after_rain, ask, emptied, on_target, request, with_fields, with_level }
+import ./samples {
+  after_rain, ask, emptied, on_target, on_target_except, request, unmeasured, with_fields,
+  with_level,
+}
+
+const all_but_iron = `{"N":150,"P":40,"K":210,"Ca":130,"Mg":35}`
+const zinc_for_iron = `{"N":150,"P":40,"K":210,"Ca":130,"Mg":35,"Zn":2}`
 
 fn refused(error: Str) -> Text { `{"advice":"refused","id":7,"error":` + error + "}" }
 
 test "a tank that's within its tolerances is left alone" {
-  expect ask(request("800", on_target.replace(`"N":150`, `"N":135`)))
+  expect ask(request("800", on_target_except(`{"N":135}`)))
     == `{"advice":"dose","id":7,"water_l":0.000,"steps":[],"predicted":{"volume_l":800.000000,`
       + `"mg_per_l":{"N":135.000,"P":40.000,"K":210.000,"Ca":130.000,"Mg":35.000,"Fe":2.000}},`
       + `"on_target":true}`
-  expect ask(request("800", on_target.replace(`"N":150`, `"N":134.999`))).contains(`"steps":[{`)
+  expect ask(request("800", on_target_except(`{"N":134.999}`))).contains(`"steps":[{`)
 }
 
 test "after rain, a tank gets its stocks in two steps" {
@@ -26,10 +32,10 @@ test "a tank that rain has filled to overflowing is told to drain" {
 
 test "the request's own id, tank and stage are used" {
   seedling = `{"N":90,"P":25,"K":120,"Ca":85,"Mg":20,"Fe":1.2}`
-  datagram = request("100", seedling, id: Int.max_value())
-  expect ask(datagram).contains(`"steps":[{`)
-  expect ask(datagram.replace("heading", "seedling")).contains(`"water_l":0.000,"steps":[]`)
-  expect ask(datagram.replace("roof-1", "nursery"))
+  id = Int.max_value()
+  expect ask(request("100", seedling, id)).contains(`"steps":[{`)
+  expect ask(request("100", seedling, id, stage: "seedling")).contains(`"water_l":0.000,"steps":[]`)
+  expect ask(request("100", seedling, id, tank: "nursery"))
     == `{"advice":"drain","id":9223372036854775807,"drain_l":5.000,"down_to_l":95.000}`
 }
 
@@ -39,8 +45,7 @@ test "a byte-order mark makes no difference" {
 }
 
 test "an unknown or repeated field is refused" {
-  datagram =
-    request("800", on_target).replace(`"id":7,`, each(`"id":7,"ph":6,`, `"id":7,"volume_l":80,`))
+  datagram = with_fields(request("800", on_target), each(`"ph":6`, `"volume_l":80`))
   expect ask(datagram).starts_with(`{"advice":"refused","id":7,"error":"bad_request"`)
 }
 
@@ -50,11 +55,10 @@ test "a request can't give a least drain" {
 }
 
 test "a reading has to match the tables" {
-  good = request("800", on_target)
-  expect ask(good.replace("roof-1", "roof-9")) == refused(`"unknown_tank"`)
-  expect ask(good.replace("heading", "bolting")) == refused(`"unknown_stage"`)
-  expect ask(good.replace(`"Fe"`, `"Zn"`)) == refused(`"unknown_nutrient","detail":"Zn"`)
-  expect ask(good.replace(`,"Fe":2`, "")) == refused(`"missing_nutrient","detail":"Fe"`)
+  expect ask(request("800", on_target, tank: "roof-9")) == refused(`"unknown_tank"`)
+  expect ask(request("800", on_target, stage: "bolting")) == refused(`"unknown_stage"`)
+  expect ask(request("800", zinc_for_iron)) == refused(`"unknown_nutrient","detail":"Zn"`)
+  expect ask(request("800", all_but_iron)) == refused(`"missing_nutrient","detail":"Fe"`)
 }
 
 test "a number that no working sensor gives is refused" {
@@ -63,7 +67,7 @@ test "a number that no working sensor gives is refused" {
   }
 
   for iron in [`"Fe":-1`, `"Fe":1000001`, `"Fe":null`, `"Fe":2,"Fe":3`] {
-    expect ask(request("800", on_target.replace(`"Fe":2`, iron))).contains(`"error":"bad_request"`)
+    expect ask(request("800", with_fields(all_but_iron, iron))).contains(`"error":"bad_request"`)
   }
 }
 
@@ -86,7 +90,7 @@ test "README.md's top-up and fresh fill get the replies that it shows" {
       + `{"potassium_phosphate":14,"magnesium_sulfate":13}],"predicted":{"volume_l":899.532500,`
       + `"mg_per_l":{"N":150.056,"P":40.009,"K":210.085,"Ca":130.006,"Mg":34.972,"Fe":2.001}},`
       + `"on_target":true}`
-  expect ask(with_level(emptied.replace("heading", "seedling"), "900"))
+  expect ask(with_level(emptied(stage: "seedling"), "900"))
     == `{"advice":"dose","id":7,"water_l":892.500,"steps":[`
       + `{"calcium_nitrate":447,"potassium_nitrate":414,"iron_chelate":393},`
       + `{"potassium_phosphate":198,"magnesium_sulfate":165}],"predicted":{"volume_l":899.602500,`
@@ -102,12 +106,13 @@ test "a level is from a step of water above the minimum up to the capacity" {
   expect ask(with_level(low, "1000.001")) == refused(`"bad_level"`)
 }
 
+fn too_high(datagram: Str) -> Text { with_level(datagram, "5000") }
+
 test "every other refusal comes before a bad level" {
-  high = with_level(request("100", on_target), "5000")
-  expect ask(high.replace("roof-1", "roof-9")) == refused(`"unknown_tank"`)
-  expect ask(high.replace("heading", "bolting")) == refused(`"unknown_stage"`)
-  expect ask(high.replace(`"Fe"`, `"Zn"`)) == refused(`"unknown_nutrient","detail":"Zn"`)
-  expect ask(high.replace(`,"Fe":2`, "")) == refused(`"missing_nutrient","detail":"Fe"`)
+  expect ask(too_high(request("100", on_target, tank: "roof-9"))) == refused(`"unknown_tank"`)
+  expect ask(too_high(request("100", on_target, stage: "bolting"))) == refused(`"unknown_stage"`)
+  expect ask(too_high(request("100", zinc_for_iron))) == refused(`"unknown_nutrient","detail":"Zn"`)
+  expect ask(too_high(request("100", all_but_iron))) == refused(`"missing_nutrient","detail":"Fe"`)
 }
 
 test "a level is written like a volume" {
@@ -122,22 +127,22 @@ test "an emptied tank needs no readings" {
     json.parse(ask(`{"id":2,"tank":"roof-1","stage":"seedling","empty":true,"fill_to_l":900}`))
   expect reply.at("on_target").bool()
   expect 899.5 < reply.at("predicted").at("volume_l").float() <= 900.0
-  expect ask(with_level(emptied, "200")) == refused(`"bad_level"`)
-  expect ask(with_level(emptied.replace("roof-1", "roof-9"), "200")) == refused(`"unknown_tank"`)
+  expect ask(with_level(emptied(), "200")) == refused(`"bad_level"`)
+  expect ask(with_level(emptied(tank: "roof-9"), "200")) == refused(`"unknown_tank"`)
 }
 
 test "any other use of empty is refused, and so is a volume of 0" {
-  fresh = with_level(emptied, "800")
+  fresh = with_level(emptied(), "800")
   datagram = each(
     with_level(request("0", on_target), "800"),
-    Text(emptied),
+    emptied(),
     with_fields(fresh, `"volume_l":100`),
     with_fields(fresh, `"mg_per_l":` + on_target),
     with_fields(fresh, `"mg_per_l":{}`),
     with_fields(fresh, `"volume_l":null`),
-    fresh.replace("true", "false"),
-    fresh.replace("true", `"true"`),
-    fresh.replace(`"empty":true,`, ""),
+    with_fields(unmeasured(), `"empty":false,"fill_to_l":800`),
+    with_fields(unmeasured(), `"empty":"true","fill_to_l":800`),
+    with_level(unmeasured(), "800"),
     with_fields(request("50", on_target), `"fill_to_l":800,"empty":true`),
     with_fields(request("50", on_target), `"fill_to_l":800,"empty":false`),
     with_fields(request("50", on_target), `"empty":null`),
@@ -146,9 +151,8 @@ test "any other use of empty is refused, and so is a volume of 0" {
 }
 
 test "a tank that isn't empty has to be measured" {
-  unmeasured = `{"id":7,"tank":"roof-1","stage":"heading"}`
-  expect ask(unmeasured) == refused(`"bad_request","detail":"volume_l: is needed"`)
-  expect ask(with_fields(unmeasured, `"volume_l":800`))
+  expect ask(unmeasured()) == refused(`"bad_request","detail":"volume_l: is needed"`)
+  expect ask(with_fields(unmeasured(), `"volume_l":800`))
     == refused(`"bad_request","detail":"mg_per_l: is needed"`)
   expect ask(request("null", on_target)) == refused(`"bad_request","detail":"volume_l: is null"`)
   expect ask(request("800", "null")) == refused(`"bad_request","detail":"mg_per_l: is null"`)

@@ -31,7 +31,7 @@ test "a later step's dilution doesn't excuse passing a ceiling" {
 
 test "a tank gets stock only once water has brought it down to every ceiling" {
   farm = sample_farm()
-  tank = sample_tank(400, on_target.replace(`"N":150`, `"N":250`))
+  tank = sample_tank(400, `{"N":250}`)
   steps: List<Step> = [step("iron_chelate", 1)]
   expect is_safe(farm, tank, Dose { water_l: 99.5 })
   expect not is_safe(farm, tank, Dose { water_l: 99.5, steps })

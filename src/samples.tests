@@ -47,23 +47,35 @@ pub const after_rain = `{"N":105,"P":28,"K":140,"Ca":95,"Mg":25,"Fe":1.4}`
 // 640 L of this is what's left when the sun takes 160 L of water from a tank that's on target.
 pub const after_heat = `{"N":187.5,"P":50,"K":262.5,"Ca":158.75,"Mg":43.25,"Fe":2.5}`
 
-// A request about the tank roof-1, whose lettuces are heading.
-pub fn request(volume_l: Str, mg_per_l: Str, id: Int = 7) -> Text {
-  `{"id":`
-    + "{id}"
-    + `,"tank":"roof-1","stage":"heading","volume_l":`
-    + volume_l
-    + `,"mg_per_l":`
-    + mg_per_l
-    + "}"
+// A full set of readings, in which a nutrient that isn't given is at its target for heading.
+pub fn on_target_except(mg_per_l: Str) -> Text {
+  json.encode(readings(mg_per_l, "heading", sample_farm()))
+}
+
+// The volume and the readings go in as they're written, so they needn't be valid.
+pub fn request(
+  volume_l: Str,
+  mg_per_l: Str,
+  id: Int = 7,
+  tank: Str = "roof-1",
+  stage: Str = "heading",
+) -> Text {
+  with_fields(unmeasured(id, tank, stage), `"volume_l":` + volume_l + `,"mg_per_l":` + mg_per_l)
 }
 
 // This still needs a level.
-pub const emptied = `{"id":7,"tank":"roof-1","stage":"heading","empty":true}`
+pub fn emptied(tank: Str = "roof-1", stage: Str = "heading") -> Text {
+  with_fields(unmeasured(7, tank, stage), `"empty":true`)
+}
 
-// A request with more fields at its end.
-pub fn with_fields(datagram: Str, fields: Str) -> Text {
-  datagram.trim_suffix("}") + "," + fields + "}"
+// What every request begins with.
+pub fn unmeasured(id: Int = 7, tank: Str = "roof-1", stage: Str = "heading") -> Text {
+  json.object().put("id", id).put("tank", tank).put("stage", stage).finish()
+}
+
+// A JSON object with more fields at its end.
+pub fn with_fields(object: Str, fields: Str) -> Text {
+  object.trim_suffix("}") + "," + fields + "}"
 }
 
 pub fn with_level(datagram: Str, level: Str) -> Text {

@@ -21,7 +21,7 @@ test "a concentrated tank gets water" {
 }
 
 test "a tank that water can't bring under a ceiling gets all the water that fits, and no stock" {
-  expect proposed(sample_tank(900.2, after_rain.replace(`"N":105`, `"N":300`)))
+  expect proposed(sample_tank(900.2, `{"N":300,"P":28,"K":140,"Ca":95,"Mg":25,"Fe":1.4}`))
     == Proposal { water_l: 99.5, pulses: [0, 0, 0, 0, 0] }
 }
 
