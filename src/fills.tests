@@ -136,7 +136,10 @@ fn large_tank(
   Tank { levels, volume_l, nutrients, fill_to_l: level }
 }
 
-// In these three, the best dose only just reaches the level, and a step more would be off target.
+// --- A fill's last drops ---
+// In each test here, the best dose only just reaches the level, and a step more would be off
+// target.
+
 test "stock makes up the last drops where a step of water is too much" {
   water = Water { step_l: 126.307, mg_per_l: contents([("N", 0.085), ("K", 0.306)]) }
   farm = farm_with_fine_pumps(water, [contents([("N", 46)])])

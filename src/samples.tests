@@ -47,6 +47,9 @@ pub const after_rain = `{"N":105,"P":28,"K":140,"Ca":95,"Mg":25,"Fe":1.4}`
 // 640 L of this is what's left when the sun takes 160 L of water from a tank that's on target.
 pub const after_heat = `{"N":187.5,"P":50,"K":262.5,"Ca":158.75,"Mg":43.25,"Fe":2.5}`
 
+// In 983.819 L of this, the closest dose misses a tolerance, and another dose doesn't.
+pub const nearly_full = `{"N":111.54,"P":29.171,"K":124.438,"Ca":74.981,"Mg":20.048,"Fe":1.207}`
+
 // A full set of readings, in which a nutrient that isn't given is at its target for heading.
 pub fn on_target_except(mg_per_l: Str) -> Text {
   json.encode(readings(mg_per_l, "heading", sample_farm()))
@@ -94,6 +97,10 @@ pub fn sample_tank(
   measured = readings(mg_per_l, stage, farm)
   reading = Reading { tank, stage, volume_l, mg_per_l: measured, fill_to_l: level }
   Tank(farm, reading) catch _ { panic("the reading doesn't match the tables") }
+}
+
+pub fn nursery(volume_l: Volume, mg_per_l: Str) -> Tank {
+  sample_tank(volume_l, mg_per_l, tank: "nursery", stage: "seedling")
 }
 
 fn readings(mg_per_l: Str, stage: Name, farm: Farm) -> Contents {

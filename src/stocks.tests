@@ -1,7 +1,10 @@
 // Tests of which stocks may be pumped.
-import ./advice { Plan }
-import ./samples { farm_with_sodium, plan_for, sample_farm, sample_tank, summary, with_stock }
-import ./units { Name }
+import ./advice { Plan, advise, best_plan }
+import ./farm { strength_in }
+import ./samples {
+  after_heat, farm_with_sodium, plan_for, sample_farm, sample_tank, summary, with_stock,
+}
+import ./units { Liters, MgPerL, Name, Strength }
 
 fn pumps(plan: Plan, stock: Name) -> Bool { plan.dose.steps.any(step => step.has(stock)) }
 
@@ -35,4 +38,39 @@ test "a stock needs ten times the target of the tank's own stage" {
   seedlings = sample_tank(600, `{"Fe":0.9}`, stage: "seedling")
   expect pumps(plan_for(seedlings, farm), "iron_chelate")
   expect summary(seedlings, farm).ends_with("on target")
+}
+
+// The water holds calcium, so in the second tank the acid would even end closer.
+test "an acid isn't poured in place of water" {
+  tank = each(sample_tank(640, after_heat), sample_tank(500, `{"Ca":180}`))
+  expect advise(with_stock(sample_farm(), "acid", Map()), tank) == advise(sample_farm(), tank)
+}
+
+test "a weak stock doesn't take up room that water alone would leave for rain" {
+  farm =
+    with_stock(sample_farm(), "extra", Map.of_pairs([("Mg", each(Strength(40), Strength(350)))]))
+  expect best_plan(farm, sample_tank(640, after_heat)).predicted.volume_l <= 800
+}
+
+type LitersLost = Int where 0 <= it <= 400
+
+// The extra stock has from none to two and a half times the target of each nutrient, or to 25
+// times.
+test "a tank that has only lost water gets back no more than it lost, whatever stock is on offer" (
+  lost: LitersLost,
+  percents: [u8; 6],
+  is_concentrated: Bool,
+) {
+  var farm = with_stock(sample_farm(), "extra", Map())
+  var tank = sample_tank(Liters(800 - lost))
+  scale = if is_concentrated { 10 } else { 1 }
+  for at, name in farm.nutrients {
+    target = tank.nutrients[name].goal.target.units
+    supply = strength_in(farm.water.mg_per_l, name).units
+    tank.nutrients[name].measured = MgPerL.units((800 * target - lost * supply) / (800 - lost))
+    farm.stocks[5].mg_per_l[name] = MgPerL.units(scale * target * Int(percents[at]) / 100)
+  }
+
+  predicted = best_plan(farm, tank).predicted
+  expect tank.is_on_target(predicted.mg_per_l) and predicted.volume_l <= 800
 }
