@@ -21,16 +21,22 @@ test "a pulse that would overshoot isn't given" {
   expect summary(Tank { ..tank, volume_l: 750 }, farm).ends_with("2 steps, on target")
 }
 
+// The one step of water leaves nitrogen just short and potassium high. The only stock would put the
+// tank on target, but its potassium would leave it further off overall, against rule 5.
 test "a tank that's past a ceiling gets no stock that takes it further than its water does" {
-  var farm = sample_farm()
+  var farm = sample_farm(), tank = sample_tank(100, `{"N":1074,"K":1776}`)
   farm.water.step_l = 700
-  farm.stocks = [Stock { name: "acid", pulse_ml: 100, mg_per_l: Map() }]
-  farm.incompatible = []
+  farm.stocks.retain(stock => stock.name == "potassium_nitrate")
+  tank.nutrients.retain((name, _) => name == "N" or name == "K")
 
-  var tank = sample_tank(20, `{"N":210}`)
-  tank.nutrients.retain((name, _) => name == "N")
-  tank.nutrients["N"].goal.tolerance = 140
+  tempting = searched_plan(farm, tank, :within(0.9, spares_room: true)).predicted.mg_per_l
+  expect tank.is_on_target(tempting)
+  expect tank.miss(tempting) > tank.miss(diluted_plan(farm, tank).predicted.mg_per_l)
   expect summary(tank, farm) == "700.000 L and 0 steps, off target"
+
+  // With less potassium in the tank, the same stock ends closer.
+  tank.nutrients["K"].measured = 1680
+  expect summary(tank, farm) == "700.000 L and 1 steps, on target"
 }
 
 // The sample farm, with pulses that are `times` as large.
