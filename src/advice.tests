@@ -1,6 +1,7 @@
 import ./farm { Stock }
 import ./samples {
-  after_rain, nearly_full, nursery, on_target, plan_for, sample_farm, sample_tank, summary,
+  after_rain, farm_with_sodium, nearly_full, nursery, on_target, plan_for, sample_farm, sample_tank,
+  summary,
 }
 import ./units { MgPerL }
 
@@ -19,6 +20,17 @@ test "a pulse that would overshoot isn't given" {
   farm.stocks[4].pulse_ml = 1000
   expect summary(tank, farm) == "drain to 750.000"
   expect summary(Tank { ..tank, volume_l: 750 }, farm).ends_with("2 steps, on target")
+}
+
+test "a nutrient that's within its tolerance is still off target once it's past its ceiling" {
+  farm = farm_with_sodium(2)
+  expect summary(sample_tank(600, `{"Na":50}`, farm: farm), farm)
+    == "0.000 L and 0 steps, on target"
+
+  salty = sample_tank(600, `{"Na":50.001}`, farm: farm)
+  Plan { dose, predicted } = plan_for(salty, farm)
+  expect dose.water_l == 394.5 and predicted.mg_per_l["Na"] == 30.794
+  expect salty.is_on_target(predicted.mg_per_l)
 }
 
 // The one step of water leaves nitrogen just short and potassium high. The only stock would put the

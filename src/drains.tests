@@ -9,6 +9,10 @@ import ./samples {
 import ./tank { Tank }
 import ./units { Liters, Name, Volume }
 
+fn drain(liters: Liters, down_to: Liters) -> Text {
+  `{"advice":"drain","id":7,"drain_l":` + "{liters}" + `,"down_to_l":` + "{down_to}\}"
+}
+
 // --- Whether to drain, and to which mark ---
 
 test "a full tank is drained only if it needs room for stock" {
@@ -16,6 +20,11 @@ test "a full tank is drained only if it needs room for stock" {
   expect summary(sample_tank(950, after_rain)) == "0.000 L and 2 steps, on target"
   expect summary(sample_tank(1000, on_target)) == "0.000 L and 0 steps, on target"
   expect summary(sample_tank(1100, on_target)) == "0.000 L and 0 steps, on target"
+}
+
+test "the largest volume is left alone if it's on target, and otherwise drained" {
+  expect summary(sample_tank(1_000_000)) == "0.000 L and 0 steps, on target"
+  expect ask(request("1000000", after_rain)) == drain(999_050, 950)
 }
 
 // The stocks that replace the drained nitrogen and phosphorus bring potassium of their own.
@@ -120,10 +129,6 @@ fn farm_with_least_drain(liters: Volume, tank: Name = "roof-1") -> Farm {
   var farm = sample_farm()
   farm.tanks[tank].least_drain_l = liters
   farm
-}
-
-fn drain(liters: Liters, down_to: Liters) -> Text {
-  `{"advice":"drain","id":7,"drain_l":` + "{liters}" + `,"down_to_l":` + "{down_to}\}"
 }
 
 fn is_on_target(reply: Str) -> Bool { reply.ends_with(`"on_target":true}`) }

@@ -1,5 +1,6 @@
 // Tests of the advice for a tank that has a level.
-import ./advice { advise }
+import json
+import ./advice { Plan, advise }
 import ./dose { Dose }
 import ./farm { Contents, Farm, Goal, Levels, Stock, Water }
 import ./samples { after_heat, after_rain, on_target, plan_for, sample_farm, sample_tank, summary }
@@ -18,6 +19,16 @@ test "a tank that's on target is topped up, with stock to keep it close" {
   expect summary(tank).ends_with("on target, at the level")
   expect tank.miss(plan_for(tank).predicted.mg_per_l) < 100_000
   expect plan_for(sample_tank(50, on_target)).dose == Dose {}
+}
+
+test "a crop that moves on to heading is filled at its new targets" {
+  tank = sample_tank(600, `{"N":90,"P":25,"K":120,"Ca":85,"Mg":20,"Fe":1.2}`, level: 900)
+  Plan { dose, predicted } = plan_for(tank)
+  expect dose.water_l == 292.5
+  expect json.encode(dose.steps)
+    == `[{"calcium_nitrate":428,"potassium_nitrate":466,"iron_chelate":393},`
+      + `{"potassium_phosphate":185,"magnesium_sulfate":192}]`
+  expect tank.is_on_target(predicted.mg_per_l) and predicted.volume_l == 899.8375
 }
 
 test "a fill is due only if a whole step of water fits under the level" {
@@ -48,6 +59,19 @@ test "a top-up that water leaves any further off has stock" {
 
   tank.nutrients["K"].measured = 208.129
   expect not plan_for(tank).dose.steps.is_empty()
+}
+
+// A tenth of a seedling's tolerance for potassium is 1.2 mg/L.
+test "a fresh fill runs no pump if the water is within a tenth already" {
+  var farm = sample_farm()
+  farm.water.mg_per_l =
+    contents([("N", 90), ("P", 25), ("K", 118.8), ("Ca", 85), ("Mg", 20), ("Fe", 1.2)])
+  fresh = sample_tank(0, level: 900, stage: "seedling")
+  expect plan_for(fresh, farm).dose == Dose { water_l: 900 }
+
+  farm.water.mg_per_l["K"] = 118.799
+  expect plan_for(fresh, farm).dose
+    == Dose { water_l: 899.5, steps: [Map.of_pairs([("potassium_nitrate", 5)])] }
 }
 
 // The water that fits would make 210.0004 of the second reading, which is predicted as 210.000.

@@ -75,6 +75,24 @@ test "the server doesn't start on bad tables" {
   })
 }
 
+// Runs another server, which has to give up and say why, on standard error alone.
+fn expect_no_start(command: Str, exit_code: u8, reason: Str) {
+  ended = scenarios.run_command(command)
+  expect ended.exit_code == exit_code and ended.stdout == ""
+  expect ended.stderr.contains(reason)
+}
+
+test "the server doesn't start without its tables" {
+  scenarios.run(main, autostart: false, () => {
+    expect_no_start("--listen 127.0.0.1:8090", 2, "--tables")
+    expect_no_start(arguments, 2, "no such file")
+  })
+}
+
+test "the server doesn't start if its port is in use" {
+  with_server(() => expect_no_start(arguments, 1, "in use"))
+}
+
 test "the server doesn't start on a bad least drain" {
   tables = tables_with_least_drain(each("0", "-5", "20.0001", "1000.001", "null", `"full"`))
   scenarios.run(main, autostart: false, files: [("tables.json", tables)], () => {

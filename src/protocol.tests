@@ -25,6 +25,12 @@ test "after rain, a tank gets its stocks in two steps" {
       + `"on_target":true}`
 }
 
+test "the order of a request's fields and nutrients makes no difference" {
+  backward = `{"mg_per_l":{"Fe":1.4,"Mg":25,"Ca":95,"K":140,"P":28,"N":105},`
+    + `"volume_l":800,"stage":"heading","tank":"roof-1","id":7}`
+  expect ask(backward) == ask(request("800", after_rain))
+}
+
 test "a tank that rain has filled to overflowing is told to drain" {
   expect ask(request("1012.5", after_rain))
     == `{"advice":"drain","id":7,"drain_l":62.500,"down_to_l":950.000}`
@@ -59,6 +65,17 @@ test "a reading has to match the tables" {
   expect ask(request("800", on_target, stage: "bolting")) == refused(`"unknown_stage"`)
   expect ask(request("800", zinc_for_iron)) == refused(`"unknown_nutrient","detail":"Zn"`)
   expect ask(request("800", all_but_iron)) == refused(`"missing_nutrient","detail":"Fe"`)
+}
+
+test "a tank's name is 1 to 32 bytes, and is looked up before the stage" {
+  for tank in [Text("roof-9"), "x".repeat(32)] {
+    expect ask(request("800", on_target, tank: tank, stage: "bolting")) == refused(`"unknown_tank"`)
+  }
+
+  for tank in [Text(""), "x".repeat(33)] {
+    expect ask(request("800", on_target, tank: tank, stage: "bolting"))
+      == refused(`"bad_request","detail":"tank: must be 1 to 32 bytes long"`)
+  }
 }
 
 test "a number that no working sensor gives is refused" {

@@ -14,13 +14,15 @@ pub fn sample_farm() -> Farm {
 
 // The sample farm, with a salt that no stage wants.
 pub fn farm_with_sodium(in_water: Strength) -> Farm {
-  var farm = sample_farm()
-  farm.nutrients.push("Na")
-  farm.water.mg_per_l["Na"] = in_water
-  for stage in farm.stages.keys() {
-    farm.stages[stage]["Na"] = Goal { target: 0, tolerance: 60, ceiling: 50 }
-  }
+  farm_with_nutrient("Na", Goal { target: 0, tolerance: 60, ceiling: 50 }, in_water)
+}
 
+// The sample farm, with one more nutrient, which has the same goal at every stage.
+pub fn farm_with_nutrient(name: Name, goal: Goal, in_water: Strength) -> Farm {
+  var farm = sample_farm()
+  farm.nutrients.push(name)
+  farm.water.mg_per_l[name] = in_water
+  for stage in farm.stages.keys() { farm.stages[stage][name] = goal }
   farm
 }
 

@@ -1,8 +1,9 @@
 // Tests of which stocks may be pumped.
 import ./advice { Plan, advise, best_plan }
-import ./farm { strength_in }
+import ./farm { Goal, strength_in }
 import ./samples {
-  after_heat, farm_with_sodium, plan_for, sample_farm, sample_tank, summary, with_stock,
+  after_heat, farm_with_nutrient, farm_with_sodium, plan_for, sample_farm, sample_tank, summary,
+  with_stock,
 }
 import ./units { Liters, MgPerL, Name, Strength }
 
@@ -38,6 +39,17 @@ test "a stock needs ten times the target of the tank's own stage" {
   seedlings = sample_tank(600, `{"Fe":0.9}`, stage: "seedling")
   expect pumps(plan_for(seedlings, farm), "iron_chelate")
   expect summary(seedlings, farm).ends_with("on target")
+}
+
+test "a stock needs more of its nutrient than the water has" {
+  var farm = farm_with_nutrient("B", Goal { target: 1, tolerance: 30, ceiling: 50 }, 20)
+  farm.stocks[3].mg_per_l = Map.of_pairs([("Mg", 300), ("B", 20)])
+  tank = sample_tank(600, `{"Mg":28,"B":20}`, farm: farm)
+  expect summary(tank, farm) == "0.000 L and 0 steps, off target"
+
+  farm.stocks[3].mg_per_l["B"] = 20.001
+  expect pumps(plan_for(tank, farm), "magnesium_sulfate")
+  expect summary(tank, farm).ends_with("on target")
 }
 
 // The water holds calcium, so in the second tank the acid would even end closer.
