@@ -3,8 +3,9 @@ import json
 import ./advice { Plan, advise }
 import ./dose { Dose }
 import ./farm { Contents, Farm, Goal, Levels, Stock, Water }
-import ./samples { after_heat, after_rain, on_target, plan_for, sample_farm, sample_tank, summary }
-import ./tank { Nutrient, Tank }
+import ./samples {
+  after_heat, after_rain, large_tank, on_target, plan_for, sample_farm, sample_tank, summary,
+}
 import ./units { Liters, Name, Strength, Volume }
 
 fn farm_without_iron() -> Farm {
@@ -144,20 +145,6 @@ fn farm_with_fine_pumps(water: Water, strengths: [Contents]) -> Farm {
   var stocks = List<Stock>()
   for at, mg_per_l in strengths { stocks.push(Stock { name: "{at}", pulse_ml: 0.1, mg_per_l }) }
   Farm { ..sample_farm(), water, stocks, incompatible: [] }
-}
-
-// Each row is a nutrient's name, reading, target, tolerance and ceiling.
-fn large_tank(
-  volume_l: Volume,
-  level: Volume,
-  rows: [(Name, Strength, Strength, Strength, Strength)],
-) -> Tank {
-  nutrients = Map.of(rows, ((name, measured, target, tolerance, ceiling)) => {
-    (name, Nutrient { measured, goal: Goal { target, tolerance, ceiling } })
-  })
-
-  levels = Levels { minimum_l: 2000, capacity_l: 10_000 }
-  Tank { levels, volume_l, nutrients, fill_to_l: level }
 }
 
 // --- A fill's last drops ---

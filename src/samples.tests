@@ -1,9 +1,9 @@
 // The sample farm, and the helpers that several modules' tests share.
 import json
 import ./advice { Plan, advise }
-import ./farm { Contents, Farm, Goal, Stock }
+import ./farm { Contents, Farm, Goal, Levels, Stock }
 import ./protocol
-import ./tank { Reading, Tank }
+import ./tank { Nutrient, Reading, Tank }
 import ./units { Name, Strength, Volume, VolumeOrZero, microliters }
 
 pub const tables: [u8] = embed "../tables.json"
@@ -103,6 +103,21 @@ pub fn sample_tank(
 
 pub fn nursery(volume_l: Volume, mg_per_l: Str) -> Tank {
   sample_tank(volume_l, mg_per_l, tank: "nursery", stage: "seedling")
+}
+
+// A tank of 2,000 to 10,000 L, for a made-up crop.
+// Each row is a nutrient's name, reading, target, tolerance and ceiling.
+pub fn large_tank(
+  volume_l: Volume,
+  level: Volume,
+  rows: [(Name, Strength, Strength, Strength, Strength)],
+) -> Tank {
+  nutrients = Map.of(rows, ((name, measured, target, tolerance, ceiling)) => {
+    (name, Nutrient { measured, goal: Goal { target, tolerance, ceiling } })
+  })
+
+  levels = Levels { minimum_l: 2000, capacity_l: 10_000 }
+  Tank { levels, volume_l, nutrients, fill_to_l: level }
 }
 
 fn readings(mg_per_l: Str, stage: Name, farm: Farm) -> Contents {

@@ -1,5 +1,8 @@
 // Searches for the whole pulses and steps of water that bring a tank closest to its targets. It
 // rounds the ideal blend down, and then tries small changes until none of them helps.
+//
+// It isn't certain to find the best dose. The test "a known miss", in tolerances.tests, has a fill
+// that it still gets wrong.
 import ./blend { Aim, Liquid }
 import ./dilution
 import ./dose { WaterVolume }

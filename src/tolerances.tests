@@ -7,7 +7,7 @@ import ./dilution
 import ./dose { Dose, Step }
 import ./farm { Contents, Farm, Goal, Levels, Stock, Water, strength_in }
 import ./safety
-import ./samples { farm_with_sodium, on_target, sample_farm, sample_tank }
+import ./samples { farm_with_sodium, large_tank, on_target, sample_farm, sample_tank, summary }
 import ./tank { Nutrient, Tank }
 import ./units { Liters, MgPerL, Milliliters, Name, Strength, Volume, microliters }
 
@@ -395,4 +395,33 @@ test "hard water alone puts a tank on target where no stock can" {
   ])
 
   expect is_put_on_target(farm, Tank { ..sample_tank(210, on_target), nutrients })
+}
+
+// This records a limit of rule 10, and isn't an answer to protect. Only one dose ends within nine
+// tenths: it reaches the level by 0.021 mL, with A just under its ceiling. The search adds a step
+// of water instead, which takes B off target. Ruling such misses out would take a search of every
+// count of every stock. If a better search finds this dose, expect that, and update README.md.
+test "a known miss: a fill that only one exact dose would put on target" {
+  farm = Farm {
+    ..sample_farm(),
+    water: Water { step_l: 1215.921, mg_per_l: Map() },
+    stocks: [
+      Stock { name: "a", pulse_ml: 89.654, mg_per_l: Map.of_pairs([("A", 203)]) },
+      Stock { name: "b", pulse_ml: 46.525, mg_per_l: Map.of_pairs([("A", 201), ("C", 241.629)]) },
+    ],
+    incompatible: [],
+  }
+
+  tank = large_tank(3488.062, 4720.697, [
+    ("A", 0.195, 1, 0.18, 1.154),
+    ("B", 166.341, 197.55, 35.559, 249.438),
+    ("C", 0.207, 1.011, 0.222, 1.236),
+  ])
+
+  exact = Dose { steps: [Map.of_pairs([("a", 24), ("b", 313)])] }
+  expect keeps_the_rules(farm, tank, exact) and ends_within_nine_tenths(farm, tank, exact)
+  expect exact.predict(farm, tank).volume_l <= 4720.697 and has_fine_pulses(farm, tank)
+
+  advised = summary(tank, farm)
+  expect advised.starts_with("1215.921 L") and advised.ends_with("off target, above the level")
 }
