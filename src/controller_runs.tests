@@ -102,7 +102,7 @@ test "a tank that's only too weak or too strong, and has room to be put right, i
 
 fn expect_dose_after_any_drain(farm: Farm, take pool: Pool, edit rng: random.Rng) {
   if pool.follow_advice(farm, edit rng) is :drained {
-    expect pool.follow_advice(farm, edit rng) is not :drained
+    expect pool.follow_advice(farm, edit rng) is not :drained  // Rule 9: a dose follows a drain.
   }
 }
 
