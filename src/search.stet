@@ -62,6 +62,8 @@ pub fn propose(farm: Farm, tank: Tank, stocks: [Stock], aim: Aim) -> Proposal {
   }
 }
 
+// --- Mixes, and their limits ---
+
 fn Search.water(self) -> Int { @portions.size - 1 }
 
 fn Search.allows(self, mix: Mix) -> Bool {
@@ -95,30 +97,29 @@ fn Search.add_up_to(self, edit mix: Mix, portion: Int, ideal: F64) {
 }
 
 // Adds the fewest of a portion that reach the level. Water never passes the level, or a ceiling.
-fn Search.topped_up(self, take mix: Mix, portion: Int) -> Mix {
-  short = max(@least_volume - mix.liquid.volume, 0)
-  @add(edit mix, portion, short.ceil_div(@portions[portion].volume))
+fn Search.brought_to_level(self, take mix: Mix, portion: Int) -> Mix {
+  @add(edit mix, portion, @shortfall(mix).ceil_div(@portions[portion].volume))
   mix
 }
 
-// Rounding down may leave a mix just short of the level, where a whole step of water would dilute
-// it too much. So each stock is tried as well.
-fn Search.best_top_up(self, take mix: Mix) -> Mix {
-  if mix.liquid.volume >= @least_volume { return mix }
+// The microliters that a mix needs to reach the level.
+fn Search.shortfall(self, mix: Mix) -> Int { max(@least_volume - mix.liquid.volume, 0) }
 
-  var best = @topped_up(copy mix, @water())
-  for stock in 0..@water() {
-    other = @topped_up(copy mix, stock)
-    if @allows(other) and @prefers(other.liquid, best.liquid) { best = other }
+// A band is only of use if it ends on target.
+fn Search.prefers(self, liquid: Liquid, other: Liquid) -> Bool {
+  is_closer = liquid.score() < other.score() - least_gain
+  match @aim {
+    :closest => is_closer
+    :within(_, _) => not liquid.is_off_target() and (is_closer or other.is_off_target())
   }
-
-  best
 }
+
+// --- Choosing the water ---
 
 // A step of water may be far larger than a pulse, so water is rounded first, both ways, and the
 // stocks are then blended again to suit it.
 fn Search.best_from(self, tank: Tank, start: Mix) -> Mix {
-  watered = @topped_up(copy start, @water())
+  watered = @brought_to_level(copy start, @water())
   ideal = blend.ideal_counts(tank, start.liquid, @portions, @aim, @least_volume)
   if @aim is :within(_, _) and not blend.meets_tolerances(start.liquid, @portions, ideal) {
     return watered
@@ -143,65 +144,84 @@ fn Search.best_from(self, tank: Tank, start: Mix) -> Mix {
 fn Search.try_water(self, tank: Tank, start: Mix, water: F64, edit best: Mix) {
   var mix = copy start
   @add_up_to(edit mix, @water(), water)
-  mix = @stocked_to_level(tank, mix)
+  mix = @with_whole_pulses(tank, mix)
   for _ in 0..max_changes { mix = @best_neighbor(mix) else break }
   if @prefers(mix.liquid, best.liquid) { best = mix }
-}
-
-// At a ceiling, no pulse can make up for rounding down. So if topping up takes a mix off target,
-// it's blended again with a pulse of every stock to spare.
-fn Search.stocked_to_level(self, tank: Tank, watered: Mix) -> Mix {
-  rounded = @stocked(tank, copy watered, @least_volume)
-  var mix = @best_top_up(rounded)
-  if rounded.liquid.is_off_target() or not mix.liquid.is_off_target() { return mix }
-
-  spare = @portions[..@water()].sum(pulse => pulse.volume)
-  other = @best_top_up(@stocked(tank, copy watered, min(@least_volume + spare, @capacity)))
-  if @prefers(other.liquid, mix.liquid) { mix = other }
-  if not mix.liquid.is_off_target() or rounded.liquid.volume + spare < @least_volume { return mix }
-
-  @rounded_up(tank, watered, rounded) else mix
-}
-
-// A ceiling may leave nothing to spare. Then each stock in turn is rounded up, and the others are
-// blended again to suit it. This is the first such mix that ends on target.
-fn Search.rounded_up(self, tank: Tank, watered: Mix, rounded: Mix) -> Mix? {
-  for stock in 0..@water() {
-    var mix = copy watered
-    @add_up_to(edit mix, stock, F64(rounded.counts[stock] + 1))
-    mix = @best_top_up(@stocked(tank, mix, @least_volume))
-    if not mix.liquid.is_off_target() { return mix }
-  }
-
-  none
-}
-
-// Adds the ideal blend of stocks, rounded down.
-fn Search.stocked(self, tank: Tank, take mix: Mix, least_volume: Int) -> Mix {
-  ideal = blend.ideal_counts(tank, mix.liquid, @portions[..@water()], @aim, least_volume)
-  for stock, pulses in ideal { @add_up_to(edit mix, stock, pulses) }
-  mix
-}
-
-// A band is only of use if it ends on target.
-fn Search.prefers(self, liquid: Liquid, other: Liquid) -> Bool {
-  is_closer = liquid.score() < other.score() - least_gain
-  match @aim {
-    :closest => is_closer
-    :within(_, _) => not liquid.is_off_target() and (is_closer or other.is_off_target())
-  }
-}
-
-// Rounding may have left a mix a little outside its band. A change mustn't take it further out.
-fn Search.keeps_band(self, before: Liquid, after: Liquid) -> Bool {
-  :within(band, _) = @aim else return true
-  after.worst_offset() / F64(after.volume) <= max(band, before.worst_offset() / F64(before.volume))
 }
 
 // Whether a liquid is off target, and so small that a pulse is coarse in it.
 fn Search.needs_volume(self, liquid: Liquid) -> Bool {
   liquid.is_off_target()
     and @portions[..@water()].any(pulse => pulse.worst_offset() > coarse_pulse * F64(liquid.volume))
+}
+
+// --- Rounding the stocks to whole pulses ---
+
+// The stocks' ideal blend is rounded down, which may leave a fill short of its level. The last
+// drops make that up, but at a ceiling no pulse fits, and they may be a whole step of water. So
+// there are three ways to round, and each of the later two is only tried while the best so far is
+// off target.
+fn Search.with_whole_pulses(self, tank: Tank, watered: Mix) -> Mix {
+  // 1. Round down. This stands unless it's the last drops that take the mix off target.
+  rounded = @rounded_down(tank, copy watered, @least_volume)
+  var best = @with_last_drops(rounded)
+  if rounded.liquid.is_off_target() or not best.liquid.is_off_target() { return best }
+
+  // 2. Blend for a larger volume, so that rounding down still reaches the level. This doesn't come
+  // first, since it can force in too much of a strong stock.
+  larger_volume = min(@least_volume + @most_lost_to_rounding(), @capacity)
+  larger = @with_last_drops(@rounded_down(tank, copy watered, larger_volume))
+  if @prefers(larger.liquid, best.liquid) { best = larger }
+  if not best.liquid.is_off_target() { return best }
+
+  // 3. Round one stock up, for when the ceilings leave no room for a larger blend. That takes a
+  // blend for each stock, so it's skipped if the mix is too far short for rounding to be the cause.
+  if @shortfall(rounded) > @most_lost_to_rounding() { return best }
+  @with_a_stock_rounded_up(tank, watered, rounded) else best
+}
+
+// Adds the ideal blend of stocks that reaches `least_volume`, rounded down.
+fn Search.rounded_down(self, tank: Tank, take mix: Mix, least_volume: Int) -> Mix {
+  ideal = blend.ideal_counts(tank, mix.liquid, @portions[..@water()], @aim, least_volume)
+  for stock, pulses in ideal { @add_up_to(edit mix, stock, pulses) }
+  mix
+}
+
+// Rounding down loses less than a pulse of each stock.
+fn Search.most_lost_to_rounding(self) -> Int { @portions[..@water()].sum(pulse => pulse.volume) }
+
+// Makes up any shortfall with water, or with one stock if that ends better.
+fn Search.with_last_drops(self, take mix: Mix) -> Mix {
+  if @shortfall(mix) == 0 { return mix }
+
+  var best = @brought_to_level(copy mix, @water())
+  for stock in 0..@water() {
+    other = @brought_to_level(copy mix, stock)
+    if @allows(other) and @prefers(other.liquid, best.liquid) { best = other }
+  }
+
+  best
+}
+
+// Each stock in turn gets a pulse more than it has in `rounded`, and the others are blended again
+// to suit it. This is the first such mix that ends on target.
+fn Search.with_a_stock_rounded_up(self, tank: Tank, watered: Mix, rounded: Mix) -> Mix? {
+  for stock in 0..@water() {
+    var mix = copy watered
+    @add_up_to(edit mix, stock, F64(rounded.counts[stock] + 1))
+    mix = @with_last_drops(@rounded_down(tank, mix, @least_volume))
+    if not mix.liquid.is_off_target() { return mix }
+  }
+
+  none
+}
+
+// --- Trying small changes ---
+
+// Rounding may have left a mix a little outside its band. A change mustn't take it further out.
+fn Search.keeps_band(self, before: Liquid, after: Liquid) -> Bool {
+  :within(band, _) = @aim else return true
+  after.worst_offset() / F64(after.volume) <= max(band, before.worst_offset() / F64(before.volume))
 }
 
 // The best allowed mix that's one or two nudges away, if any is better. Pairs let one stock give
