@@ -19,9 +19,9 @@ const drain_marks = 20
 // than the tank is already, which rule 5 forbids. The last gives up the room for rain, and leaves
 // only the twentieth that fine pulses need.
 const bands: List<Aim> = [
-  :within(0.9, spares_room: true),
-  :within(0.97, spares_room: true),
-  :within(0.95, spares_room: false),
+  :within(0.9, counts_newness: true),
+  :within(0.97, counts_newness: true),
+  :within(0.95, counts_newness: false),
 ]
 
 // A dose, and what it's predicted to make.

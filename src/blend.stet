@@ -6,11 +6,10 @@ import ./tank { Tank }
 import ./units { microliters }
 
 // Of two mixes that are about as good, the one that leaves more room for rain should win. So being
-// new is scored as one more nutrient, in which water and stocks are further off than the tank's own
-// solution. That's off too, since a square that started from 0 would make the first liters almost
-// free.
-const added_offset = 1.25
-const own_offset = 1.0
+// new counts against a liquid, like being this many tolerances off target. The tank's own solution
+// counts too, since a square that started from 0 would make the first liters almost free.
+const added_newness = 1.25
+const own_newness = 1.0
 
 // How much more a limit weighs than a target. Rounding to whole pulses then makes the limit exact.
 const stiffness = 1000.0
@@ -22,44 +21,52 @@ const band_stiffness = 0.04
 
 // The mix that's closest to the targets overall may leave one nutrient outside its tolerance. So a
 // search can also aim for the closest mix that keeps each within a band, which is a share of its
-// tolerance. If it doesn't spare room, being new counts for nothing.
-pub type Aim = closest | within(band: F64, spares_room: Bool)
+// tolerance. Unless it counts newness, it takes as much of the room for rain as it likes.
+pub type Aim = closest | within(band: F64, counts_newness: Bool)
 
-fn Aim.added_offset(self) -> F64 {
-  if self is :within(_, false) { own_offset } else { added_offset }
+// The newness of water and stocks.
+fn Aim.newness(self) -> F64 {
+  if self is :within(_, false) { own_newness } else { added_newness }
 }
 
 // A quantity of liquid. All of its numbers add up when liquids are mixed.
 pub data Liquid {
   volume: Int,         // in microliters
   offsets: List<F64>,  // for each nutrient, the volume times the tolerances that it's off target
+  newness: F64,        // the volume times how new it is
   excess: List<i128>,  // for each nutrient, the headroom that it uses, or if negative, provides
 }
 
-fn offsets(tank: Tank, volume: Int, contents: Contents, last_offset: F64) -> List<F64> {
-  nutrients = tank.nutrients.map((name, nutrient) => {
+fn Liquid.new(
+  tank: Tank,
+  volume: Int,
+  contents: Contents,
+  newness: F64,
+  take excess: List<i128>,
+) -> Liquid {
+  offsets = tank.nutrients.map((name, nutrient) => {
     off = strength_in(contents, name).units - nutrient.goal.target.units
     F64(volume) * F64(off) / F64(nutrient.goal.tolerance.units)
   })
 
-  nutrients + [F64(volume) * last_offset]
+  Liquid { volume, offsets, newness: F64(volume) * newness, excess }
 }
 
 // The tank's own solution or water, which are in before any stock, and so may provide headroom.
-fn bulk(tank: Tank, volume: Int, contents: Contents, last_offset: F64) -> Liquid {
+fn bulk(tank: Tank, volume: Int, contents: Contents, newness: F64) -> Liquid {
   excess = tank.nutrients.map((name, nutrient) => {
     i128(volume) * (strength_in(contents, name).units - nutrient.goal.ceiling.units)
   })
 
-  Liquid { volume, offsets: offsets(tank, volume, contents, last_offset), excess }
+  Liquid(tank, volume, contents, newness, excess)
 }
 
 pub fn solution(tank: Tank) -> Liquid {
-  bulk(tank, microliters(tank.volume_l), tank.measurements(), own_offset)
+  bulk(tank, microliters(tank.volume_l), tank.measurements(), own_newness)
 }
 
 pub fn water_step(farm: Farm, tank: Tank, aim: Aim) -> Liquid {
-  bulk(tank, microliters(farm.water.step_l), farm.water.mg_per_l, aim.added_offset())
+  bulk(tank, microliters(farm.water.step_l), farm.water.mg_per_l, aim.newness())
 }
 
 pub fn pulse(stock: Stock, tank: Tank, aim: Aim) -> Liquid {
@@ -68,33 +75,35 @@ pub fn pulse(stock: Stock, tank: Tank, aim: Aim) -> Liquid {
     i128(volume) * safety.excess(stock, name, nutrient.goal.ceiling)
   })
 
-  Liquid { volume, offsets: offsets(tank, volume, stock.mg_per_l, aim.added_offset()), excess }
+  Liquid(tank, volume, stock.mg_per_l, aim.newness(), excess)
 }
 
 // Mixes in `count` of a portion, or takes them back out if it's negative.
 pub fn Liquid.add(edit self, portion: Liquid, count: Int) {
   @volume += count * portion.volume
   for at, offset in portion.offsets { @offsets[at] += F64(count) * offset }
+  @newness += F64(count) * portion.newness
   for at, excess in portion.excess { @excess[at] += count * excess }
 }
 
-// The volume times the most tolerances that any nutrient is off target. The last offset is no
-// nutrient's.
+// The volume times the most tolerances that any nutrient is off target.
 pub fn Liquid.worst_offset(self) -> F64 {
   var worst = 0.0
-  for offset in @offsets[..@offsets.size - 1] { worst = max(worst, offset.abs()) }
+  for offset in @offsets { worst = max(worst, offset.abs()) }
   worst
 }
 
 pub fn Liquid.is_off_target(self) -> Bool { @worst_offset() > F64(@volume) }
 
-// The sum of the squares of how many tolerances each nutrient is off target. Lower is better.
+// The sum of the squares of how many tolerances each nutrient is off target, plus the square of how
+// new the liquid is. Lower is better.
 pub fn Liquid.score(self) -> F64 { @score_with(self, 0) }
 
 // What the score would be after `add`.
 pub fn Liquid.score_with(self, portion: Liquid, count: Int) -> F64 {
   var total = 0.0
   for at, offset in portion.offsets { total += (@offsets[at] + F64(count) * offset).powi(2) }
+  total += (@newness + F64(count) * portion.newness).powi(2)
   total / F64(@volume + count * portion.volume).powi(2)
 }
 
@@ -127,6 +136,7 @@ pub fn ideal_counts(
     rows.push(liquids.map(liquid => liquid.offsets[at]) + no_slack + [0.0])
   }
 
+  rows.push(liquids.map(liquid => liquid.newness) + no_slack + [0.0])
   rows.push(liquids.map(liquid => F64(liquid.volume)) + no_slack + [1.0])
   values = least_squares.solve(rows, liquids.size + limits.size, slacks: limits.size)
   values[1..liquids.size].map(value => value / values[0])
@@ -134,7 +144,7 @@ pub fn ideal_counts(
 
 // Whether these counts of each portion, fractions and all, bring `base` within every tolerance.
 pub fn meets_tolerances(base: Liquid, portions: [Liquid], counts: [F64]) -> Bool {
-  var volume = F64(base.volume), blended = copy base.offsets[..base.excess.size]
+  var volume = F64(base.volume), blended = copy base.offsets
   for which, portion in portions {
     volume += counts[which] * F64(portion.volume)
     for at in 0..blended.size { blended[at] += counts[which] * portion.offsets[at] }
@@ -148,9 +158,7 @@ pub fn meets_tolerances(base: Liquid, portions: [Liquid], counts: [F64]) -> Bool
 fn limit_rows(tank: Tank, liquids: [Liquid], aim: Aim, least_volume: Int) -> List<List<F64>> {
   var strongest = 1.0
   for liquid in liquids {
-    for offset in liquid.offsets {
-      strongest = max(strongest, offset.abs() / F64(liquid.volume))
-    }
+    strongest = max(strongest, max(liquid.worst_offset(), liquid.newness) / F64(liquid.volume))
   }
 
   var capacity = liquids.map(liquid => strongest * F64(liquid.volume))
