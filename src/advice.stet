@@ -14,13 +14,16 @@ import ./units { Liters, Name, Volume }
 // the last possible drop would be undone by the next reading's noise.
 const drain_marks = 20
 
-// What a dose aims for, in turn, if the closest one is off target. The first leaves a tenth of each
-// tolerance for rounding to whole pulses. The others are for when that would end no closer overall
-// than the tank is already, which rule 5 forbids. The last gives up the room for rain, and leaves
-// only the twentieth that fine pulses need.
-const bands: List<Aim> = [
-  :within(0.9, counts_newness: true),
+// What a dose aims for if the closest one is off target. It leaves a tenth of each tolerance for
+// rounding to whole pulses.
+const nine_tenths: Aim = :within(0.9, counts_newness: true)
+
+// What it aims for next, in turn, if that dose is on target but no closer overall than water alone,
+// which rule 5 forbids.
+const fallback_aims: List<Aim> = [
+  // A band's edge gives by up to a few hundredths, so a wider one could end off target.
   :within(0.97, counts_newness: true),
+  // This gives up the room for rain, and leaves only the twentieth that fine pulses need.
   :within(0.95, counts_newness: false),
 ]
 
@@ -277,13 +280,15 @@ pub fn plan_for_nutrients(farm: Farm, tank: Tank) -> Plan {
 
   diluted = diluted_plan(farm, tank)
   proof water_alone(farm, tank, diluted)
-  for at, aim in bands {
+  banded = searched_plan(farm, tank, nine_tenths)
+
+  // The fallbacks are for ending closer, and aren't tried if this can't even get on target.
+  if not tank.is_on_target(banded.predicted.mg_per_l) { return closest }
+  if banded.may_replace(diluted, farm, tank) { return banded }
+
+  for aim in fallback_aims {
     plan = searched_plan(farm, tank, aim)
-    is_on_target = tank.is_on_target(plan.predicted.mg_per_l)
-    if at == 0 and not is_on_target { break }
-    if is_on_target
-        and plan.beats(diluted, tank)
-        and safety.stays_under_ceilings(farm, tank, plan.dose) {
+    if tank.is_on_target(plan.predicted.mg_per_l) and plan.may_replace(diluted, farm, tank) {
       return plan
     }
   }
@@ -302,11 +307,7 @@ pub fn closest_plan(farm: Farm, tank: Tank) -> Plan {
   if not dilution.is_possible(farm, tank) { return diluted }
 
   plan = searched_plan(farm, tank, :closest)
-
-  // The search works in floats, and its score counts room too, so whether it helped is settled
-  // here.
-  is_better = plan.beats(diluted, tank)
-  if is_better and safety.stays_under_ceilings(farm, tank, plan.dose) { plan } else { diluted }
+  if plan.may_replace(diluted, farm, tank) { plan } else { diluted }
 }
 
 // This is an empty dose unless the tank is past a ceiling or due a fill.
@@ -322,6 +323,12 @@ fn searched_plan(farm: Farm, tank: Tank, aim: Aim) -> Plan {
   Proposal { water_l, pulses } = search.propose(farm, tank, stocks, aim)
   dose = Dose { water_l, steps: steps.arrange(stocks, pulses, farm.incompatible) }
   checked_plan(farm, tank, dose)
+}
+
+// Whether a plan from the search may be advised in place of water alone. The search works in
+// floats, and its score counts newness too, so whether it helped is settled here.
+fn Plan.may_replace(self, diluted: Plan, farm: Farm, tank: Tank) -> Bool {
+  @beats(diluted, tank) and safety.stays_under_ceilings(farm, tank, @dose)
 }
 
 // A plan can be closer overall and still push one nutrient outside its tolerance.

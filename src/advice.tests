@@ -41,7 +41,7 @@ test "a tank that's past a ceiling gets no stock that takes it further than its 
   farm.stocks.retain(stock => stock.name == "potassium_nitrate")
   tank.nutrients.retain((name, _) => name == "N" or name == "K")
 
-  tempting = searched_plan(farm, tank, :within(0.9, counts_newness: true)).predicted.mg_per_l
+  tempting = searched_plan(farm, tank, nine_tenths).predicted.mg_per_l
   expect tank.is_on_target(tempting)
   expect tank.miss(tempting) > tank.miss(diluted_plan(farm, tank).predicted.mg_per_l)
   expect summary(tank, farm) == "700.000 L and 0 steps, off target"
@@ -117,8 +117,7 @@ test "a dose stays nearer the edge if nine tenths would leave the tank further o
   tank =
     sample_tank(999.924, `{"N":134.544,"P":37.5,"K":226.568,"Ca":142.426,"Mg":39.142,"Fe":1.751}`)
   before = tank.miss(tank.measurements())
-  expect tank.miss(searched_plan(farm, tank, :within(0.9, counts_newness: true)).predicted.mg_per_l)
-    > before
+  expect tank.miss(searched_plan(farm, tank, nine_tenths).predicted.mg_per_l) > before
 
   predicted = best_plan(farm, tank).predicted.mg_per_l
   expect tank.is_on_target(predicted) and tank.miss(predicted) < before
