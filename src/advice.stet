@@ -30,6 +30,9 @@ const fallback_aims: List<Aim> = [
 // A dose, and what it's predicted to make.
 pub data Plan { dose: Dose, predicted: Prediction }
 
+// Where a tank's best dose would leave it.
+type Outcome = on_target | off_target | past_a_ceiling
+
 // After a drain, the controller measures the tank and asks again.
 pub type Advice = dose(Plan) | drain(down_to_l: Volume)
 
@@ -45,14 +48,8 @@ pub fn advise(farm: Farm, tank: Tank) -> Advice {
   }
 
   plan = best_plan(farm, tank)
-  if is_on_target or tank.is_too_low_to_drain(farm.water) or plan.reaches_targets(farm, tank) {
-    return :dose(plan)
-  }
-
-  deepest = closest_plan(farm, Tank { ..tank, volume_l: tank.levels.minimum_l })
-  if plan.is_good_enough(farm, tank, deepest) { return :dose(plan) }
-
-  :drain(worthwhile_stop(farm, tank, highest_stop(farm, tank, deepest), deepest))
+  if is_on_target or tank.is_too_low_to_drain(farm.water) { return :dose(plan) }
+  if needed_stop(farm, tank, plan) is some(stop) { :drain(stop) } else { :dose(plan) }
 }
 
 // No solution is thrown away for nothing. Asking again after a drain gets a dose, and unless the
@@ -168,6 +165,22 @@ spec fn is_gain(farm: Farm, tank: Tank, plan: Plan) -> Bool {
     or rules.miss(tank, plan.predicted.mg_per_l) < rules.miss(tank, rules.found(farm, tank))
 }
 
+// Where a tank has to be drained to, or none if `plan`, which is its best dose, will do.
+fn needed_stop(farm: Farm, tank: Tank, plan: Plan) -> Volume? {
+  proved require not rules.is_too_low_to_drain(farm, tank) and not rules.is_measured_on_target(tank)
+  proved require identical(plan, best_plan(farm, tank))
+  claim (result is not none) == rules.needs_drain(farm, tank)
+  claim if result is some(stop) { rules.is_good_advice(farm, tank, :drain(stop)) }
+
+  // Most doses end on target, and that spares the search for `deepest`.
+  if outcome(farm, tank, plan) is :on_target { return none }
+
+  deepest = closest_plan(farm, Tank { ..tank, volume_l: tank.levels.minimum_l })
+  if is_good_enough(farm, tank, plan, deepest) { return none }
+
+  worthwhile_stop(farm, tank, highest_stop(farm, tank, deepest), deepest)
+}
+
 // `deepest` is the closest plan for the tank at its minimum.
 fn highest_stop(farm: Farm, tank: Tank, deepest: Plan) -> Volume {
   proved require tank.volume_l > tank.levels.minimum_l and not rules.is_measured_on_target(tank)
@@ -189,8 +202,7 @@ fn highest_stop(farm: Farm, tank: Tank, deepest: Plan) -> Volume {
     prove level == rules.mark_level(tank, mark)
     if level >= tank.volume_l or not tank.levels.is_above_margin(level) { continue }
 
-    drained = Tank { ..copy tank, volume_l: level }
-    if best_plan(farm, drained).is_good_enough(farm, drained, deepest) { return level }
+    if would_a_dose_do_at(farm, tank, level, deepest) { return level }
   }
 
   tank.levels.minimum_l
@@ -213,21 +225,29 @@ fn worthwhile_stop(farm: Farm, tank: Tank, stop: Volume, deepest: Plan) -> Volum
   level = tank.volume_l - least
   if not tank.levels.is_above_margin(level) { return tank.levels.minimum_l }
 
-  drained = Tank { ..copy tank, volume_l: level }
-  if best_plan(farm, drained).is_good_enough(farm, drained, deepest) { level } else { stop }
+  if would_a_dose_do_at(farm, tank, level, deepest) { level } else { stop }
 }
 
-fn Plan.reaches_targets(self, farm: Farm, tank: Tank) -> Bool {
-  dilution.is_possible(farm, tank) and tank.is_on_target(@predicted.mg_per_l)
+fn would_a_dose_do_at(farm: Farm, tank: Tank, volume_l: Volume, deepest: Plan) -> Bool {
+  drained = Tank { ..copy tank, volume_l }
+  is_good_enough(farm, drained, best_plan(farm, drained), deepest)
 }
 
-// Some targets can't be reached with the farm's stocks at all, so a plan is also good enough if the
-// deepest drain would gain no more than one nutrient's tolerance.
-fn Plan.is_good_enough(self, farm: Farm, tank: Tank, deepest: Plan) -> Bool {
-  if not dilution.is_possible(farm, tank) { return false }
+// Some targets can't be reached with the farm's stocks at all, so a plan that's off target is still
+// good enough if the deepest drain would gain no more than one nutrient's tolerance.
+fn is_good_enough(farm: Farm, tank: Tank, plan: Plan, deepest: Plan) -> Bool {
+  match outcome(farm, tank, plan) {
+    :on_target => true
+    :off_target => tank.miss(plan.predicted.mg_per_l)
+      <= tank.miss(deepest.predicted.mg_per_l) + miss_at_tolerance
+    :past_a_ceiling => false
+  }
+}
 
-  tank.is_on_target(@predicted.mg_per_l)
-    or tank.miss(@predicted.mg_per_l) <= tank.miss(deepest.predicted.mg_per_l) + miss_at_tolerance
+// The ceilings come first, since a prediction's rounding can hide a trace too much.
+fn outcome(farm: Farm, tank: Tank, plan: Plan) -> Outcome {
+  if not dilution.is_possible(farm, tank) { return :past_a_ceiling }
+  if tank.is_on_target(plan.predicted.mg_per_l) { :on_target } else { :off_target }
 }
 
 // A fill is water alone if that ends near the targets. The room above the level is kept for rain,
