@@ -175,7 +175,8 @@ fn needed_stop(farm: Farm, tank: Tank, plan: Plan) -> Volume? {
   // Most doses end on target, and that spares the search for `deepest`.
   if outcome(farm, tank, plan) is :on_target { return none }
 
-  deepest = closest_plan(farm, Tank { ..tank, volume_l: tank.levels.minimum_l })
+  lowest = Tank { ..tank, volume_l: tank.levels.minimum_l }
+  deepest = closest_plan(farm, lowest, diluted_plan(farm, lowest))
   if is_good_enough(farm, tank, plan, deepest) { return none }
 
   worthwhile_stop(farm, tank, highest_stop(farm, tank, deepest), deepest)
@@ -184,10 +185,7 @@ fn needed_stop(farm: Farm, tank: Tank, plan: Plan) -> Volume? {
 // `deepest` is the closest plan for the tank at its minimum.
 fn highest_stop(farm: Farm, tank: Tank, deepest: Plan) -> Volume {
   proved require tank.volume_l > tank.levels.minimum_l and not rules.is_measured_on_target(tank)
-  proved require identical(
-    deepest,
-    closest_plan(farm, rules.drained_to(tank, tank.levels.minimum_l)),
-  )
+  proved require identical(deepest, rules.closest_at_minimum(farm, tank))
   claim rules.is_highest_stop(farm, tank, result)
 
   for mark in reverse 1..drain_marks {
@@ -213,10 +211,7 @@ fn highest_stop(farm: Farm, tank: Tank, deepest: Plan) -> Volume {
 // stop.
 fn worthwhile_stop(farm: Farm, tank: Tank, stop: Volume, deepest: Plan) -> Volume {
   proved require rules.is_highest_stop(farm, tank, stop) and not rules.is_measured_on_target(tank)
-  proved require identical(
-    deepest,
-    closest_plan(farm, rules.drained_to(tank, tank.levels.minimum_l)),
-  )
+  proved require identical(deepest, rules.closest_at_minimum(farm, tank))
   claim rules.is_worthwhile_stop(farm, tank, stop, result)
 
   least = tank.levels.least_drain_l else return stop
@@ -259,46 +254,55 @@ pub fn best_plan(farm: Farm, tank: Tank) -> Plan {
     rules.is_on_target(tank, result.predicted.mg_per_l)
   }
 
-  if not tank.is_due_a_fill(farm.water) { return plan_for_nutrients(farm, tank) }
+  claim if rules.is_due_a_fill(farm, tank)
+      and rules.is_cured_by_water(farm, rules.without_room(tank)) {
+    rules.can_dilute(farm, tank) and rules.is_on_target_at_level(tank, result.predicted)
+  }
 
   diluted = diluted_plan(farm, tank)
+  if not tank.is_due_a_fill(farm.water) { return plan_for_nutrients(farm, tank, diluted) }
+
   proof water_alone(farm, tank, diluted)
   proof least_water_keeps_to_level(farm, tank, diluted.dose.water_l)
+  proof more_room_fits_more_water(farm, tank)
   if tank.is_near_targets(diluted.predicted.mg_per_l) { return diluted }
 
-  plan_at_level(farm, tank) else plan_for_nutrients(farm, tank)
+  plan_at_level(farm, tank, diluted) else plan_for_nutrients(farm, tank, diluted)
 }
 
 // An on-target fill that doesn't pass the level, if the search finds one.
-fn plan_at_level(farm: Farm, tank: Tank) -> Plan? {
-  proved require rules.is_due_a_fill(farm, tank) and not rules.is_plain_top_up(farm, tank)
-  claim (result is not none) == rules.can_spare_room(farm, tank)
+fn plan_at_level(farm: Farm, tank: Tank, diluted: Plan) -> Plan? {
+  proved require is_safe_water_alone(farm, tank, diluted) and rules.is_due_a_fill(farm, tank)
+  claim (result is not none) == rules.can_spare_room(farm, tank, diluted)
+  claim if rules.is_cured_by_water(farm, rules.without_room(tank)) { result is not none }
   claim if result is some(plan) {
-    rules.is_allowed(farm, tank, plan) and rules.is_first_choice(farm, tank, plan)
+    rules.is_allowed(farm, tank, plan)
+      and rules.is_on_target_at_level(tank, plan.predicted)
+      and rules.strays_only_to_get_on_target(farm, rules.without_room(tank), diluted, plan)
   }
 
   capped = Tank { ..copy tank, levels: Levels { ..tank.levels, capacity_l: try tank.fill_to_l } }
   if not dilution.is_possible(farm, capped) { return none }
 
-  plan = plan_for_nutrients(farm, capped)
+  proof room_changes_no_water(farm, tank, capped, diluted)
+  plan = plan_for_nutrients(farm, capped, diluted)
   proof room_breaks_no_rule(farm, tank, capped, plan)
   if tank.is_on_target(plan.predicted.mg_per_l) { plan } else { none }
 }
 
 // The closest plan, unless that's off target and another one isn't.
-pub fn plan_for_nutrients(farm: Farm, tank: Tank) -> Plan {
-  claim rules.strays_only_to_get_on_target(farm, tank, result)
-  claim rules.is_allowed(farm, tank, result)
-  claim if rules.is_cured_by_water(farm, tank) {
+pub fn plan_for_nutrients(farm: Farm, tank: Tank, diluted: Plan) -> Plan {
+  claim rules.strays_only_to_get_on_target(farm, tank, diluted, result)
+  claim if is_safe_water_alone(farm, tank, diluted) { rules.is_allowed(farm, tank, result) }
+  claim if is_safe_water_alone(farm, tank, diluted) and rules.is_cured_by_water(farm, tank) {
     rules.is_on_target(tank, result.predicted.mg_per_l)
   }
 
-  closest = closest_plan(farm, tank)
+  closest = closest_plan(farm, tank, diluted)
   if tank.is_on_target(closest.predicted.mg_per_l) or not dilution.is_possible(farm, tank) {
     return closest
   }
 
-  diluted = diluted_plan(farm, tank)
   proof water_alone(farm, tank, diluted)
   banded = searched_plan(farm, tank, nine_tenths)
 
@@ -316,13 +320,12 @@ pub fn plan_for_nutrients(farm: Farm, tank: Tank) -> Plan {
   closest
 }
 
-pub fn closest_plan(farm: Farm, tank: Tank) -> Plan {
-  claim rules.is_allowed(farm, tank, result)
-  claim if rules.is_cured_by_water(farm, tank) {
+pub fn closest_plan(farm: Farm, tank: Tank, diluted: Plan) -> Plan {
+  claim if is_safe_water_alone(farm, tank, diluted) { rules.is_allowed(farm, tank, result) }
+  claim if is_safe_water_alone(farm, tank, diluted) and rules.is_cured_by_water(farm, tank) {
     rules.is_on_target(tank, result.predicted.mg_per_l)
   }
 
-  diluted = diluted_plan(farm, tank)
   proof water_alone(farm, tank, diluted)
   if not dilution.is_possible(farm, tank) { return diluted }
 
@@ -330,8 +333,11 @@ pub fn closest_plan(farm: Farm, tank: Tank) -> Plan {
   if plan.may_replace(diluted, farm, tank) { plan } else { diluted }
 }
 
-// This is an empty dose unless the tank is past a ceiling or due a fill.
+// Water alone, which every other plan has to beat. It's an empty dose unless the tank is past a
+// ceiling or due a fill.
 pub fn diluted_plan(farm: Farm, tank: Tank) -> Plan {
+  claim is_safe_water_alone(farm, tank, result)
+
   checked_plan(farm, tank, Dose { water_l: dilution.least_water(farm, tank) })
 }
 
@@ -366,16 +372,34 @@ fn checked_plan(farm: Farm, tank: Tank, dose: Dose) -> Plan {
   Plan { dose, predicted: dose.predict(farm, tank) }
 }
 
+// What the functions above rely on of `diluted`.
+spec fn is_safe_water_alone(farm: Farm, tank: Tank, plan: Plan) -> Bool {
+  rules.is_least_water_alone(farm, tank, plan)
+    and rules.is_sound(farm, tank, plan.dose, plan.predicted)
+    and dilution.does_water_dilute(farm, tank)
+    and (plan.dose.water_l == 0 or rules.is_past_a_ceiling(tank) or rules.is_due_a_fill(farm, tank))
+}
+
 // If the least water fits under the level, it's the same water whatever room there is above.
+proof fn room_changes_no_water(farm: Farm, tank: Tank, capped: Tank, diluted: Plan) {
+  require identical(capped, rules.without_room(tank)) and rules.can_dilute(farm, capped)
+  require rules.is_due_a_fill(farm, tank) and is_safe_water_alone(farm, tank, diluted)
+  claim is_safe_water_alone(farm, capped, diluted)
+
+  least_water_keeps_to_level(farm, tank, diluted.dose.water_l)
+  more_room_fits_more_water(farm, tank)
+  prove rules.is_least_water(farm, capped, diluted.dose.water_l)
+  prove rules.water_keeps_ceilings(farm, capped)
+}
+
+// A plan that keeps the rules without the room above the level keeps them with it.
 proof fn room_breaks_no_rule(farm: Farm, tank: Tank, capped: Tank, plan: Plan) {
   require identical(capped, rules.without_room(tank))
   require dilution.does_water_dilute(farm, capped) and rules.can_dilute(farm, capped)
   require rules.is_allowed(farm, capped, plan)
   claim rules.is_allowed(farm, tank, plan)
 
-  // More room only lets more water fit.
-  prove rules.most_water(farm, capped) <= rules.most_water(farm, tank)
-  prove rules.can_dilute(farm, tank)
+  more_room_fits_more_water(farm, tank)
   prove every diluted: Plan {
     if rules.is_least_water_alone(farm, capped, diluted) {
       rules.is_least_water_alone(farm, tank, diluted)
@@ -386,6 +410,13 @@ proof fn room_breaks_no_rule(farm: Farm, tank: Tank, capped: Tank, plan: Plan) {
   prove rules.is_sound(farm, tank, plan.dose, plan.predicted)
   prove rules.does_no_harm(farm, tank, plan.dose, plan.predicted)
   prove rules.heads_under_ceilings(farm, tank, plan.dose)
+}
+
+proof fn more_room_fits_more_water(farm: Farm, tank: Tank) {
+  require dilution.does_water_dilute(farm, tank)
+  claim if rules.can_dilute(farm, rules.without_room(tank)) { rules.can_dilute(farm, tank) }
+
+  prove rules.most_water(farm, rules.without_room(tank)) <= rules.most_water(farm, tank)
 }
 
 // The least water only passes the level to get under a ceiling.
@@ -403,15 +434,16 @@ proof fn least_water_keeps_to_level(farm: Farm, tank: Tank, water_l: Liters) {
 }
 
 proof fn water_alone(farm: Farm, tank: Tank, plan: Plan) {
-  require plan.dose.steps.is_empty() and rules.is_prediction(plan.predicted, farm, tank, plan.dose)
-  require rules.waters_an_empty_tank(farm, tank, plan.dose)
-  claim rules.is_under_ceilings(farm, tank, plan.dose)
-    == rules.is_enough_water(farm, tank, plan.dose.water_l.units)
-  claim if plan.dose.water_l == 0 {
+  claim if is_safe_water_alone(farm, tank, plan) {
+    rules.is_under_ceilings(farm, tank, plan.dose)
+      == rules.is_enough_water(farm, tank, plan.dose.water_l.units)
+  }
+
+  claim if is_safe_water_alone(farm, tank, plan) and plan.dose.water_l == 0 {
     rules.miss(tank, plan.predicted.mg_per_l) == rules.measured_miss(tank)
   }
 
-  prove if plan.dose.water_l == 0 {
+  prove if is_safe_water_alone(farm, tank, plan) and plan.dose.water_l == 0 {
     every name, nutrient in tank.nutrients {
       rules.listed(plan.predicted.mg_per_l, name) == nutrient.measured.units
     }

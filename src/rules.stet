@@ -390,8 +390,13 @@ pub spec fn is_allowed(farm: Farm, tank: Tank, plan: Plan) -> Bool {
 pub spec fn drained_to(tank: Tank, level: Volume) -> Tank { Tank { ..tank, volume_l: level } }
 
 // Whether a plan is the closest one that the search finds, or is on target where that one isn't.
-pub spec fn strays_only_to_get_on_target(farm: Farm, tank: Tank, plan: Plan) -> Bool {
-  closest = advice.closest_plan(farm, tank)
+pub spec fn strays_only_to_get_on_target(
+  farm: Farm,
+  tank: Tank,
+  diluted: Plan,
+  plan: Plan,
+) -> Bool {
+  closest = advice.closest_plan(farm, tank, diluted)
   identical(plan, closest)
     or (is_on_target(tank, plan.predicted.mg_per_l)
       and not is_on_target(tank, closest.predicted.mg_per_l))
@@ -404,10 +409,11 @@ pub spec fn without_room(tank: Tank) -> Tank {
 }
 
 // Whether a fill is due, and the search puts the tank on target without the room above its level.
-pub spec fn can_spare_room(farm: Farm, tank: Tank) -> Bool {
+pub spec fn can_spare_room(farm: Farm, tank: Tank, diluted: Plan) -> Bool {
+  capped = without_room(tank)
   is_due_a_fill(farm, tank)
-    and can_dilute(farm, without_room(tank))
-    and is_on_target(tank, advice.plan_for_nutrients(farm, without_room(tank)).predicted.mg_per_l)
+    and can_dilute(farm, capped)
+    and is_on_target(tank, advice.plan_for_nutrients(farm, capped, diluted).predicted.mg_per_l)
 }
 
 pub spec fn is_on_target_at_level(tank: Tank, predicted: Prediction) -> Bool {
@@ -424,14 +430,15 @@ pub spec fn is_plain_top_up(farm: Farm, tank: Tank) -> Bool {
 
 // Rule 15, and then rule 10, as far as the search can tell. Otherwise the nutrients come first.
 pub spec fn is_first_choice(farm: Farm, tank: Tank, plan: Plan) -> Bool {
+  diluted = advice.diluted_plan(farm, tank)
   if is_plain_top_up(farm, tank) {
-    identical(plan, advice.diluted_plan(farm, tank))
-      and if can_spare_room(farm, tank) { is_on_target_at_level(tank, plan.predicted) }
-  } else if can_spare_room(farm, tank) {
+    identical(plan, diluted)
+      and if can_spare_room(farm, tank, diluted) { is_on_target_at_level(tank, plan.predicted) }
+  } else if can_spare_room(farm, tank, diluted) {
     is_on_target_at_level(tank, plan.predicted)
-      and strays_only_to_get_on_target(farm, without_room(tank), plan)
+      and strays_only_to_get_on_target(farm, without_room(tank), diluted, plan)
   } else {
-    strays_only_to_get_on_target(farm, tank, plan)
+    strays_only_to_get_on_target(farm, tank, diluted, plan)
   }
 }
 
@@ -440,10 +447,15 @@ pub spec fn found(farm: Farm, tank: Tank) -> Contents {
   advice.best_plan(farm, tank).predicted.mg_per_l
 }
 
+pub spec fn closest_at_minimum(farm: Farm, tank: Tank) -> Plan {
+  lowest = drained_to(tank, tank.levels.minimum_l)
+  advice.closest_plan(farm, lowest, advice.diluted_plan(farm, lowest))
+}
+
 // Whether that dose misses the targets, and the closest one after a drain to the minimum would
 // lower the miss by over 1.
 pub spec fn is_worth_draining(farm: Farm, tank: Tank) -> Bool {
-  deepest = advice.closest_plan(farm, drained_to(tank, tank.levels.minimum_l)).predicted.mg_per_l
+  deepest = closest_at_minimum(farm, tank).predicted.mg_per_l
   not is_on_target(tank, found(farm, tank))
     and miss(tank, found(farm, tank)) - miss(tank, deepest) > 1_000_000
 }
