@@ -1,8 +1,9 @@
 // Tests of the advice for a tank that has a level.
 import json
-import ./advice { Plan, advise }
+import ./advice { advise }
 import ./dose { Dose }
 import ./farm { Contents, Farm, Goal, Levels, Stock, Water }
+import ./plans { Plan }
 import ./samples {
   after_heat, after_rain, large_tank, on_target, plan_for, sample_farm, sample_tank, summary,
 }

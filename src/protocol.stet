@@ -1,8 +1,9 @@
 // Turns a request's datagram into its reply's. Each is one JSON object.
 import json { Json }
-import ./advice { Plan }
+import ./advice
 import ./dose { Dose, Prediction, Step, WaterVolume }
 import ./farm { Farm }
+import ./plans { Plan }
 import ./rules
 import ./tank { BadReading, Reading, Tank }
 import ./units { Name, Strength, Volume }

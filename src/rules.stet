@@ -1,9 +1,10 @@
 // The terms that the claims use. They are never run, and they share no helper with the code that
-// they judge, except that some ask advice.stet what the search finds. Volumes are in
+// they judge, except that some ask plans.stet what the search finds. Volumes are in
 // microliters, strengths in micrograms per liter, and an amount is a volume times a strength.
-import ./advice { Advice, Plan }
+import ./advice { Advice }
 import ./dose { Dose, Prediction, Step }
 import ./farm { Contents, Farm, Goal, Levels, Stock, Water }
+import ./plans { Plan }
 import ./tank { BadReading, Reading, Tank }
 import ./units { Liters, Name, Strength, Volume }
 
@@ -396,7 +397,7 @@ pub spec fn strays_only_to_get_on_target(
   diluted: Plan,
   plan: Plan,
 ) -> Bool {
-  closest = advice.closest_plan(farm, tank, diluted)
+  closest = plans.closest_plan(farm, tank, diluted)
   identical(plan, closest)
     or (is_on_target(tank, plan.predicted.mg_per_l)
       and not is_on_target(tank, closest.predicted.mg_per_l))
@@ -413,7 +414,7 @@ pub spec fn can_spare_room(farm: Farm, tank: Tank, diluted: Plan) -> Bool {
   capped = without_room(tank)
   is_due_a_fill(farm, tank)
     and can_dilute(farm, capped)
-    and is_on_target(tank, advice.plan_for_nutrients(farm, capped, diluted).predicted.mg_per_l)
+    and is_on_target(tank, plans.plan_for_nutrients(farm, capped, diluted).predicted.mg_per_l)
 }
 
 pub spec fn is_on_target_at_level(tank: Tank, predicted: Prediction) -> Bool {
@@ -425,12 +426,12 @@ pub spec fn is_on_target_at_level(tank: Tank, predicted: Prediction) -> Bool {
 // This is `needs_only_water`, with a tie rounded as it is in a reply.
 pub spec fn is_plain_top_up(farm: Farm, tank: Tank) -> Bool {
   is_due_a_fill(farm, tank)
-    and is_near_targets(tank, advice.diluted_plan(farm, tank).predicted.mg_per_l)
+    and is_near_targets(tank, plans.diluted_plan(farm, tank).predicted.mg_per_l)
 }
 
 // Rule 15, and then rule 10, as far as the search can tell. Otherwise the nutrients come first.
 pub spec fn is_first_choice(farm: Farm, tank: Tank, plan: Plan) -> Bool {
-  diluted = advice.diluted_plan(farm, tank)
+  diluted = plans.diluted_plan(farm, tank)
   if is_plain_top_up(farm, tank) {
     identical(plan, diluted)
       and if can_spare_room(farm, tank, diluted) { is_on_target_at_level(tank, plan.predicted) }
@@ -444,12 +445,12 @@ pub spec fn is_first_choice(farm: Farm, tank: Tank, plan: Plan) -> Bool {
 
 // What the best dose that the search finds would make of the tank.
 pub spec fn found(farm: Farm, tank: Tank) -> Contents {
-  advice.best_plan(farm, tank).predicted.mg_per_l
+  plans.best_plan(farm, tank).predicted.mg_per_l
 }
 
 pub spec fn closest_at_minimum(farm: Farm, tank: Tank) -> Plan {
   lowest = drained_to(tank, tank.levels.minimum_l)
-  advice.closest_plan(farm, lowest, advice.diluted_plan(farm, lowest))
+  plans.closest_plan(farm, lowest, plans.diluted_plan(farm, lowest))
 }
 
 // Whether that dose misses the targets, and the closest one after a drain to the minimum would
@@ -523,7 +524,7 @@ pub spec fn is_good_plan(farm: Farm, tank: Tank, plan: Plan) -> Bool {
     and if is_measured_on_target(tank) and not is_due_a_fill(farm, tank) {
       is_empty(plan.dose)
     } else {
-      identical(plan, advice.best_plan(farm, tank))
+      identical(plan, plans.best_plan(farm, tank))
     }
 }
 

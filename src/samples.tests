@@ -1,7 +1,8 @@
 // The sample farm, and the helpers that several modules' tests share.
 import json
-import ./advice { Plan, advise }
+import ./advice { advise }
 import ./farm { Contents, Farm, Goal, Levels, Stock }
+import ./plans { Plan }
 import ./protocol
 import ./tank { Nutrient, Reading, Tank }
 import ./units { Name, Strength, Volume, VolumeOrZero, microliters }

@@ -1,6 +1,7 @@
 // Tests of which stocks may be pumped.
-import ./advice { Plan, advise, best_plan }
+import ./advice { advise }
 import ./farm { Goal, strength_in }
+import ./plans { Plan, best_plan }
 import ./samples {
   after_heat, farm_with_nutrient, farm_with_sodium, plan_for, sample_farm, sample_tank, summary,
   with_stock,

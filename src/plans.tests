@@ -1,3 +1,5 @@
+// Tests of which dose is chosen. Those on fills and on weak stocks are in fills.tests and
+// stocks.tests.
 import ./farm { Stock }
 import ./samples {
   after_rain, farm_with_sodium, nearly_full, nursery, on_target, plan_for, sample_farm, sample_tank,
