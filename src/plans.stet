@@ -30,13 +30,13 @@ pub data Plan { dose: Dose, predicted: Prediction }
 // so any other fill only uses it if it's off target without.
 pub fn best_plan(farm: Farm, tank: Tank) -> Plan {
   claim rules.is_first_choice(farm, tank, result)
-  claim rules.is_allowed(farm, tank, result)
-  claim if rules.is_cured_by_water(farm, tank) {
+  claim rules.keeps_every_dose_rule(farm, tank, result)
+  claim if rules.water_surely_ends_on_target(farm, tank) {
     rules.is_on_target(tank, result.predicted.mg_per_l)
   }
 
   claim if rules.is_due_a_fill(farm, tank)
-      and rules.is_cured_by_water(farm, rules.without_room(tank)) {
+      and rules.water_surely_ends_on_target(farm, rules.without_room(tank)) {
     rules.can_dilute(farm, tank) and rules.is_on_target_at_level(tank, result.predicted)
   }
 
@@ -54,10 +54,10 @@ pub fn best_plan(farm: Farm, tank: Tank) -> Plan {
 // An on-target fill that doesn't pass the level, if the search finds one.
 fn plan_at_level(farm: Farm, tank: Tank, diluted: Plan) -> Plan? {
   proved require is_safe_water_alone(farm, tank, diluted) and rules.is_due_a_fill(farm, tank)
-  claim (result is not none) == rules.can_spare_room(farm, tank, diluted)
-  claim if rules.is_cured_by_water(farm, rules.without_room(tank)) { result is not none }
+  claim (result is not none) == rules.can_keep_to_level(farm, tank, diluted)
+  claim if rules.water_surely_ends_on_target(farm, rules.without_room(tank)) { result is not none }
   claim if result is some(plan) {
-    rules.is_allowed(farm, tank, plan)
+    rules.keeps_every_dose_rule(farm, tank, plan)
       and rules.is_on_target_at_level(tank, plan.predicted)
       and rules.strays_only_to_get_on_target(farm, rules.without_room(tank), diluted, plan)
   }
@@ -74,8 +74,12 @@ fn plan_at_level(farm: Farm, tank: Tank, diluted: Plan) -> Plan? {
 // The closest plan, unless that's off target and another one isn't.
 pub fn plan_for_nutrients(farm: Farm, tank: Tank, diluted: Plan) -> Plan {
   claim rules.strays_only_to_get_on_target(farm, tank, diluted, result)
-  claim if is_safe_water_alone(farm, tank, diluted) { rules.is_allowed(farm, tank, result) }
-  claim if is_safe_water_alone(farm, tank, diluted) and rules.is_cured_by_water(farm, tank) {
+  claim if is_safe_water_alone(farm, tank, diluted) {
+    rules.keeps_every_dose_rule(farm, tank, result)
+  }
+
+  claim if is_safe_water_alone(farm, tank, diluted)
+      and rules.water_surely_ends_on_target(farm, tank) {
     rules.is_on_target(tank, result.predicted.mg_per_l)
   }
 
@@ -102,8 +106,12 @@ pub fn plan_for_nutrients(farm: Farm, tank: Tank, diluted: Plan) -> Plan {
 }
 
 pub fn closest_plan(farm: Farm, tank: Tank, diluted: Plan) -> Plan {
-  claim if is_safe_water_alone(farm, tank, diluted) { rules.is_allowed(farm, tank, result) }
-  claim if is_safe_water_alone(farm, tank, diluted) and rules.is_cured_by_water(farm, tank) {
+  claim if is_safe_water_alone(farm, tank, diluted) {
+    rules.keeps_every_dose_rule(farm, tank, result)
+  }
+
+  claim if is_safe_water_alone(farm, tank, diluted)
+      and rules.water_surely_ends_on_target(farm, tank) {
     rules.is_on_target(tank, result.predicted.mg_per_l)
   }
 
@@ -123,7 +131,7 @@ pub fn diluted_plan(farm: Farm, tank: Tank) -> Plan {
 }
 
 fn searched_plan(farm: Farm, tank: Tank, aim: Aim) -> Plan {
-  claim rules.is_sound(farm, tank, result.dose, result.predicted)
+  claim rules.is_safe_and_exact(farm, tank, result.dose, result.predicted)
   claim rules.pumps_only_to_feed(farm, tank, result.dose)
 
   stocks = farm.stocks.filter(stock => tank.is_fed_by(stock, farm.water))
@@ -147,7 +155,7 @@ fn Plan.beats(self, other: Plan, tank: Tank) -> Bool {
 pub fn checked_plan(farm: Farm, tank: Tank, dose: Dose) -> Plan {
   proved require rules.has_sound_steps(dose.steps, farm)
     and rules.is_whole_steps(farm, dose.water_l)
-  claim identical(result.dose, dose) and rules.is_sound(farm, tank, dose, result.predicted)
+  claim identical(result.dose, dose) and rules.is_safe_and_exact(farm, tank, dose, result.predicted)
 
   if not safety.is_safe(farm, tank, dose) { panic("the search proposes only safe doses") }
   Plan { dose, predicted: dose.predict(farm, tank) }
@@ -158,7 +166,7 @@ pub fn checked_plan(farm: Farm, tank: Tank, dose: Dose) -> Plan {
 // What the functions above rely on of `diluted`.
 spec fn is_safe_water_alone(farm: Farm, tank: Tank, plan: Plan) -> Bool {
   rules.is_least_water_alone(farm, tank, plan)
-    and rules.is_sound(farm, tank, plan.dose, plan.predicted)
+    and rules.is_safe_and_exact(farm, tank, plan.dose, plan.predicted)
     and dilution.does_water_dilute(farm, tank)
     and (plan.dose.water_l == 0 or rules.is_past_a_ceiling(tank) or rules.is_due_a_fill(farm, tank))
 }
@@ -179,8 +187,8 @@ proof fn room_changes_no_water(farm: Farm, tank: Tank, capped: Tank, diluted: Pl
 proof fn room_breaks_no_rule(farm: Farm, tank: Tank, capped: Tank, plan: Plan) {
   require identical(capped, rules.without_room(tank))
   require dilution.does_water_dilute(farm, capped) and rules.can_dilute(farm, capped)
-  require rules.is_allowed(farm, capped, plan)
-  claim rules.is_allowed(farm, tank, plan)
+  require rules.keeps_every_dose_rule(farm, capped, plan)
+  claim rules.keeps_every_dose_rule(farm, tank, plan)
 
   more_room_fits_more_water(farm, tank)
   prove every diluted: Plan {
@@ -190,7 +198,7 @@ proof fn room_breaks_no_rule(farm: Farm, tank: Tank, capped: Tank, plan: Plan) {
   }
 
   prove rules.water_keeps_ceilings(farm, tank)
-  prove rules.is_sound(farm, tank, plan.dose, plan.predicted)
+  prove rules.is_safe_and_exact(farm, tank, plan.dose, plan.predicted)
   prove rules.does_no_harm(farm, tank, plan.dose, plan.predicted)
   prove rules.heads_under_ceilings(farm, tank, plan.dose)
 }

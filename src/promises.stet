@@ -27,7 +27,7 @@ pub proof fn a_good_or_empty_tank_is_not_drained(farm: Farm, tank: Tank) {
 
 // Unlike the rules on drains, this doesn't take the search's word that no dose will do.
 pub proof fn water_is_tried_before_a_drain(farm: Farm, tank: Tank) {
-  claim if rules.is_cured_by_water(farm, tank) {
+  claim if rules.water_surely_ends_on_target(farm, tank) {
     if advise(farm, tank) returns advised {
       advised is :dose(plan) and rules.is_on_target(tank, plan.predicted.mg_per_l)
     }
@@ -87,7 +87,8 @@ pub proof fn a_fill_is_harmless(farm: Farm, tank: Tank) {
 
 // Rule 15.
 pub proof fn a_small_top_up_runs_no_pump(farm: Farm, tank: Tank) {
-  claim if rules.needs_only_water(farm, tank) and advise(farm, tank) returns :dose(plan) {
+  claim if rules.water_surely_fills_near_targets(farm, tank)
+      and advise(farm, tank) returns :dose(plan) {
     rules.is_least_water_alone(farm, tank, plan)
   }
 }
@@ -95,7 +96,7 @@ pub proof fn a_small_top_up_runs_no_pump(farm: Farm, tank: Tank) {
 // Unlike `is_first_choice`, this doesn't take the search's word that the room for rain is needed.
 pub proof fn water_is_tried_before_the_room(farm: Farm, tank: Tank) {
   claim if rules.is_due_a_fill(farm, tank)
-      and rules.is_cured_by_water(farm, rules.without_room(tank)) {
+      and rules.water_surely_ends_on_target(farm, rules.without_room(tank)) {
     if advise(farm, tank) returns advised {
       advised is :dose(plan) and rules.is_on_target_at_level(tank, plan.predicted)
     }
@@ -106,7 +107,8 @@ pub proof fn water_is_tried_before_the_room(farm: Farm, tank: Tank) {
 
 spec fn is_gain(farm: Farm, tank: Tank, plan: Plan) -> Bool {
   rules.is_on_target(tank, plan.predicted.mg_per_l)
-    or rules.miss(tank, plan.predicted.mg_per_l) < rules.miss(tank, rules.found(farm, tank))
+    or rules.miss(tank, plan.predicted.mg_per_l)
+      < rules.miss(tank, rules.best_found_contents(farm, tank))
 }
 
 proof fn water_comes_first(farm: Farm, tank: Tank, dose: Dose) {

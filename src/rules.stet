@@ -213,7 +213,7 @@ pub spec fn water_keeps_ceilings(farm: Farm, tank: Tank) -> Bool {
 }
 
 // Rules 1 to 4, 11 and 12 of NOTES.md.
-pub spec fn is_sound(farm: Farm, tank: Tank, dose: Dose, predicted: Prediction) -> Bool {
+pub spec fn is_safe_and_exact(farm: Farm, tank: Tank, dose: Dose, predicted: Prediction) -> Bool {
   never_overfills(farm, tank, dose)
     and reaches_level(farm, tank, dose)
     and waters_an_empty_tank(farm, tank, dose)
@@ -309,7 +309,7 @@ pub spec fn is_least_water_alone(farm: Farm, tank: Tank, plan: Plan) -> Bool {
 
 // Whether the water that gets the tank under its ceilings, and to any level, also puts it on
 // target, whichever way a tie is rounded.
-pub spec fn is_cured_by_water(farm: Farm, tank: Tank) -> Bool {
+pub spec fn water_surely_ends_on_target(farm: Farm, tank: Tank) -> Bool {
   can_dilute(farm, tank) and every diluted: Plan {
     if is_least_water_alone(farm, tank, diluted) { is_on_target(tank, diluted.predicted.mg_per_l) }
   }
@@ -324,7 +324,7 @@ pub spec fn is_near_targets(tank: Tank, contents: Contents) -> Bool {
 }
 
 // Whether a fill is due, and water alone ends near the targets, whichever way a tie is rounded.
-pub spec fn needs_only_water(farm: Farm, tank: Tank) -> Bool {
+pub spec fn water_surely_fills_near_targets(farm: Farm, tank: Tank) -> Bool {
   is_due_a_fill(farm, tank) and every diluted: Plan {
     if is_least_water_alone(farm, tank, diluted) {
       is_near_targets(tank, diluted.predicted.mg_per_l)
@@ -380,8 +380,8 @@ pub spec fn pumps_only_to_feed(farm: Farm, tank: Tank, dose: Dose) -> Bool {
 }
 
 // Rules 1 to 5, 7, 11 and 12.
-pub spec fn is_allowed(farm: Farm, tank: Tank, plan: Plan) -> Bool {
-  is_sound(farm, tank, plan.dose, plan.predicted)
+pub spec fn keeps_every_dose_rule(farm: Farm, tank: Tank, plan: Plan) -> Bool {
+  is_safe_and_exact(farm, tank, plan.dose, plan.predicted)
     and does_no_harm(farm, tank, plan.dose, plan.predicted)
     and heads_under_ceilings(farm, tank, plan.dose)
     and pumps_only_to_feed(farm, tank, plan.dose)
@@ -410,7 +410,7 @@ pub spec fn without_room(tank: Tank) -> Tank {
 }
 
 // Whether a fill is due, and the search puts the tank on target without the room above its level.
-pub spec fn can_spare_room(farm: Farm, tank: Tank, diluted: Plan) -> Bool {
+pub spec fn can_keep_to_level(farm: Farm, tank: Tank, diluted: Plan) -> Bool {
   capped = without_room(tank)
   is_due_a_fill(farm, tank)
     and can_dilute(farm, capped)
@@ -424,7 +424,7 @@ pub spec fn is_on_target_at_level(tank: Tank, predicted: Prediction) -> Bool {
 }
 
 // This is `needs_only_water`, with a tie rounded as it is in a reply.
-pub spec fn is_plain_top_up(farm: Farm, tank: Tank) -> Bool {
+pub spec fn water_fills_near_targets_as_rounded(farm: Farm, tank: Tank) -> Bool {
   is_due_a_fill(farm, tank)
     and is_near_targets(tank, plans.diluted_plan(farm, tank).predicted.mg_per_l)
 }
@@ -432,10 +432,10 @@ pub spec fn is_plain_top_up(farm: Farm, tank: Tank) -> Bool {
 // Rule 15, and then rule 10, as far as the search can tell. Otherwise the nutrients come first.
 pub spec fn is_first_choice(farm: Farm, tank: Tank, plan: Plan) -> Bool {
   diluted = plans.diluted_plan(farm, tank)
-  if is_plain_top_up(farm, tank) {
+  if water_fills_near_targets_as_rounded(farm, tank) {
     identical(plan, diluted)
-      and if can_spare_room(farm, tank, diluted) { is_on_target_at_level(tank, plan.predicted) }
-  } else if can_spare_room(farm, tank, diluted) {
+      and if can_keep_to_level(farm, tank, diluted) { is_on_target_at_level(tank, plan.predicted) }
+  } else if can_keep_to_level(farm, tank, diluted) {
     is_on_target_at_level(tank, plan.predicted)
       and strays_only_to_get_on_target(farm, without_room(tank), diluted, plan)
   } else {
@@ -444,7 +444,7 @@ pub spec fn is_first_choice(farm: Farm, tank: Tank, plan: Plan) -> Bool {
 }
 
 // What the best dose that the search finds would make of the tank.
-pub spec fn found(farm: Farm, tank: Tank) -> Contents {
+pub spec fn best_found_contents(farm: Farm, tank: Tank) -> Contents {
   plans.best_plan(farm, tank).predicted.mg_per_l
 }
 
@@ -457,8 +457,8 @@ pub spec fn closest_at_minimum(farm: Farm, tank: Tank) -> Plan {
 // lower the miss by over 1.
 pub spec fn is_worth_draining(farm: Farm, tank: Tank) -> Bool {
   deepest = closest_at_minimum(farm, tank).predicted.mg_per_l
-  not is_on_target(tank, found(farm, tank))
-    and miss(tank, found(farm, tank)) - miss(tank, deepest) > 1_000_000
+  not is_on_target(tank, best_found_contents(farm, tank))
+    and miss(tank, best_found_contents(farm, tank)) - miss(tank, deepest) > 1_000_000
 }
 
 // Whether a level is over a hundredth of the way from the tank's minimum to its capacity.
@@ -518,8 +518,8 @@ pub spec fn is_worthwhile_stop(farm: Farm, tank: Tank, usual: Volume, level: Vol
 
 // A nutrient is only left past its ceiling if the tank is too low to drain. A tank that's on
 // target and due no fill is left alone, and any other gets the dose that the search found.
-pub spec fn is_good_plan(farm: Farm, tank: Tank, plan: Plan) -> Bool {
-  is_allowed(farm, tank, plan)
+pub spec fn is_the_plan_to_advise(farm: Farm, tank: Tank, plan: Plan) -> Bool {
+  keeps_every_dose_rule(farm, tank, plan)
     and (is_under_ceilings(farm, tank, plan.dose) or is_too_low_to_drain(farm, tank))
     and if is_measured_on_target(tank) and not is_due_a_fill(farm, tank) {
       is_empty(plan.dose)
@@ -530,7 +530,7 @@ pub spec fn is_good_plan(farm: Farm, tank: Tank, plan: Plan) -> Bool {
 
 pub spec fn is_good_advice(farm: Farm, tank: Tank, advised: Advice) -> Bool {
   match advised {
-    :dose(plan) => not needs_drain(farm, tank) and is_good_plan(farm, tank, plan)
+    :dose(plan) => not needs_drain(farm, tank) and is_the_plan_to_advise(farm, tank, plan)
     :drain(level) => needs_drain(farm, tank) and any usual: Volume {
       is_highest_stop(farm, tank, usual) and is_worthwhile_stop(farm, tank, usual, level)
     }
