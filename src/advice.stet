@@ -3,7 +3,7 @@ part promises
 
 import ./dose { Dose }
 import ./drains
-import ./farm { Farm, Levels }
+import ./farm { Farm, Limits }
 import ./plans { Plan }
 import ./rules
 import ./tank { Tank }

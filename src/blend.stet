@@ -162,7 +162,7 @@ fn limit_rows(tank: Tank, liquids: [Liquid], aim: Aim, least_volume: Int) -> Lis
   }
 
   var capacity = liquids.map(liquid => strongest * F64(liquid.volume))
-  capacity[0] = strongest * F64(liquids[0].volume - microliters(tank.levels.capacity_l))
+  capacity[0] = strongest * F64(liquids[0].volume - microliters(tank.limits.capacity_l))
 
   var rows: List<List<F64>> = [capacity]
   if liquids[0].volume < least_volume {

@@ -25,7 +25,7 @@ test "the last of the room goes to the stock that helps most" {
 // Calcium wants 560 pulses, but 8,000 mg more nitrogen, which is 69.3 pulses, reaches the ceiling.
 test "a ceiling holds back a stock that another nutrient wants" {
   var tank = sample_tank(800, `{"Ca":30}`)
-  tank.levels.capacity_l = 800.35
+  tank.limits.capacity_l = 800.35
   edit nitrogen = tank.nutrients.get("N") else panic("the sample has nitrogen")
   nitrogen.goal.ceiling = 160
   expect ideal(tank) == "0 69 0 0 0 0"

@@ -6,7 +6,7 @@
 // NOTES.md's, and the other rules are in README.md.
 import json
 import random
-import ./farm { Farm, Goal, Levels, Stock }
+import ./farm { Farm, Goal, Limits, Stock }
 import ./protocol
 import ./samples
 import ./units { Liters, Name, Strength, Volume }
@@ -27,7 +27,7 @@ fn Dosing.is_empty(self) -> Bool { @water_l == 0.0 and @steps.is_empty() }
 
 pub type Outcome = drained | dosed | left_alone
 
-pub fn levels(farm: Farm) -> Levels { farm.tanks.get("roof-1") else panic("every farm has it") }
+pub fn limits(farm: Farm) -> Limits { farm.tanks.get("roof-1") else panic("every farm has it") }
 
 pub fn goal(farm: Farm, name: Name) -> Goal {
   farm.stages.get("heading")?.get(name) else panic("no goal")
@@ -44,7 +44,7 @@ pub fn with_least_drain(farm: Farm, least_drain_l: Volume?) -> Farm {
 }
 
 fn is_above_margin(farm: Farm, liters: F64) -> Bool {
-  Levels { minimum_l, capacity_l, .. } = levels(farm)
+  Limits { minimum_l, capacity_l, .. } = limits(farm)
   thousandths(liters) > minimum_l.units + (capacity_l.units - minimum_l.units) / 100
 }
 
@@ -110,7 +110,7 @@ fn Pool.is_enough_water(self, farm: Farm, steps: Int) -> Bool {
 }
 
 fn Pool.steps_that_fit(self, farm: Farm) -> Int {
-  max(levels(farm).capacity_l.units - thousandths(@liters), 0) / farm.water.step_l.units
+  max(limits(farm).capacity_l.units - thousandths(@liters), 0) / farm.water.step_l.units
 }
 
 // Whether the tank would still be a whole step short of its level after some steps of water.
@@ -173,7 +173,7 @@ fn predicted_pool(reply: json.Doc) -> Pool {
 pub fn Pool.follow_advice(edit self, farm: Farm, edit rng: random.Rng) -> Outcome {
   @round()
   reply = @ask(farm)
-  if levels(farm).least_drain_l is some(least) {
+  if limits(farm).least_drain_l is some(least) {
     @expect_least_drain(farm, least, reply)
   } else if is_drain(reply) {
     @expect_drain_is_due(farm)
@@ -205,7 +205,7 @@ fn Pool.drain(edit self, farm: Farm, drain_l: F64, down_to_l: F64) {
   expect drain_l > 0.0                                 // A drain lowers the tank.
   expect (@liters - drain_l - down_to_l).abs() < 1e-6  // Rule 14: the volumes add up.
   @liters = down_to_l
-  minimum = F64(levels(farm).minimum_l)
+  minimum = F64(limits(farm).minimum_l)
   expect @liters == minimum or is_above_margin(farm, @liters)  // Rule 6: where a drain may stop.
 }
 
@@ -244,7 +244,7 @@ fn Pool.pour(edit self, farm: Farm, liters: F64, contents: Map<Name, Strength>) 
   }
 
   @liters += liters
-  capacity = F64(levels(farm).capacity_l)
+  capacity = F64(limits(farm).capacity_l)
   expect liters == 0.0 or @liters <= capacity * (1.0 + float_error)  // Rule 1: no overfilling.
 }
 
@@ -301,14 +301,14 @@ fn Pool.expect_drain_is_due(self, farm: Farm) {
   if not @is_enough_water(farm, @steps_that_fit(farm)) { return }
 
   // An on-target reply may stand in for a closer dose that's off target, and so misses by over 1.
-  deepest = predicted_pool(@ask_at(farm, F64(levels(farm).minimum_l)))
+  deepest = predicted_pool(@ask_at(farm, F64(limits(farm).minimum_l)))
   var least_miss = deepest.miss(farm)
   if deepest.is_on_target(farm) { least_miss = min(least_miss, 1.0) }
   expect @diluted(farm).miss(farm) - least_miss > 0.999  // A drain gains what water can't.
 }
 
 fn Pool.expect_highest_stop(self, farm: Farm, down_to_l: F64) {
-  Levels { minimum_l, capacity_l, .. } = levels(farm)
+  Limits { minimum_l, capacity_l, .. } = limits(farm)
   marks = List
     .filled_by(19, i => F64(capacity_l.units * (i + 1) / 20) / 1000.0)
     .filter(mark => is_above_margin(farm, mark))
@@ -324,7 +324,7 @@ fn Pool.expect_least_drain(self, farm: Farm, least: Liters, reply: json.Doc) {
   usual = @ask(plain)
   if is_drain(usual) and usual.at("drain_l").float() < F64(least) {
     var wanted = thousandths(@liters) - least.units
-    if not is_above_margin(farm, F64(wanted) / 1000.0) { wanted = levels(farm).minimum_l.units }
+    if not is_above_margin(farm, F64(wanted) / 1000.0) { wanted = limits(farm).minimum_l.units }
     if @ask_at(plain, F64(wanted) / 1000.0).at("advice").text() == "dose" {
       expect thousandths(reply.at("down_to_l").float()) == wanted  // The least drain is let out.
       return

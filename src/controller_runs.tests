@@ -1,6 +1,6 @@
 // Tests in which the model controller follows the advice, and checks the rules as it goes.
 import random
-import ./controller { Pool, goal, levels, thousandths, with_least_drain }
+import ./controller { Pool, goal, limits, thousandths, with_least_drain }
 import ./farm { Farm }
 import ./random_farms { any_farm, any_level, any_pool, any_size, any_weak_stock }
 import ./samples { sample_farm }
@@ -135,7 +135,7 @@ test "the rules hold with any least drain, and a drain is never followed by anot
   var rng = random.new(4)
   for round in 0..1000 {
     plain = any_farm(edit rng)
-    farm = with_least_drain(plain, Liters.units(1 + rng.below(levels(plain).capacity_l.units)))
+    farm = with_least_drain(plain, Liters.units(1 + rng.below(limits(plain).capacity_l.units)))
     farm.check()
 
     var pool = any_pool(edit rng, farm)

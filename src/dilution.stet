@@ -37,10 +37,10 @@ pub fn steps_before_stock(farm: Farm, tank: Tank) -> Int {
   min(steps_needed(farm, tank), steps_that_fit(farm, tank))
 }
 
-fn steps_that_fit(farm: Farm, tank: Tank) -> Int { steps_up_to(farm, tank, tank.levels.capacity_l) }
+fn steps_that_fit(farm: Farm, tank: Tank) -> Int { steps_up_to(farm, tank, tank.limits.capacity_l) }
 
-fn steps_up_to(farm: Farm, tank: Tank, level: Liters) -> Int {
-  max(level.units - tank.volume_l.units, 0) / farm.water.step_l.units
+fn steps_up_to(farm: Farm, tank: Tank, volume_l: Liters) -> Int {
+  max(volume_l.units - tank.volume_l.units, 0) / farm.water.step_l.units
 }
 
 fn steps_needed(farm: Farm, tank: Tank) -> Int {

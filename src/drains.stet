@@ -23,7 +23,7 @@ pub fn needed_stop(farm: Farm, tank: Tank, plan: Plan) -> Volume? {
   // Most doses end on target, and that spares the search for `deepest`.
   if outcome(farm, tank, plan) is :on_target { return none }
 
-  lowest = Tank { ..tank, volume_l: tank.levels.minimum_l }
+  lowest = Tank { ..tank, volume_l: tank.limits.minimum_l }
   deepest = closest_plan(farm, lowest, diluted_plan(farm, lowest))
   if is_good_enough(farm, tank, plan, deepest) { return none }
 
@@ -32,43 +32,43 @@ pub fn needed_stop(farm: Farm, tank: Tank, plan: Plan) -> Volume? {
 
 // `deepest` is the closest plan for the tank at its minimum.
 fn highest_stop(farm: Farm, tank: Tank, deepest: Plan) -> Volume {
-  proved require tank.volume_l > tank.levels.minimum_l and not rules.is_measured_on_target(tank)
+  proved require tank.volume_l > tank.limits.minimum_l and not rules.is_measured_on_target(tank)
   proved require identical(deepest, rules.closest_at_minimum(farm, tank))
   claim rules.is_highest_stop(farm, tank, result)
 
   for mark in reverse 1..drain_marks {
     invariant every higher in mark..drain_marks {
-      passed = rules.mark_level(tank, higher)
+      passed = rules.mark_volume(tank, higher)
       if passed < tank.volume_l and rules.is_above_margin(tank, passed) {
         rules.needs_drain(farm, rules.drained_to(tank, passed))
       }
     }
 
-    level = Liters.units(tank.levels.capacity_l.units * mark / drain_marks)
-    prove level == rules.mark_level(tank, mark)
-    if level >= tank.volume_l or not tank.levels.is_above_margin(level) { continue }
+    stop = Liters.units(tank.limits.capacity_l.units * mark / drain_marks)
+    prove stop == rules.mark_volume(tank, mark)
+    if stop >= tank.volume_l or not tank.limits.is_above_margin(stop) { continue }
 
-    if would_a_dose_do_at(farm, tank, level, deepest) { return level }
+    if would_a_dose_do_at(farm, tank, stop, deepest) { return stop }
   }
 
-  tank.levels.minimum_l
+  tank.limits.minimum_l
 }
 
-// Lowers `stop` to let out the tank's least drain, or to the minimum if that would reach the
-// margin. Where pulses are coarse, a lower tank can be harder to dose, and rule 9 then keeps the
-// stop.
-fn worthwhile_stop(farm: Farm, tank: Tank, stop: Volume, deepest: Plan) -> Volume {
-  proved require rules.is_highest_stop(farm, tank, stop) and not rules.is_measured_on_target(tank)
+// Lowers the `usual` stop to let out the tank's least drain, or to the minimum if that would reach
+// the margin. Where pulses are coarse, a lower tank can be harder to dose, and rule 9 then keeps
+// the usual stop.
+fn worthwhile_stop(farm: Farm, tank: Tank, usual: Volume, deepest: Plan) -> Volume {
+  proved require rules.is_highest_stop(farm, tank, usual) and not rules.is_measured_on_target(tank)
   proved require identical(deepest, rules.closest_at_minimum(farm, tank))
-  claim rules.is_worthwhile_stop(farm, tank, stop, result)
+  claim rules.is_worthwhile_stop(farm, tank, usual, result)
 
-  least = tank.levels.least_drain_l else return stop
-  if tank.volume_l - stop >= least { return stop }
+  least = tank.limits.least_drain_l else return usual
+  if tank.volume_l - usual >= least { return usual }
 
-  level = tank.volume_l - least
-  if not tank.levels.is_above_margin(level) { return tank.levels.minimum_l }
+  wanted = tank.volume_l - least
+  if not tank.limits.is_above_margin(wanted) { return tank.limits.minimum_l }
 
-  if would_a_dose_do_at(farm, tank, level, deepest) { level } else { stop }
+  if would_a_dose_do_at(farm, tank, wanted, deepest) { wanted } else { usual }
 }
 
 fn would_a_dose_do_at(farm: Farm, tank: Tank, volume_l: Volume, deepest: Plan) -> Bool {

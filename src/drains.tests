@@ -113,10 +113,10 @@ test "a tank inside the margin is still drained if no step of water fits" {
 test "a drain passes a mark that's inside the margin, and stops at the minimum" {
   var farm = sample_farm(), tank = sample_tank(1000, after_rain)
   farm.water.step_l = each(Liters(0.5), Liters(50.2))
-  tank.levels.minimum_l = 949.494
+  tank.limits.minimum_l = 949.494
   expect summary(tank, farm) == "drain to 950.000"
 
-  tank.levels.minimum_l = 949.495
+  tank.limits.minimum_l = 949.495
   expect summary(tank, farm) == "drain to 949.495"
 }
 
@@ -208,7 +208,7 @@ test "a least drain doesn't stop inside the margin, where the dose would be wors
   tank.nutrients["N"].goal.tolerance = 0.1
   expect summary(tank, farm) == "drain to 40.000"
 
-  tank.levels.least_drain_l = 19.7
+  tank.limits.least_drain_l = 19.7
   expect summary(tank, farm) == "drain to 20.000"
   next = plan_for(Tank { ..tank, volume_l: 20 }, farm)
   expect next.dose == Dose { steps: [Map.of_pairs([("urea", 1)])] }

@@ -33,18 +33,18 @@ pub fn Goal.miss(self, strength: Strength) -> i128 {
 
 // A tank may be filled up to `capacity_l`, and drained down to `minimum_l`. A drain of less than
 // `least_drain_l` isn't worth opening its outlet for.
-pub data Levels { minimum_l: Volume, capacity_l: Volume, least_drain_l: Volume? = none }
+pub data Limits { minimum_l: Volume, capacity_l: Volume, least_drain_l: Volume? = none }
   where minimum_l < capacity_l, "needs a minimum below its capacity"
 
-pub Levels is Json { null_is_none = false }
+pub Limits is Json { null_is_none = false }
 
 // An outlet may stop a little short of the minimum, so there's a margin above it, which is a
 // hundredth of the way to the capacity.
-pub fn Levels.is_above_margin(self, level: Liters) -> Bool {
-  100 * (level.units - @minimum_l.units) > @capacity_l.units - @minimum_l.units
+pub fn Limits.is_above_margin(self, volume_l: Liters) -> Bool {
+  100 * (volume_l.units - @minimum_l.units) > @capacity_l.units - @minimum_l.units
 }
 
-pub fn Levels.can_fill_to(self, level: Volume, water: Water) -> Bool {
+pub fn Limits.can_fill_to(self, level: Volume, water: Water) -> Bool {
   @minimum_l + water.step_l <= level <= @capacity_l
 }
 
@@ -59,7 +59,7 @@ pub data Stock { name: Name, pulse_ml: PulseVolume, mg_per_l: Contents }
 
 pub data Farm is Json {
   nutrients: List<Name>,
-  tanks: Map<Name, Levels>,
+  tanks: Map<Name, Limits>,
   stages: Map<Name, Map<Name, Goal>>,
   water: Water,
   stocks: List<Stock>,
@@ -106,8 +106,8 @@ fn Farm.check_water(self) fails BadTables {
     }
   }
 
-  for tank, levels in @tanks {
-    if levels.minimum_l + @water.step_l > levels.capacity_l {
+  for tank, limits in @tanks {
+    if limits.minimum_l + @water.step_l > limits.capacity_l {
       refuse("the tank {tank} has no room for a step of water above its minimum")
     }
   }
@@ -142,10 +142,10 @@ fn Farm.check_stocks(self) fails BadTables {
   }
 }
 
-// This isn't a rule of Levels, since a fill is also tried with its level as the capacity.
+// This isn't a rule of Limits, since a fill is also tried with its level as the capacity.
 fn Farm.check_least_drains(self) fails BadTables {
-  for tank, levels in @tanks {
-    if levels.least_drain_l is some(least) and least > levels.capacity_l {
+  for tank, limits in @tanks {
+    if limits.least_drain_l is some(least) and least > limits.capacity_l {
       refuse("the tank {tank} has a least drain above its capacity")
     }
   }

@@ -2,7 +2,7 @@
 import json
 import ./advice { advise }
 import ./dose { Dose }
-import ./farm { Contents, Farm, Goal, Levels, Stock, Water }
+import ./farm { Contents, Farm, Goal, Limits, Stock, Water }
 import ./plans { Plan }
 import ./samples {
   after_heat, after_rain, large_tank, on_target, plan_for, sample_farm, sample_tank, summary,

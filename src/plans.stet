@@ -2,7 +2,7 @@
 import ./blend { Aim }
 import ./dilution
 import ./dose { Dose, Prediction }
-import ./farm { Farm, Levels }
+import ./farm { Farm, Limits }
 import ./rules
 import ./safety
 import ./search { Proposal }
@@ -62,7 +62,7 @@ fn plan_at_level(farm: Farm, tank: Tank, diluted: Plan) -> Plan? {
       and rules.strays_only_to_get_on_target(farm, rules.without_room(tank), diluted, plan)
   }
 
-  capped = Tank { ..copy tank, levels: Levels { ..tank.levels, capacity_l: try tank.fill_to_l } }
+  capped = Tank { ..copy tank, limits: Limits { ..tank.limits, capacity_l: try tank.fill_to_l } }
   if not dilution.is_possible(farm, capped) { return none }
 
   proof room_changes_no_water(farm, tank, capped, diluted)

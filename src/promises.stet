@@ -38,8 +38,8 @@ pub proof fn water_is_tried_before_a_drain(farm: Farm, tank: Tank) {
 
 // Rule 6.
 pub proof fn no_drain_stops_in_the_margin(farm: Farm, tank: Tank) {
-  claim if advise(farm, tank) returns :drain(level) {
-    level == tank.levels.minimum_l or rules.is_above_margin(tank, level)
+  claim if advise(farm, tank) returns :drain(stop) {
+    stop == tank.limits.minimum_l or rules.is_above_margin(tank, stop)
   }
 }
 
@@ -47,8 +47,8 @@ pub proof fn no_drain_stops_in_the_margin(farm: Farm, tank: Tank) {
 // unless the drain was the only way under a ceiling, that dose is on target or beats the one
 // without a drain.
 pub proof fn a_drain_pays_off(farm: Farm, tank: Tank) {
-  claim if advise(farm, tank) returns :drain(level) {
-    if advise(farm, rules.drained_to(tank, level)) returns next {
+  claim if advise(farm, tank) returns :drain(stop) {
+    if advise(farm, rules.drained_to(tank, stop)) returns next {
       next is :dose(plan) and (not rules.can_dilute(farm, tank) or is_gain(farm, tank, plan))
     }
   }
@@ -57,17 +57,17 @@ pub proof fn a_drain_pays_off(farm: Farm, tank: Tank) {
 // Rules 6 and 13, against the advice with no least drain, whatever the tables say of other tanks.
 // A drain that goes further than it would have lets out no more than the least drain, unless that
 // would stop inside the margin.
-pub proof fn a_least_drain_is_harmless(farm: Farm, tank: Tank, tanks: Map<Name, Levels>) {
-  spec plain = Tank { ..tank, levels: Levels { ..tank.levels, least_drain_l: none } }
+pub proof fn a_least_drain_is_harmless(farm: Farm, tank: Tank, tanks: Map<Name, Limits>) {
+  spec plain = Tank { ..tank, limits: Limits { ..tank.limits, least_drain_l: none } }
   claim if advise(farm, tank) returns advised
       and advise(Farm { ..farm, tanks }, plain) returns usual {
     match usual {
       :dose(_) => identical(advised, usual)
-      :drain(stop) => advised is :drain(level)
-        and tank.levels.minimum_l <= level <= stop
-        and (level == stop
-          or (tank.levels.least_drain_l is some(least)
-            and (tank.volume_l - level <= least
+      :drain(usual_stop) => advised is :drain(stop)
+        and tank.limits.minimum_l <= stop <= usual_stop
+        and (stop == usual_stop
+          or (tank.limits.least_drain_l is some(least)
+            and (tank.volume_l - stop <= least
               or not rules.is_above_margin(tank, tank.volume_l - least))))
     }
   }
@@ -80,7 +80,7 @@ pub proof fn a_fill_is_harmless(farm: Farm, tank: Tank) {
   claim if rules.is_due_a_fill(farm, tank) and advise(farm, tank) returns :dose(plan) {
     1000 * tank.volume_l.units
         < plan.predicted.volume_l.units
-        <= 1000 * tank.levels.capacity_l.units
+        <= 1000 * tank.limits.capacity_l.units
       and (rules.is_past_a_ceiling(tank) or rules.is_under_ceilings(farm, tank, plan.dose))
   }
 }

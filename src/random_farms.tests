@@ -1,7 +1,7 @@
 // Random tables and tanks for the model controller. Their numbers span all that the server accepts.
 import random
-import ./controller { Pool, goal, levels }
-import ./farm { Farm, Goal, Levels, Stock, Water }
+import ./controller { Pool, goal, limits }
+import ./farm { Farm, Goal, Limits, Stock, Water }
 import ./units { Liters, MgPerL, Milliliters, Name, Strength }
 
 // A number of thousandths from 1 to `most`, which is as likely to be tiny as huge.
@@ -48,14 +48,14 @@ pub fn any_farm(edit rng: random.Rng) -> Farm {
     stocks.push(stock)
   }
 
-  sizes = Levels { minimum_l: Liters.units(minimum), capacity_l: Liters.units(capacity) }
+  sizes = Limits { minimum_l: Liters.units(minimum), capacity_l: Liters.units(capacity) }
   tanks = Map.of_pairs([(Name("roof-1"), sizes)])
   stages = Map.of_pairs([(Name("heading"), goals)])
   Farm { nutrients, tanks, stages, water, stocks, incompatible }
 }
 
 pub fn any_pool(edit rng: random.Rng, farm: Farm) -> Pool {
-  liters = (F64(levels(farm).capacity_l) * 1.2 * rng.float()).clamp(0.002, 1e6)
+  liters = (F64(limits(farm).capacity_l) * 1.2 * rng.float()).clamp(0.002, 1e6)
   var pool = Pool { liters, mg_per_l: Map() }
   for name in farm.nutrients {
     pool.mg_per_l[name] = min(F64(goal(farm, name).ceiling) * 1.3 * rng.float(), 1e6)
@@ -66,8 +66,8 @@ pub fn any_pool(edit rng: random.Rng, farm: Farm) -> Pool {
 
 // It's often the lowest or the highest that's allowed.
 pub fn any_level(edit rng: random.Rng, farm: Farm) -> Liters {
-  lowest = levels(farm).minimum_l + farm.water.step_l
-  span = (levels(farm).capacity_l - lowest).units
+  lowest = limits(farm).minimum_l + farm.water.step_l
+  span = (limits(farm).capacity_l - lowest).units
   lowest + Liters.units((F64(span) * (1.2 * rng.float() - 0.1)).to_int_clamped(0, span))
 }
 

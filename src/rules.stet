@@ -3,7 +3,7 @@
 // microliters, strengths in micrograms per liter, and an amount is a volume times a strength.
 import ./advice { Advice }
 import ./dose { Dose, Prediction, Step }
-import ./farm { Contents, Farm, Goal, Levels, Stock, Water }
+import ./farm { Contents, Farm, Goal, Limits, Stock, Water }
 import ./plans { Plan }
 import ./tank { BadReading, Reading, Tank }
 import ./units { Liters, Name, Strength, Volume }
@@ -32,8 +32,8 @@ pub spec fn has_ceilings_for(farm: Farm, contents: Contents) -> Bool {
 }
 
 pub spec fn has_possible_least_drains(farm: Farm) -> Bool {
-  every _, levels in farm.tanks {
-    if levels.least_drain_l is some(least) { 0 < least <= levels.capacity_l }
+  every _, limits in farm.tanks {
+    if limits.least_drain_l is some(least) { 0 < least <= limits.capacity_l }
   }
 }
 
@@ -45,13 +45,13 @@ pub spec fn is_consistent(farm: Farm) -> Bool {
     and every stock in farm.stocks { has_ceilings_for(farm, stock.mg_per_l) }
 }
 
-// Whether `tank` is just what the controller reported, with the tables' levels for its name and
+// Whether `tank` is just what the controller reported, with the tables' limits for its name and
 // goals for its stage.
 pub spec fn is_reported(tank: Tank, farm: Farm, reading: Reading) -> Bool {
   tank.volume_l == reading.volume_l
-    and farm.tanks.get(reading.tank) == tank.levels
+    and farm.tanks.get(reading.tank) == tank.limits
     and tank.fill_to_l == reading.fill_to_l
-    and not is_bad_level(farm, tank.levels, tank.fill_to_l)
+    and not is_bad_level(farm, tank.limits, tank.fill_to_l)
     and farm.stages.get(reading.stage) is some(goals)
     and every name, _ in goals { tank.nutrients.has(name) }
     and every name, _ in reading.mg_per_l { tank.nutrients.has(name) }
@@ -65,10 +65,10 @@ pub spec fn is_reported(tank: Tank, farm: Farm, reading: Reading) -> Bool {
     }
 }
 
-pub spec fn is_bad_level(farm: Farm, levels: Levels, fill_to_l: Volume?) -> Bool {
+pub spec fn is_bad_level(farm: Farm, limits: Limits, fill_to_l: Volume?) -> Bool {
   fill_to_l is some(level)
-    and (level.units - levels.minimum_l.units < farm.water.step_l.units
-      or level > levels.capacity_l)
+    and (level.units - limits.minimum_l.units < farm.water.step_l.units
+      or level > limits.capacity_l)
 }
 
 // A level is only blamed if nothing else is wrong.
@@ -83,8 +83,8 @@ pub spec fn is_wrong_with(problem: BadReading, farm: Farm, reading: Reading) -> 
       and goals.has(name)
       and not reading.mg_per_l.has(name)
       and reading.volume_l > 0
-    :bad_level => farm.tanks.get(reading.tank) is some(levels)
-      and is_bad_level(farm, levels, reading.fill_to_l)
+    :bad_level => farm.tanks.get(reading.tank) is some(limits)
+      and is_bad_level(farm, limits, reading.fill_to_l)
       and farm.stages.get(reading.stage) is some(goals)
       and every name, _ in reading.mg_per_l { goals.has(name) }
       and (reading.volume_l == 0 or every name, _ in goals { reading.mg_per_l.has(name) })
@@ -164,7 +164,7 @@ pub spec fn is_whole_steps(farm: Farm, water_l: Liters) -> Bool {
 
 // A tank that rain has filled past its capacity may be left as it is.
 pub spec fn never_overfills(farm: Farm, tank: Tank, dose: Dose) -> Bool {
-  volume_after(farm, tank, dose) <= 1000 * max(tank.levels.capacity_l.units, tank.volume_l.units)
+  volume_after(farm, tank, dose) <= 1000 * max(tank.limits.capacity_l.units, tank.volume_l.units)
 }
 
 // Rule 11.
@@ -269,7 +269,7 @@ pub spec fn is_enough_water(farm: Farm, tank: Tank, water_ml: Int) -> Bool {
 
 // The milliliters in all the whole steps of water that fit.
 pub spec fn most_water(farm: Farm, tank: Tank) -> Int {
-  room = max(tank.levels.capacity_l.units - tank.volume_l.units, 0)
+  room = max(tank.limits.capacity_l.units - tank.volume_l.units, 0)
   room / farm.water.step_l.units * farm.water.step_l.units
 }
 
@@ -388,7 +388,7 @@ pub spec fn keeps_every_dose_rule(farm: Farm, tank: Tank, plan: Plan) -> Bool {
 }
 
 // The same tank after a drain, which changes no strength.
-pub spec fn drained_to(tank: Tank, level: Volume) -> Tank { Tank { ..tank, volume_l: level } }
+pub spec fn drained_to(tank: Tank, stop: Volume) -> Tank { Tank { ..tank, volume_l: stop } }
 
 // Whether a plan is the closest one that the search finds, or is on target where that one isn't.
 pub spec fn strays_only_to_get_on_target(
@@ -405,8 +405,8 @@ pub spec fn strays_only_to_get_on_target(
 
 // The same tank, if it had no room above its level.
 pub spec fn without_room(tank: Tank) -> Tank {
-  capacity_l = tank.fill_to_l else tank.levels.capacity_l
-  Tank { ..tank, levels: Levels { ..tank.levels, capacity_l } }
+  capacity_l = tank.fill_to_l else tank.limits.capacity_l
+  Tank { ..tank, limits: Limits { ..tank.limits, capacity_l } }
 }
 
 // Whether a fill is due, and the search puts the tank on target without the room above its level.
@@ -449,7 +449,7 @@ pub spec fn best_found_contents(farm: Farm, tank: Tank) -> Contents {
 }
 
 pub spec fn closest_at_minimum(farm: Farm, tank: Tank) -> Plan {
-  lowest = drained_to(tank, tank.levels.minimum_l)
+  lowest = drained_to(tank, tank.limits.minimum_l)
   plans.closest_plan(farm, lowest, plans.diluted_plan(farm, lowest))
 }
 
@@ -461,18 +461,18 @@ pub spec fn is_worth_draining(farm: Farm, tank: Tank) -> Bool {
     and miss(tank, best_found_contents(farm, tank)) - miss(tank, deepest) > 1_000_000
 }
 
-// Whether a level is over a hundredth of the way from the tank's minimum to its capacity.
-pub spec fn is_above_margin(tank: Tank, level: Liters) -> Bool {
-  minimum = tank.levels.minimum_l.units
-  100 * (level.units - minimum) > tank.levels.capacity_l.units - minimum
+// Whether a volume is over a hundredth of the way from the tank's minimum to its capacity.
+pub spec fn is_above_margin(tank: Tank, volume_l: Liters) -> Bool {
+  minimum = tank.limits.minimum_l.units
+  100 * (volume_l.units - minimum) > tank.limits.capacity_l.units - minimum
 }
 
 pub spec fn has_room_for_water(farm: Farm, tank: Tank) -> Bool {
-  tank.volume_l.units + farm.water.step_l.units <= tank.levels.capacity_l.units
+  tank.volume_l.units + farm.water.step_l.units <= tank.limits.capacity_l.units
 }
 
 pub spec fn is_too_low_to_drain(farm: Farm, tank: Tank) -> Bool {
-  tank.volume_l <= tank.levels.minimum_l
+  tank.volume_l <= tank.limits.minimum_l
     or (not is_above_margin(tank, tank.volume_l) and has_room_for_water(farm, tank))
 }
 
@@ -482,37 +482,37 @@ pub spec fn needs_drain(farm: Farm, tank: Tank) -> Bool {
     and (not can_dilute(farm, tank) or is_worth_draining(farm, tank))
 }
 
-// The level of a mark, which is a number of twentieths of the capacity.
-pub spec fn mark_level(tank: Tank, mark: Int) -> Liters {
-  Liters.units(tank.levels.capacity_l.units * mark / 20)
+// A mark is a number of twentieths of the capacity.
+pub spec fn mark_volume(tank: Tank, mark: Int) -> Liters {
+  Liters.units(tank.limits.capacity_l.units * mark / 20)
 }
 
 // Rule 6. Also, the drain goes far enough, and one that stopped at a higher mark wouldn't. Only the
 // marks above the margin count.
-pub spec fn is_highest_stop(farm: Farm, tank: Tank, level: Volume) -> Bool {
-  tank.levels.minimum_l <= level < tank.volume_l
-    and (level == tank.levels.minimum_l or any mark in 1..20 { level == mark_level(tank, mark) })
-    and (level == tank.levels.minimum_l or is_above_margin(tank, level))
-    and not needs_drain(farm, drained_to(tank, level))
+pub spec fn is_highest_stop(farm: Farm, tank: Tank, stop: Volume) -> Bool {
+  tank.limits.minimum_l <= stop < tank.volume_l
+    and (stop == tank.limits.minimum_l or any mark in 1..20 { stop == mark_volume(tank, mark) })
+    and (stop == tank.limits.minimum_l or is_above_margin(tank, stop))
+    and not needs_drain(farm, drained_to(tank, stop))
     and every mark in 1..20 {
-      higher = mark_level(tank, mark)
-      if level < higher < tank.volume_l and is_above_margin(tank, higher) {
+      higher = mark_volume(tank, mark)
+      if stop < higher < tank.volume_l and is_above_margin(tank, higher) {
         needs_drain(farm, drained_to(tank, higher))
       }
     }
 }
 
 // Where a drain stops, if it would stop at `usual` with no least drain. Rules 6 and 9 come first.
-pub spec fn is_worthwhile_stop(farm: Farm, tank: Tank, usual: Volume, level: Volume) -> Bool {
-  if tank.levels.least_drain_l is some(least) and tank.volume_l.units - usual.units < least.units {
+pub spec fn is_worthwhile_stop(farm: Farm, tank: Tank, usual: Volume, stop: Volume) -> Bool {
+  if tank.limits.least_drain_l is some(least) and tank.volume_l.units - usual.units < least.units {
     wanted = Liters.units(tank.volume_l.units - least.units)
     if is_above_margin(tank, wanted) {
-      level == if needs_drain(farm, drained_to(tank, wanted)) { usual } else { wanted }
+      stop == if needs_drain(farm, drained_to(tank, wanted)) { usual } else { wanted }
     } else {
-      level == tank.levels.minimum_l
+      stop == tank.limits.minimum_l
     }
   } else {
-    level == usual
+    stop == usual
   }
 }
 
@@ -531,8 +531,8 @@ pub spec fn is_the_plan_to_advise(farm: Farm, tank: Tank, plan: Plan) -> Bool {
 pub spec fn is_good_advice(farm: Farm, tank: Tank, advised: Advice) -> Bool {
   match advised {
     :dose(plan) => not needs_drain(farm, tank) and is_the_plan_to_advise(farm, tank, plan)
-    :drain(level) => needs_drain(farm, tank) and any usual: Volume {
-      is_highest_stop(farm, tank, usual) and is_worthwhile_stop(farm, tank, usual, level)
+    :drain(stop) => needs_drain(farm, tank) and any usual: Volume {
+      is_highest_stop(farm, tank, usual) and is_worthwhile_stop(farm, tank, usual, stop)
     }
   }
 }

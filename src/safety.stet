@@ -22,7 +22,7 @@ pub fn is_safe(farm: Farm, tank: Tank, dose: Dose) -> Bool {
 fn fits(farm: Farm, tank: Tank, dose: Dose) -> Bool {
   claim result == rules.never_overfills(farm, tank, dose)
 
-  dose.final_volume(farm, tank) <= microliters(max(tank.levels.capacity_l, tank.volume_l))
+  dose.final_volume(farm, tank) <= microliters(max(tank.limits.capacity_l, tank.volume_l))
 }
 
 fn is_water_weak(farm: Farm, tank: Tank) -> Bool {

@@ -1,7 +1,7 @@
 // The sample farm, and the helpers that several modules' tests share.
 import json
 import ./advice { advise }
-import ./farm { Contents, Farm, Goal, Levels, Stock }
+import ./farm { Contents, Farm, Goal, Limits, Stock }
 import ./plans { Plan }
 import ./protocol
 import ./tank { Nutrient, Reading, Tank }
@@ -117,8 +117,8 @@ pub fn large_tank(
     (name, Nutrient { measured, goal: Goal { target, tolerance, ceiling } })
   })
 
-  levels = Levels { minimum_l: 2000, capacity_l: 10_000 }
-  Tank { levels, volume_l, nutrients, fill_to_l: level }
+  limits = Limits { minimum_l: 2000, capacity_l: 10_000 }
+  Tank { limits, volume_l, nutrients, fill_to_l: level }
 }
 
 fn readings(mg_per_l: Str, stage: Name, farm: Farm) -> Contents {

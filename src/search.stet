@@ -46,7 +46,7 @@ pub fn propose(farm: Farm, tank: Tank, stocks: [Stock], aim: Aim) -> Proposal {
     stocks.map(stock => blend.pulse(stock, tank, aim)) + [blend.water_step(farm, tank, aim)]
   search = Search {
     least_volume: tank.least_volume(farm.water),
-    capacity: microliters(tank.levels.capacity_l),
+    capacity: microliters(tank.limits.capacity_l),
     least_steps: dilution.steps_before_stock(farm, tank),
     portions,
     aim,

@@ -1,5 +1,5 @@
 import random
-import ./farm { Goal, Levels, Stock, Water }
+import ./farm { Goal, Limits, Stock, Water }
 import ./samples { after_heat, after_rain, sample_farm, sample_tank }
 import ./tank { Nutrient }
 import ./units { Liters, MgPerL, Milliliters, Name, Strength }
@@ -49,8 +49,8 @@ fn small_world(edit rng: random.Rng) -> (Farm, Tank) {
     nutrients[name] = Nutrient { measured: MgPerL(50 + rng.below(55)), goal }
   }
 
-  levels = Levels { minimum_l: 1, capacity_l: 10 }
-  (farm, Tank { levels, volume_l: Liters.units(9000 + rng.below(900)), nutrients })
+  limits = Limits { minimum_l: 1, capacity_l: 10 }
+  (farm, Tank { limits, volume_l: Liters.units(9000 + rng.below(900)), nutrients })
 }
 
 // The search's score, worked out plainly. It's none for a mix that isn't allowed.

@@ -1,5 +1,5 @@
 // One tank as a controller found it, joined with what the tables say about it.
-import ./farm { Contents, Farm, Goal, Levels, Stock, Water, strength_in }
+import ./farm { Contents, Farm, Goal, Limits, Stock, Water, strength_in }
 import ./rules
 import ./units { Name, Strength, Volume, VolumeOrZero, microliters }
 
@@ -19,11 +19,11 @@ pub data Nutrient { measured: Strength, goal: Goal }
 
 // `fill_to_l` is the level that the grower asked for, if any.
 pub data Tank {
-  levels: Levels,
+  limits: Limits,
   volume_l: VolumeOrZero,
   nutrients: Map<Name, Nutrient>,
   fill_to_l: Volume? = none,
-} where if fill_to_l is some(level) { levels.minimum_l < level <= levels.capacity_l }
+} where if fill_to_l is some(level) { limits.minimum_l < level <= limits.capacity_l }
 
 pub type BadReading =
   | unknown_tank
@@ -38,7 +38,7 @@ pub fn Tank.new(farm: Farm, reading: Reading) -> Tank fails BadReading {
   claim if succeeds { rules.is_reported(result, farm, reading) }
   claim if fails BadReading(problem) { rules.is_wrong_with(problem, farm, reading) }
 
-  levels = farm.tanks.get(reading.tank) else fail :unknown_tank
+  limits = farm.tanks.get(reading.tank) else fail :unknown_tank
   goals = farm.stages.get(reading.stage) else fail :unknown_stage
   for name, _ in reading.mg_per_l {
     if not goals.has(name) { fail :unknown_nutrient(name) }
@@ -55,11 +55,11 @@ pub fn Tank.new(farm: Farm, reading: Reading) -> Tank fails BadReading {
     nutrients[name] = Nutrient { measured, goal }
   }
 
-  if reading.fill_to_l is some(level) and not levels.can_fill_to(level, farm.water) {
+  if reading.fill_to_l is some(level) and not limits.can_fill_to(level, farm.water) {
     fail :bad_level
   }
 
-  Tank { levels, volume_l: reading.volume_l, nutrients, fill_to_l: reading.fill_to_l }
+  Tank { limits, volume_l: reading.volume_l, nutrients, fill_to_l: reading.fill_to_l }
 }
 
 pub fn Tank.measurements(self) -> Contents {
@@ -82,8 +82,8 @@ pub fn Tank.least_volume(self, water: Water) -> Int {
 
 // Inside the margin, a drain is still of use if it's the only way to fit a step of water.
 pub fn Tank.is_too_low_to_drain(self, water: Water) -> Bool {
-  @volume_l <= @levels.minimum_l
-    or (not @levels.is_above_margin(@volume_l) and @volume_l + water.step_l <= @levels.capacity_l)
+  @volume_l <= @limits.minimum_l
+    or (not @limits.is_above_margin(@volume_l) and @volume_l + water.step_l <= @limits.capacity_l)
 }
 
 // Whether a stock is a concentrate of something that the crop wants. A weaker one would look as

@@ -5,7 +5,7 @@ import random
 import ./advice
 import ./dilution
 import ./dose { Dose, Step }
-import ./farm { Contents, Farm, Goal, Levels, Stock, Water, strength_in }
+import ./farm { Contents, Farm, Goal, Limits, Stock, Water, strength_in }
 import ./safety
 import ./samples { farm_with_sodium, large_tank, on_target, sample_farm, sample_tank, summary }
 import ./tank { Nutrient, Tank }
@@ -51,7 +51,7 @@ fn highest_safe_reading(farm: Farm, tank: Tank, dose: Dose, name: Name) -> F64 {
 // A tank like `model`, and a dose that leaves it within nine tenths of every tolerance. The hardest
 // end full, with nutrients right at that limit and salts at their ceilings, so many of these do.
 fn any_cure(edit rng: random.Rng, farm: Farm, model: Tank) -> (Tank, Dose)? {
-  capacity = microliters(model.levels.capacity_l)
+  capacity = microliters(model.limits.capacity_l)
   volume = capacity - any_up_to(edit rng, capacity)
   dose = any_dose(edit rng, farm, model, volume)
   added = dose.final_volume(farm, model) - microliters(model.volume_l)
@@ -83,13 +83,13 @@ fn any_curable_tank(edit rng: random.Rng, farm: Farm, model: Tank) -> Tank? {
 
 // The same for an empty tank. It has no readings to work out, so its targets are moved instead.
 fn any_fresh_cure(edit rng: random.Rng, farm: Farm, model: Tank) -> (Tank, Dose)? {
-  capacity = microliters(model.levels.capacity_l)
+  capacity = microliters(model.limits.capacity_l)
   volume = capacity - any_up_to(edit rng, capacity)
   var dose = any_dose(edit rng, farm, model, volume)
   room = volume - farm.stocks.sum(stock => dose.volume_of(stock))
   dose.water_l = farm.water.step_l * max(room / microliters(farm.water.step_l), 1)
 
-  var tank = Tank { ..model, volume_l: 0, fill_to_l: model.levels.capacity_l }
+  var tank = Tank { ..model, volume_l: 0, fill_to_l: model.limits.capacity_l }
   spread = 1.0 + 3.0 * rng.float()
   for name, strength in dose.predict(farm, tank).mg_per_l {
     goal = model.nutrients[name].goal
@@ -135,7 +135,7 @@ fn any_fill(
 
   (low, dose) = try cure
   level = try any_level(edit rng, farm.water, dose.final_volume(farm, low), ending)
-  if not low.levels.can_fill_to(level, farm.water) { return none }
+  if not low.limits.can_fill_to(level, farm.water) { return none }
 
   tank = Tank { ..low, fill_to_l: level }
   if tank.is_due_a_fill(farm.water) and keeps_the_rules(farm, tank, dose) { tank } else { none }
@@ -201,7 +201,7 @@ fn any_world(edit rng: random.Rng) -> (Farm, Tank) {
   }
 
   farm = Farm { nutrients: names, tanks: Map(), stages: Map(), water, stocks, incompatible: [] }
-  (farm, Tank { levels: Levels { minimum_l: 2000, capacity_l: 10_000 }, volume_l: 1, nutrients })
+  (farm, Tank { limits: Limits { minimum_l: 2000, capacity_l: 10_000 }, volume_l: 1, nutrients })
 }
 
 // README.md's limit: one pulse of every stock, together, brings no more of any nutrient than a
@@ -351,8 +351,8 @@ fn any_hard_water_world(edit rng: random.Rng) -> (Farm, Tank) {
   })
 
   farm = Farm { nutrients: names, tanks: Map(), stages: Map(), water, stocks, incompatible: [] }
-  levels = Levels { minimum_l: 2000, capacity_l: 10_000 }
-  (farm, Tank { levels, volume_l: Liters(1000 + rng.below(8000)), nutrients })
+  limits = Limits { minimum_l: 2000, capacity_l: 10_000 }
+  (farm, Tank { limits, volume_l: Liters(1000 + rng.below(8000)), nutrients })
 }
 
 fn ends_within_nine_tenths(farm: Farm, tank: Tank, dose: Dose) -> Bool {
@@ -368,7 +368,7 @@ test "a tank is put on target even if that takes most of its room, and ends litt
   var rng = random.new(1), tanks = 0
   while tanks < 3000 {
     (farm, tank) = any_hard_water_world(edit rng)
-    dose = any_dose(edit rng, farm, tank, microliters(tank.levels.capacity_l - tank.volume_l))
+    dose = any_dose(edit rng, farm, tank, microliters(tank.limits.capacity_l - tank.volume_l))
     if not ends_within_nine_tenths(farm, tank, dose) { continue }
     if not keeps_the_rules(farm, tank, dose) or not has_fine_pulses(farm, tank) { continue }
 
