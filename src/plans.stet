@@ -206,8 +206,6 @@ proof fn room_breaks_no_rule(farm: Farm, tank: Tank, capped: Tank, plan: Plan) {
 proof fn more_room_fits_more_water(farm: Farm, tank: Tank) {
   require dilution.does_water_dilute(farm, tank)
   claim if rules.can_dilute(farm, rules.without_room(tank)) { rules.can_dilute(farm, tank) }
-
-  prove rules.most_water(farm, rules.without_room(tank)) <= rules.most_water(farm, tank)
 }
 
 // The least water only passes the level to get under a ceiling.
