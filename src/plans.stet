@@ -51,7 +51,8 @@ pub fn best_plan(farm: Farm, tank: Tank) -> Plan {
   plan_at_level(farm, tank, diluted) else plan_for_nutrients(farm, tank, diluted)
 }
 
-// An on-target fill that doesn't pass the level, if the search finds one.
+// An on-target fill that doesn't pass the level, if the search finds one. Here and below, `diluted`
+// is the tank's `diluted_plan`.
 fn plan_at_level(farm: Farm, tank: Tank, diluted: Plan) -> Plan? {
   proved require is_safe_water_alone(farm, tank, diluted) and rules.is_due_a_fill(farm, tank)
   claim (result is not none) == rules.can_keep_to_level(farm, tank, diluted)

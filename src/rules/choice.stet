@@ -1,4 +1,5 @@
 // Which dose is chosen, for rules 10 and 15. These terms take the search's word for what it finds.
+// `diluted` is the plan of water alone, which the search's doses have to beat.
 part of rules
 
 // Whether a plan is the closest one that the search finds, or is on target where that one isn't.
